@@ -1,0 +1,3 @@
+# strata
+Steers each wave of a survey or simulation toward the groups where more samples shrink the error
+most.
