@@ -1,0 +1,46 @@
+fn income() -> Measure { Measure { name: "income", goal: :absolute(1.0) } }
+fn town() -> Group { Group { name: "town", size: 300 } }
+
+test "a new survey has only its weights and guesses" {
+  farms = Group { name: "farms", size: 100, cost_guess: 30, response_guess: 0.5 }
+  groups = Survey.new([town(), farms], [income()]).groups()
+  expect groups.map(group => group.weight) == [0.75, 0.25]
+  expect groups.map(group => group.left) == [300, 100]
+  expect groups.map(group => group.cost_per_answer) == [1.0, 60.0]
+  expect groups[0].means[0] is none and groups[0].spreads[0] is none
+}
+
+test "a survey needs groups and measures, each with a name of its own" {
+  expect Survey.new([], [income()]) fails :no_groups
+  expect Survey.new([town()], []) fails :no_measures
+  expect Survey.new([town(), town()], [income()]) fails :repeated_name("town")
+  expect Survey.new([town()], [income(), income()]) fails :repeated_name("income")
+}
+
+test "a group's counts and costs must be at least 1" {
+  bad = each(0, -1, Int.min_value())
+  expect Survey.new([Group { ..town(), size: bad }], [income()]) fails :bad_size("town")
+  expect Survey.new([Group { ..town(), minimum: bad }], [income()]) fails :bad_minimum("town")
+  expect Survey.new([Group { ..town(), cost_guess: bad }], [income()]) fails :bad_cost("town")
+  expect Survey.new([Group { ..town(), max_cost: bad }], [income()]) fails :bad_cost("town")
+}
+
+test "rates, goals and confidence must be in range" {
+  bad = each(0.0, -0.5, F64.nan(), F64.infinity())
+  unsure = Group { ..town(), response_guess: bad }
+  expect Survey.new([unsure], [income()]) fails :bad_response_guess("town")
+  expect Survey.new([town()], [Measure { name: "age", goal: :absolute(bad) }]) fails :bad_goal(
+    "age"
+  )
+  expect Survey.new([town()], [Measure { name: "age", goal: :relative(bad) }]) fails :bad_goal(
+    "age"
+  )
+  expect Survey.new([town()], [income()], bad) fails :bad_confidence
+  expect Survey.new([town()], [income()], 1.0) fails :bad_confidence
+}
+
+test "the population has to fit in an Int" {
+  world = Group { name: "world", size: Int.max_value() }
+  expect Survey.new([world], [income()]) succeeds
+  expect Survey.new([world, town()], [income()]) fails :population_too_large
+}

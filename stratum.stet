@@ -1,0 +1,65 @@
+// One group of the population, and what has been learned about it.
+import ./stats/moments { Moments }
+
+pub type Count = Int where it >= 0
+pub type Positive = Int where it >= 1
+
+// A group as the user describes it. Costs are whole numbers of any small unit, such as cents or
+// microseconds.
+pub data Group {
+  name: Text,
+  // How many members it has, which alone decides its weight.
+  size: Int,
+  // How many answers it has to have, over all waves, before any group gets extra.
+  minimum: Int = 10,
+  // What one request costs, answered or not. It's used until the group's first report.
+  cost_guess: Int = 1,
+  // The most that one request can cost, if that's known. Waves set this much aside for each.
+  max_cost: Int? = none,
+  // The share of requests that get an answer. It counts for as much as one real request.
+  response_guess: F64 = 1.0,
+}
+
+pub type Stratum {
+  pub readonly group: Group,
+  pub readonly answers: Count,
+  pub readonly nonresponses: Count,
+  pub readonly spent: Count,
+  // One for each measure.
+  pub readonly moments: List<Moments>,
+}
+  claim @answers + @nonresponses <= @group.size
+
+pub fn Stratum.new(take group: Group, measures: Size) -> Stratum {
+  require group.size >= 1
+
+  moments = List.filled(measures, Moments.new())
+  Stratum { group, answers: 0, nonresponses: 0, spent: 0, moments }
+}
+
+pub fn Stratum.asked(self) -> Count { @answers + @nonresponses }
+
+// A member who didn't respond is used up too, and isn't asked again.
+pub fn Stratum.left(self) -> Count { @group.size - @asked() }
+
+pub fn Stratum.record(edit self, answers: [List<F64>], nonresponses: Count, cost: Count) {
+  require answers.size + nonresponses <= @left()
+
+  @answers += answers.size
+  @nonresponses += nonresponses
+  @spent += cost
+  for measure, edit moments in @moments {
+    for answer in answers { moments.add(answer[measure]) }
+  }
+}
+
+// Counting the guess as one request keeps this above zero after a run of nonresponses.
+pub fn Stratum.response_rate(self) -> F64 {
+  (F64(@answers) + @group.response_guess) / (F64(@asked()) + 1.0)
+}
+
+pub fn Stratum.cost_per_request(self) -> F64 {
+  if @asked() == 0 { F64(@group.cost_guess) } else { F64(@spent) / F64(@asked()) }
+}
+
+pub fn Stratum.cost_per_answer(self) -> F64 { @cost_per_request() / @response_rate() }
