@@ -97,6 +97,68 @@ fn check_measures(measures: [Measure]) fails SetupError {
   }
 }
 
+// Values beyond this are refused, since sums of their squares could overflow and spoil every later
+// error bar.
+pub const largest_value = 1e100
+
+// Why a report is refused. An `answer` is a position in the report's list of answers.
+pub type ReportError =
+  | unknown_group(Text)
+  | negative_nonresponses
+  | negative_cost
+  | too_many_members(left: Int)
+  | total_cost_too_large
+  | wrong_value_count(answer: Int)
+  | bad_value(answer: Int)
+
+ReportError is Shown {
+  fn text(self) -> Text {
+    match self {
+      :unknown_group(name) => "there's no group named {name}"
+      :negative_nonresponses => "the number of nonresponses can't be negative"
+      :negative_cost => "the cost can't be negative"
+      :too_many_members(left) => "the report has more members than the {left} left in the group"
+      :total_cost_too_large => "the group's costs add up to more than an Int holds"
+      :wrong_value_count(answer) => "answer {answer} must have one value for each measure"
+      :bad_value(answer) => "answer {answer} has a value that isn't between -1e100 and 1e100"
+    }
+  }
+}
+
+// Records what came of asking some members of a group. Each answer has one value for each measure,
+// in the measures' order, and the cost covers the nonresponses too. A report needn't match a wave,
+// so it can bring in a pilot study, or a part of a wave.
+pub fn Survey.report(edit self, group: Str, answers: [List<F64>], nonresponses: Int = 0, cost: Int)
+    fails ReportError {
+  claim if fails { identical(self, old self) }
+  claim @population == old @population and @strata.size == old @strata.size
+  claim if succeeds {
+    every i, before in old @strata {
+      if (old @positions).get(group) == i {
+        identical(@strata[i].group, before.group)
+          and @strata[i].answers == before.answers + answers.size
+          and @strata[i].nonresponses == before.nonresponses + nonresponses
+          and @strata[i].spent == before.spent + cost
+      } else {
+        identical(@strata[i], before)
+      }
+    }
+  }
+
+  position = @positions.get(group) else fail :unknown_group(group)
+  if nonresponses < 0 { fail :negative_nonresponses }
+  if cost < 0 { fail :negative_cost }
+  left = @strata[position].left()
+  if nonresponses > left - answers.size { fail :too_many_members(left) }
+  if @strata[position].spent.checked_add(cost) is none { fail :total_cost_too_large }
+  for index, answer in answers {
+    if answer.size != @measures.size { fail :wrong_value_count(index) }
+    if not answer.all(value => value.abs() <= largest_value) { fail :bad_value(index) }
+  }
+
+  @strata[position].record(answers, nonresponses, cost)
+}
+
 // What's known about one group.
 pub data GroupSummary {
   name: Text,

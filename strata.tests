@@ -44,3 +44,46 @@ test "the population has to fit in an Int" {
   expect Survey.new([world], [income()]) succeeds
   expect Survey.new([world, town()], [income()]) fails :population_too_large
 }
+
+test "reports add up to a group's spread, response rate and cost per answer" {
+  age = Measure { name: "age", goal: :absolute(1.0) }
+  var survey = Survey.new([Group { name: "farms", size: 100 }, town()], [income(), age])
+  survey.report("town", [[2.0, 30.0]], nonresponses: 3, cost: 50)
+  expect survey.groups()[1].means[0] == 2.0 and survey.groups()[1].spreads[0] is none
+
+  survey.report("town", [[4.0, 40.0], [6.0, 50.0]], nonresponses: 1, cost: 20)
+  expect survey.groups()[1] == GroupSummary {
+    name: "town",
+    weight: 0.75,
+    answers: 3,
+    nonresponses: 4,
+    left: 293,
+    spent: 70,
+    response_rate: 0.5,
+    cost_per_answer: 20.0,
+    means: [4.0, 40.0],
+    spreads: [2.0, 10.0],
+  }
+
+  expect survey.groups()[0].left == 100
+}
+
+test "a refused report changes nothing" {
+  var survey = Survey.new([town()], [income()])
+  survey.report("town", [[1.0]], nonresponses: 297, cost: 5)
+  before = survey.groups()
+  expect survey.report("city", [[1.0]], cost: 1) fails :unknown_group("city")
+  expect survey.report("town", [[1.0]], nonresponses: -1, cost: 1) fails :negative_nonresponses
+  expect survey.report("town", [[1.0]], cost: -1) fails :negative_cost
+  expect survey.report("town", [[1.0]], nonresponses: 2, cost: 1) fails :too_many_members(2)
+  expect survey.report("town", [[1.0]], Int.max_value(), cost: 1) fails :too_many_members(2)
+  expect survey.report("town", [[1.0]], cost: Int.max_value()) fails :total_cost_too_large
+  expect survey.report("town", [[1.0], []], cost: 1) fails :wrong_value_count(1)
+  expect survey.report("town", [[1.0, 2.0]], cost: 1) fails :wrong_value_count(0)
+  bad = each(F64.nan(), F64.infinity(), -1e101)
+  expect survey.report("town", [[1.0], [bad]], cost: 1) fails :bad_value(1)
+  expect survey.groups() == before
+
+  survey.report("town", [[1.0]], nonresponses: 1, cost: 0)
+  expect survey.groups()[0].left == 0
+}
