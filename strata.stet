@@ -3,6 +3,9 @@
 
 pub module
 
+part estimates
+
+import ./stats/stratified { Sample }
 import ./stratum { Positive, Stratum }
 
 pub type Group = stratum.Group
@@ -12,7 +15,13 @@ pub type Group = stratum.Group
 pub type Goal = absolute(F64) | relative(F64)
 
 // Something that's measured on every member who answers.
-pub data Measure { name: Text, goal: Goal }
+pub data Measure {
+  name: Text,
+  goal: Goal,
+  // A rough standard deviation, such as 0.5 for a yes or no, or 0 for no guess. It stands in where
+  // a group's own answers don't yet show a spread.
+  spread_guess: F64 = 0.0,
+}
 
 // Why a survey can't be set up. A case's text is the name of the group or measure at fault.
 pub type SetupError =
@@ -24,6 +33,7 @@ pub type SetupError =
   | bad_cost(Text)
   | bad_response_guess(Text)
   | bad_goal(Text)
+  | bad_spread_guess(Text)
   | bad_confidence
   | population_too_large
 
@@ -38,6 +48,7 @@ SetupError is Shown {
       :bad_cost(name) => "the cost_guess and max_cost of {name} must be at least 1"
       :bad_response_guess(name) => "the response_guess of {name} must be above 0 and at most 1"
       :bad_goal(name) => "the goal of {name} must be finite and above 0"
+      :bad_spread_guess(name) => "the spread_guess of {name} must be between 0 and 1e100"
       :bad_confidence => "the confidence must be above 0 and below 1"
       :population_too_large => "the groups' sizes add up to more than an Int holds"
     }
@@ -94,6 +105,7 @@ fn check_measures(measures: [Measure]) fails SetupError {
     }
 
     if not (width > 0.0 and width.is_finite()) { fail :bad_goal(measure.name) }
+    if not (0.0 <= measure.spread_guess <= largest_value) { fail :bad_spread_guess(measure.name) }
   }
 }
 

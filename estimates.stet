@@ -1,0 +1,111 @@
+// Weighted estimates, and their error bars.
+part of strata
+
+pub data Estimate {
+  mean: F64,
+  // The error bar runs from mean - margin to mean + margin. It's infinite while nothing is known of
+  // the measure's spread.
+  margin: F64,
+  standard_error: F64,
+  // The widest margin that meets the measure's goal.
+  goal_margin: F64,
+}
+
+pub fn Estimate.meets_goal(self) -> Bool { @margin <= @goal_margin }
+
+pub type EstimateError = unknown_measure(Text) | no_answers(group: Text)
+
+EstimateError is Shown {
+  fn text(self) -> Text {
+    match self {
+      :unknown_measure(name) => "there's no measure named {name}"
+      :no_answers(group) => "there's no estimate until {group} has an answer"
+    }
+  }
+}
+
+// Estimates a measure's average over the whole population. Every group has to have an answer, since
+// leaving one out would give its weight to the others.
+pub fn Survey.estimate(self, measure: Str) -> Estimate fails EstimateError {
+  spec position = @measures.find_where(each => each.name == measure)
+
+  claim fails == (position is none or @strata.any(each => each.answers == 0))
+  claim if succeeds and position is some(at) {
+    identical(result.mean, mean_by_size(@strata, F64(@population), at))
+  }
+
+  index = @measures.find_where(each => each.name == measure) else fail :unknown_measure(measure)
+  if @strata.first_where(each => each.answers == 0) is some(silent) {
+    fail :no_answers(silent.group.name)
+  }
+
+  @estimate_at(index)
+}
+
+// Each group's mean counts by its share of the population, however many answers it came from.
+spec fn mean_by_size(strata: [Stratum], population: F64, measure: Int) -> F64 {
+  last = strata.last() else return 0.0
+  mean = last.moments.get(measure)?.mean else 0.0
+  mean_by_size(strata[..strata.size - 1], population, measure)
+    + F64(last.group.size) / population * mean
+}
+
+fn Survey.overall_mean(self, measure: Size) -> F64 {
+  claim identical(result, mean_by_size(@strata, F64(@population), measure))
+
+  var mean = 0.0
+  for at, each in @strata {
+    invariant identical(mean, mean_by_size(@strata[..at], F64(@population), measure))
+
+    mean += @weight(each) * each.moments[measure].mean
+  }
+
+  mean
+}
+
+// This and the functions below are for a survey in which every group has an answer.
+fn Survey.estimate_at(self, measure: Size) -> Estimate {
+  mean = @overall_mean(measure)
+  goal_margin = match @measures[measure].goal {
+    :absolute(amount) => amount
+    :relative(fraction) => min(fraction * mean.abs(), F64.max_value())
+  }
+
+  if @typical_variance(measure) is some(typical) {
+    bar = stratified.error_bar(@samples(measure, typical), @confidence)
+    return Estimate { mean, margin: bar.margin(), standard_error: bar.standard_error, goal_margin }
+  }
+
+  is_census = @strata.all(each => each.answers == each.group.size)
+  margin = if is_census { 0.0 } else { F64.infinity() }
+  Estimate { mean, margin, standard_error: margin, goal_margin }
+}
+
+// The variance that's usual within a group, or the user's guess if that's larger. It's none if
+// there's no guess, and no group has had two different values.
+fn Survey.typical_variance(self, measure: Size) -> F64? {
+  var total = 0.0, weights = 0.0
+  for each in @strata {
+    variance = each.moments[measure].variance() else continue
+    total += @weight(each) * variance
+    weights += @weight(each)
+  }
+
+  seen = if weights > 0.0 { total / weights } else { 0.0 }
+  typical = max(seen, @measures[measure].spread_guess.powi(2))
+  if typical > 0.0 { typical } else { none }
+}
+
+// A group whose few answers happen to agree mustn't look certain, or it would never be asked again.
+// So it borrows the typical variance, and less of it with each answer that agrees.
+fn Survey.samples(self, measure: Size, typical: F64) -> List<Sample> {
+  @strata.map(each => {
+    answers = F64(each.answers)
+    variance = match each.moments[measure].variance() {
+      some(own) if own > 0.0 => own
+      else => typical / answers
+    }
+
+    Sample { weight: @weight(each), size: F64(each.group.size), answers, variance }
+  })
+}

@@ -1,0 +1,29 @@
+// The error bar of a mean that's estimated group by group, sampling without replacement.
+import ./student
+
+// One group's part in one measure. The answers are at least 1, and in a forecast needn't be whole.
+pub data Sample { weight: F64, size: F64, answers: F64, variance: F64 }
+
+// What this group adds to the variance of the overall mean. It's 0 once every member has answered.
+fn Sample.contribution(self) -> F64 {
+  unmeasured = max(@size - @answers, 0.0) / @size
+  @weight * @weight * unmeasured * @variance / @answers
+}
+
+pub data ErrorBar { standard_error: F64, multiplier: F64 }
+
+pub fn ErrorBar.margin(self) -> F64 { @standard_error * @multiplier }
+
+pub fn error_bar(samples: [Sample], confidence: F64) -> ErrorBar {
+  variance = samples.sum(sample => sample.contribution())
+  if variance == 0.0 {
+    return ErrorBar { standard_error: 0.0, multiplier: student.normal_multiplier(confidence) }
+  }
+
+  // Satterthwaite's degrees of freedom, from each group's share so that no square overflows.
+  degrees = 1.0 / samples.sum(sample => {
+    (sample.contribution() / variance).powi(2) / max(sample.answers - 1.0, 1.0)
+  })
+
+  ErrorBar { standard_error: variance.sqrt(), multiplier: student.multiplier(confidence, degrees) }
+}

@@ -1,0 +1,92 @@
+import strata { Group, Measure, Survey }
+
+fn survey_of(sizes: [Int], measure: Measure = score(), confidence: F64 = 0.95) -> Survey {
+  groups = List.filled_by(sizes.size, i => Group { name: "g{i}", size: sizes[i] })
+  Survey.new(groups, [measure], confidence)
+}
+
+fn score() -> Measure { Measure { name: "score", goal: :absolute(1.0) } }
+
+fn report(edit survey: Survey, group: Str, values: [F64]) {
+  survey.report(group, values.map(value => List.filled(1, value)), cost: 0)
+}
+
+fn is_close(found: F64, expected: F64) -> Bool { (found - expected).abs() <= 1e-6 * expected.abs() }
+
+test "one group gets the textbook t interval" {
+  var survey = survey_of([60], confidence: 0.95)
+  report(edit survey, "g0", [1.0, 2.0, 3.0, 4.0, 5.0, 6.0])
+  estimate = survey.estimate("score")
+  expect estimate.mean == 3.5
+  expect is_close(estimate.standard_error, (0.9 * 3.5 / 6.0).sqrt())
+  expect is_close(estimate.margin, 2.570582 * estimate.standard_error)
+  expect not estimate.meets_goal()
+}
+
+test "two groups that add equally to the error pool their degrees of freedom" {
+  var survey = survey_of([60, 60], confidence: 0.9)
+  report(edit survey, "g0", [1.0, 2.0, 3.0, 4.0, 5.0, 6.0])
+  report(edit survey, "g1", [11.0, 12.0, 13.0, 14.0, 15.0, 16.0])
+  estimate = survey.estimate("score")
+  expect estimate.mean == 8.5
+  expect is_close(estimate.standard_error, (2.0 * 0.25 * 0.9 * 3.5 / 6.0).sqrt())
+  expect is_close(estimate.margin, 1.812461 * estimate.standard_error)
+  expect estimate.meets_goal()
+}
+
+test "oversampling a group doesn't move the estimate" (repeats: u8) {
+  var survey = survey_of([9000, 1000])
+  report(edit survey, "g0", [9.0, 11.0])
+  for _ in 0..=Int(repeats) { report(edit survey, "g1", [90.0, 110.0]) }
+  survey.report("g1", [], nonresponses: Int(repeats), cost: 0)
+  expect is_close(survey.estimate("score").mean, 19.0)
+  expect survey.groups().map(group => group.weight) == [0.9, 0.1]
+}
+
+test "there's no estimate until every group has answered" {
+  var survey = survey_of([10, 10])
+  report(edit survey, "g0", [1.0, 2.0])
+  survey.report("g1", [], nonresponses: 4, cost: 4)
+  expect survey.estimate("score") fails :no_answers("g1")
+  expect survey.estimate("height") fails :unknown_measure("height")
+}
+
+test "a census has no error" {
+  var survey = survey_of([1, 3])
+  report(edit survey, "g0", [8.0])
+  report(edit survey, "g1", [each(4.0, 0.0), 4.0, 4.0])
+  expect survey.estimate("score").margin == 0.0
+}
+
+test "answers that all agree don't make the estimate certain" {
+  var unguessed = survey_of([1000])
+  var guessed = survey_of([1000], Measure { ..score(), spread_guess: 0.5 })
+  report(edit unguessed, "g0", [0.0; 10])
+  report(edit guessed, "g0", [0.0; 10])
+  expect unguessed.estimate("score").margin == F64.infinity()
+  expect is_close(guessed.estimate("score").standard_error, 0.99.sqrt() * 0.05)
+}
+
+test "a group with one answer borrows the others' spread" {
+  var survey = survey_of([3, 3])
+  report(edit survey, "g0", [1.0, 4.0, 7.0])
+  report(edit survey, "g1", [5.0])
+  expect is_close(survey.estimate("score").standard_error, (0.25 * (2.0 / 3.0) * 9.0).sqrt())
+}
+
+test "a relative goal follows the size of the estimate" {
+  var survey = survey_of([100], Measure { ..score(), goal: :relative(0.25) })
+  report(edit survey, "g0", [-7.0, -9.0])
+  expect survey.estimate("score").goal_margin == 2.0
+}
+
+test "the largest values leave the error bar finite" {
+  var survey = survey_of([Int.max_value() - 5, 5])
+  for group in ["g0", "g1"] { report(edit survey, group, [1e100, -1e100, 1e100]) }
+  expect survey.estimate("score").margin.is_finite()
+}
+
+test "a spread guess must be in range" {
+  measure = Measure { ..score(), spread_guess: each(-1.0, 1e101, F64.nan()) }
+  expect survey_of([10], measure) fails :bad_spread_guess("score")
+}
