@@ -1,0 +1,110 @@
+// Turns what the groups want into whole requests that a budget can pay for. Floats decide who goes
+// first, but only `Cart.buy` spends, and it works in whole numbers.
+import ../stratum { Count, Positive }
+import ./search
+
+// What a group wants. All groups rise together with one level, at which each aims to have
+// `level * pace` answers. The pace and the response rate are above zero.
+pub data Demand { answers: F64, response_rate: F64, pace: F64, most: Count }
+
+pub fn Demand.requests_at(self, level: F64) -> Count {
+  claim result <= @most
+
+  ((level * @pace - @answers) / @response_rate).round().to_int_clamped(0, @most)
+}
+
+pub data Line { price: Positive, count: Count }
+
+// A wave that's being put together, with one line for each group.
+pub type Cart {
+  pub readonly lines: List<Line>,
+  pub readonly budget: Count,
+  pub readonly unspent: Count,
+}
+  claim @lines.sum(line => line.price * line.count) + @unspent == @budget
+
+pub fn Cart.new(prices: [Positive], budget: Count) -> Cart {
+  claim result.budget == budget and result.lines.size == prices.size
+  claim every i, line in result.lines { line.price == prices[i] and line.count == 0 }
+
+  Cart { lines: prices.map(price => Line { price, count: 0 }), budget, unspent: budget }
+}
+
+// Raises each group's requests toward the most that it wants, as evenly by level as the money
+// allows. Returns whether they all got there.
+pub fn Cart.fill(edit self, demands: [Demand]) -> Bool {
+  require demands.size == @lines.size
+
+  claim grew_within(old self, self, demands)
+  claim every i, line in @lines { line.count >= demands[i].most or line.price > @unspent }
+  claim result == every i, line in @lines { line.count >= demands[i].most }
+
+  // Each round ends with one more group that the rest of the money is too little for.
+  for _ in demands {
+    invariant grew_within(old self, self, demands)
+
+    if @can_afford(demands, F64.infinity()) { break }
+    too_high = search.first_where(level => not @can_afford(demands, level))
+    @buy(demands, too_high.nextafter(0.0))
+    @buy(demands, too_high)
+  }
+
+  @buy(demands, none)
+  for i, line in @lines {
+    if line.count < demands[i].most { return false }
+  }
+
+  true
+}
+
+// Whether there's the money to bring every group up to this level, apart from those that it can't
+// buy a single request from.
+fn Cart.can_afford(self, demands: [Demand], level: F64) -> Bool {
+  var money = @unspent
+  for i, line in @lines {
+    if line.price > @unspent { continue }
+    more = max(demands[i].requests_at(level) - line.count, 0)
+    if more > money / line.price { return false }
+    money -= more * line.price
+  }
+
+  true
+}
+
+// Buys what each group wants at this level, or with no level all that it wants, in the groups'
+// order and while the money lasts.
+fn Cart.buy(edit self, demands: [Demand], level: F64?) {
+  require demands.size == @lines.size
+
+  claim grew_within(old self, self, demands)
+  claim if level is none {
+    every i, line in @lines { line.count >= demands[i].most or line.price > @unspent }
+  }
+
+  for i, demand in demands {
+    invariant grew_within(old self, self, demands)
+    invariant @lines.sum(line => line.price * line.count) + @unspent == @budget
+    invariant if level is none {
+      every j in 0..i {
+        @lines[j].count >= demands[j].most or @lines[j].price > @unspent
+      }
+    }
+
+    wanted = if level is some(height) { demand.requests_at(height) } else { demand.most }
+    line = @lines[i]
+    more = min(max(wanted - line.count, 0), @unspent / line.price)
+    @lines[i] = Line { ..line, count: line.count + more }
+    @unspent -= more * line.price
+  }
+}
+
+// No request was taken back, and no group was given more than it wants.
+pub spec fn grew_within(before: Cart, after: Cart, demands: [Demand]) -> Bool {
+  after.budget == before.budget
+    and after.unspent <= before.unspent
+    and after.lines.size == before.lines.size == demands.size
+    and every i, line in before.lines {
+      after.lines[i].price == line.price
+        and line.count <= after.lines[i].count <= max(line.count, demands[i].most)
+    }
+}
