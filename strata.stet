@@ -3,10 +3,11 @@
 
 pub module
 
-part estimates
+part estimates, waves
 
+import ./allocation/cart { Cart, Demand }
 import ./stats/stratified { Sample }
-import ./stratum { Positive, Stratum }
+import ./stratum { Count, Positive, Stratum }
 
 pub type Group = stratum.Group
 

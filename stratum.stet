@@ -63,3 +63,21 @@ pub fn Stratum.cost_per_request(self) -> F64 {
 }
 
 pub fn Stratum.cost_per_answer(self) -> F64 { @cost_per_request() / @response_rate() }
+
+// What a wave sets aside for one request. The average is rounded up, to err on the budget's side.
+pub fn Stratum.price(self) -> Positive {
+  expected = if @asked() == 0 { @group.cost_guess } else { @spent.ceil_div(@asked()) }
+  max(max(expected, 1), @group.max_cost else 1)
+}
+
+// The requests that would bring the group to its minimum if they were all answered.
+pub fn Stratum.shortfall(self) -> Count {
+  if @answers >= @group.minimum { 0 } else { min(@group.minimum - @answers, @left()) }
+}
+
+// The requests that are expected to bring it there, allowing for nonresponse.
+pub fn Stratum.padded_shortfall(self) -> Count {
+  claim @shortfall() <= result <= @left()
+
+  (F64(@shortfall()) / @response_rate()).ceil().to_int_clamped(@shortfall(), @left())
+}

@@ -1,4 +1,5 @@
 import strata { Group, Measure, Survey }
+import ./helpers { report }
 
 fn survey_of(sizes: [Int], measure: Measure = score(), confidence: F64 = 0.95) -> Survey {
   groups = List.filled_by(sizes.size, i => Group { name: "g{i}", size: sizes[i] })
@@ -6,10 +7,6 @@ fn survey_of(sizes: [Int], measure: Measure = score(), confidence: F64 = 0.95) -
 }
 
 fn score() -> Measure { Measure { name: "score", goal: :absolute(1.0) } }
-
-fn report(edit survey: Survey, group: Str, values: [F64]) {
-  survey.report(group, values.map(value => List.filled(1, value)), cost: 0)
-}
 
 fn is_close(found: F64, expected: F64) -> Bool { (found - expected).abs() <= 1e-6 * expected.abs() }
 

@@ -1,0 +1,97 @@
+// The next wave: whom to ask, within a budget.
+part of strata
+
+pub data Request {
+  group: Text,
+  // How many members to ask, who should be drawn at random from those who haven't been.
+  count: Int,
+  // What the wave sets aside for each of them.
+  price: Int,
+}
+
+// How much of what the survey needs a wave's budget paid for.
+pub type Funding = short_of_minimums | partial | complete
+
+pub data Wave {
+  // One for each group, in the groups' order. A count may be 0.
+  requests: List<Request>,
+  cost: Int,
+  funding: Funding,
+}
+
+pub fn Wave.is_empty(self) -> Bool { @requests.all(request => request.count == 0) }
+
+pub data NegativeBudget {}
+
+NegativeBudget is Shown {
+  fn text(self) -> Text { "a wave's budget can't be negative" }
+}
+
+// Plans a wave. This changes nothing, so you can try several budgets, but it also doesn't know of
+// requests that are still out. Report a wave before you plan the next.
+pub fn Survey.next_wave(self, budget: Int) -> Wave fails NegativeBudget {
+  claim fails == (budget < 0)
+  claim if succeeds { is_priced(result.requests, @strata) }
+  claim if succeeds {
+    result.cost == result.requests.sum(request => request.price * request.count) <= budget
+  }
+
+  claim if succeeds {
+    every i, each in @strata {
+      0 <= result.requests[i].count <= each.group.size - each.answers - each.nonresponses
+    }
+  }
+
+  // If any group goes without its minimum, that's for lack of money, and nobody gets extra.
+  claim if succeeds {
+    every i, each in @strata {
+      if result.requests[i].count < owed(each) {
+        result.requests[i].price > budget - result.cost
+          and result.funding is :short_of_minimums
+          and every j, other in @strata { result.requests[j].count <= owed(other) }
+      }
+    }
+  }
+
+  if budget < 0 { fail NegativeBudget {} }
+  var cart = Cart.new(@strata.map(each => each.price()), budget)
+  funding = @fill_in_turn(edit cart)
+  requests = List.filled_by(@strata.size, i => {
+    Request { group: @strata[i].group.name, count: cart.lines[i].count, price: cart.lines[i].price }
+  })
+
+  Wave { requests, cost: budget - cart.unspent, funding }
+}
+
+// Each need is only funded once those before it are met in full.
+fn Survey.fill_in_turn(self, edit cart: Cart) -> Funding {
+  if not cart.fill(@strata.map(each => demand(each, each.shortfall()))) {
+    return :short_of_minimums
+  }
+
+  if not cart.fill(@strata.map(each => demand(each, each.padded_shortfall()))) { return :partial }
+  :complete
+}
+
+// At equal paces, the groups with the fewest answers go first.
+fn demand(member: Stratum, most: Count, pace: F64 = 1.0) -> Demand {
+  Demand { answers: F64(member.answers), response_rate: member.response_rate(), pace, most }
+}
+
+// The answers that a group lacks for its minimum, or all that it has left if that's fewer.
+spec fn owed(member: Stratum) -> Int {
+  left = member.group.size - member.answers - member.nonresponses
+  min(max(member.group.minimum - member.answers, 0), left)
+}
+
+// Each group has its request, priced at no less than its requests have cost on average, or were
+// guessed to, or can at most.
+spec fn is_priced(requests: [Request], strata: [Stratum]) -> Bool {
+  requests.size == strata.size and every i, each in strata {
+    price = requests[i].price
+    asked = each.answers + each.nonresponses
+    requests[i].group == each.group.name
+      and price >= (each.group.max_cost else 1)
+      and if asked == 0 { price >= each.group.cost_guess } else { price * asked >= each.spent }
+  }
+}
