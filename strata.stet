@@ -3,10 +3,12 @@
 
 pub module
 
-part estimates, waves
+part estimates, steering, waves
 
+import ./allocation/balance { Need, Room }
 import ./allocation/cart { Cart, Demand }
-import ./stats/stratified { Sample }
+import ./allocation/search
+import ./stats/stratified { ErrorBar, Sample }
 import ./stratum { Count, Positive, Stratum }
 
 pub type Group = stratum.Group

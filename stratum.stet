@@ -58,6 +58,11 @@ pub fn Stratum.response_rate(self) -> F64 {
   (F64(@answers) + @group.response_guess) / (F64(@asked()) + 1.0)
 }
 
+// The answers that the group is expected to have after this many more requests.
+pub fn Stratum.answers_after(self, requests: Count) -> F64 {
+  F64(@answers) + F64(requests) * @response_rate()
+}
+
 pub fn Stratum.cost_per_request(self) -> F64 {
   if @asked() == 0 { F64(@group.cost_guess) } else { F64(@spent) / F64(@asked()) }
 }

@@ -14,3 +14,9 @@ pub fn report(
 pub fn counts(survey: Survey, budget: Int) -> List<Int> {
   survey.next_wave(budget).requests.map(request => request.count)
 }
+
+// An even number of values around 100 that have exactly this sample standard deviation.
+pub fn spread_of(deviation: F64, count: Size) -> List<F64> {
+  step = deviation * (F64(count - 1) / F64(count)).sqrt()
+  List.filled_by(count, i => if i % 2 == 0 { 100.0 + step } else { 100.0 - step })
+}

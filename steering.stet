@@ -1,0 +1,104 @@
+// Works out all the requests that the goals are expected to need, whatever the budget.
+part of strata
+
+// If even asking everyone isn't expected to meet a goal, the survey settles for this many times the
+// margin that it would give. Chasing the last of it would use up the whole population.
+const near_enough = 1.1
+
+// What a plan has to do for one measure.
+type Aim { measure: Size, samples: List<Sample>, typical_variance: F64, margin: F64 }
+
+// Returns one demand for each group, which includes what it needs for its minimum.
+fn Survey.plan(self) -> List<Demand> {
+  claim result.size == @strata.size
+  claim every i, each in @strata { result[i].most <= each.left() }
+
+  var floors = @strata.map(each => demand(each, each.padded_shortfall(), @weight(each)))
+  if @strata.any(each => each.answers == 0) { return floors }
+
+  var aims = List<Aim>(), is_blind = false
+  for measure in 0..@measures.size {
+    estimate = @estimate_at(measure)
+    if @typical_variance(measure) is some(typical) and is_known(@measures[measure].goal, estimate) {
+      aims.push(@aim(measure, typical, estimate.goal_margin))
+    } else if not estimate.meets_goal() {
+      is_blind = true
+    }
+  }
+
+  // With no spread or no goal to steer by, all that can be done is to look further, by doubling.
+  if is_blind and @strata.all(each => each.shortfall() == 0) {
+    floors = @strata.map(each => demand(each, min(each.asked(), each.left()), @weight(each)))
+  }
+
+  @raised_to_meet(aims, floors)
+}
+
+// While an error bar spans zero, a fraction of the mean could be anything down to nothing.
+fn is_known(goal: Goal, estimate: Estimate) -> Bool {
+  goal is :absolute(_) or estimate.mean.abs() > estimate.margin
+}
+
+fn Survey.aim(self, measure: Size, typical_variance: F64, goal_margin: F64) -> Aim {
+  samples = @samples(measure, typical_variance)
+  best = @bar_after(samples, i => @strata[i].left()).margin()
+  margin = if best <= goal_margin { goal_margin } else { near_enough * best }
+  Aim { measure, samples, typical_variance, margin }
+}
+
+// Raises the floors along the cheapest mix of answers, until every aim is expected to be met.
+fn Survey.raised_to_meet(self, aims: [Aim], floors: [Demand]) -> List<Demand> {
+  require floors.size == @strata.size
+
+  claim result.size == @strata.size
+  claim every i, each in @strata { result[i].most <= max(each.left(), floors[i].most) }
+
+  unmet = aims.filter(aim => @bar_after(aim.samples, i => floors[i].most).margin() > aim.margin)
+  if unmet.is_empty() { return copy floors }
+
+  rooms = List.filled_by(@strata.size, i => room(@strata[i], floors[i].most))
+  paces = balance.paces(rooms, unmet.map(aim => @need(aim)))
+  open = List.filled_by(@strata.size, i => demand(@strata[i], @strata[i].left(), paces[i]))
+  level = search.first_where(height => unmet.all(aim => {
+    @bar_after(aim.samples, i => max(floors[i].most, open[i].requests_at(height))).margin()
+      <= aim.margin
+  }))
+
+  List.filled_by(@strata.size, i => {
+    Demand { ..open[i], most: max(floors[i].most, open[i].requests_at(level)) }
+  })
+}
+
+// The error bar that's expected after each group has had this many more requests.
+fn Survey.bar_after(self, samples: [Sample], requests: fn(Size) -> Count) -> ErrorBar {
+  expected = List.filled_by(samples.size, i => {
+    Sample { ..samples[i], answers: @strata[i].answers_after(requests(i)) }
+  })
+
+  stratified.error_bar(expected, @confidence)
+}
+
+fn room(member: Stratum, floor: Count) -> Room {
+  Room {
+    // A group that has cost nothing so far counts as having cost one unit in all.
+    cost: max(member.cost_per_answer(), 1.0 / F64(member.answers)),
+    fewest: member.answers_after(floor),
+    most: member.answers_after(member.left()),
+  }
+}
+
+// A few answers can make a group look steadier than it is, and then it wouldn't get the answers
+// that would show otherwise. So for steering, a low variance is mixed with one answer's worth of
+// the typical one.
+fn Survey.need(self, aim: Aim) -> Need {
+  loads = List.filled_by(@strata.size, i => {
+    sample = aim.samples[i]
+    own = @strata[i].moments[aim.measure].variance() else 0.0
+    cautious = own + max(aim.typical_variance - own, 0.0) / sample.answers
+    sample.weight * sample.weight * cautious
+  })
+
+  best = @bar_after(aim.samples, i => @strata[i].left())
+  slack = (aim.margin / best.multiplier).powi(2) - best.standard_error.powi(2)
+  Need { loads, slack: max(slack, 0.0) }
+}

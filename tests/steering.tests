@@ -1,0 +1,104 @@
+import strata { Goal, Group, Measure, Survey }
+import ./helpers { counts, report, spread_of }
+
+const plenty = 1_000_000_000_000
+
+fn pair(goal: Goal, size_a: Int = plenty, size_b: Int = plenty) -> Survey {
+  groups = [Group { name: "a", size: size_a }, Group { name: "b", size: size_b }]
+  Survey.new(groups, [Measure { name: "score", goal }])
+}
+
+fn is_about(found: [Int], expected: [Int]) -> Bool {
+  [0, 1].all(i => (found[i] - expected[i]).abs() * 100 <= expected[i])
+}
+
+// With equal weights and spreads of 10 and 30, this margin takes 20² / 0.1² = 40,000 answers.
+const margin = 0.196
+
+test "a group with three times the spread ends up with three times the answers" {
+  var survey = pair(each(Goal.absolute(margin), Goal.relative(margin / 100.0)))
+  report(edit survey, "a", spread_of(10.0, 1000), cost: 1000)
+  report(edit survey, "b", spread_of(30.0, 1000), cost: 1000)
+  expect is_about(counts(survey, plenty), [9000, 29_000])
+  expect survey.next_wave(plenty).funding == :complete
+
+  // A smaller budget is spent in full on the way there, starting with the group that's behind.
+  expect is_about(counts(survey, 6000), [1000, 5000])
+  expect counts(survey, 500) == [0, 500]
+  expect survey.next_wave(6000).cost == 6000 and survey.next_wave(6000).funding == :partial
+}
+
+test "a group that's three times the size ends up with three times the answers" {
+  var survey = pair(:absolute(margin), size_b: 3 * plenty)
+  for group in ["a", "b"] {
+    report(edit survey, group, spread_of(20.0, 1000), cost: 1000)
+  }
+
+  expect is_about(counts(survey, plenty), [9000, 29_000])
+}
+
+test "a group that costs four times as much ends up with half the answers" {
+  var survey = pair(:absolute(margin))
+  report(edit survey, "a", spread_of(20.0, 1000), cost: 1000)
+  report(edit survey, "b", spread_of(20.0, 1000), cost: 4000)
+  expect is_about(counts(survey, plenty), [29_000, 14_000])
+}
+
+test "a quarter's response makes an answer cost four times as much, and take four requests" {
+  var survey = pair(:absolute(margin))
+  report(edit survey, "a", spread_of(20.0, 1000), cost: 1000)
+  report(edit survey, "b", spread_of(20.0, 1000), nonresponses: 3000, cost: 4000)
+  expect is_about(counts(survey, plenty), [29_000, 56_000])
+}
+
+test "a small, wild group is asked in full, and no further" {
+  var survey = pair(:absolute(1.0), size_a: 100, size_b: 10_000)
+  report(edit survey, "a", spread_of(100_000.0, 20), cost: 20)
+  report(edit survey, "b", spread_of(10.0, 20), cost: 20)
+  expect counts(survey, plenty)[0] == 80
+  expect 300 < counts(survey, plenty)[1] < 400
+}
+
+test "each measure draws requests to the group where it varies" {
+  groups = ["a", "b", "c"].map(name => Group { name, size: plenty })
+  measures = ["x", "y"].map(name => Measure { name, goal: :absolute(0.2) })
+  var survey = Survey.new(groups, measures)
+  for (name, x, y) in [("a", 30.0, 3.0), ("b", 3.0, 30.0), ("c", 3.0, 3.0)] {
+    xs = spread_of(x, 1000)
+    ys = spread_of(y, 1000)
+    survey.report(name, List.filled_by(1000, i => [xs[i], ys[i]].map(value => value)), cost: 1000)
+  }
+
+  wave = counts(survey, plenty)
+  expect is_about(wave, [wave[1], wave[0]])
+  expect 0 < wave[2] < wave[0] / 10
+}
+
+test "a group whose answers all agree still gets some extra" {
+  var survey = pair(:absolute(margin))
+  report(edit survey, "a", [5.0; 10], cost: 10)
+  report(edit survey, "b", spread_of(20.0, 10), cost: 10)
+  expect 100 < counts(survey, 1000)[0] < 300
+}
+
+test "with nothing to steer by, each wave doubles the sample" {
+  var flat = pair(:absolute(margin), size_b: 25), centered = pair(:relative(0.1))
+  report(edit flat, "a", [0.0; 10])
+  report(edit flat, "b", [0.0; 20])
+  expect counts(flat, plenty) == [10, 5]
+
+  for group in ["a", "b"] {
+    for _ in 0..6 { report(edit centered, group, [-1.0, 1.0]) }
+  }
+
+  expect counts(centered, plenty) == [12, 12]
+}
+
+test "once the goals are met, only minimums are asked for" {
+  var survey = pair(:absolute(50.0))
+  report(edit survey, "a", spread_of(20.0, 10))
+  report(edit survey, "b", spread_of(20.0, 6))
+  expect counts(survey, plenty) == [0, 4]
+  report(edit survey, "b", spread_of(20.0, 4))
+  expect survey.next_wave(plenty).is_empty()
+}
