@@ -31,7 +31,8 @@ pub fn Survey.estimate(self, measure: Str) -> Estimate fails EstimateError {
 
   claim fails == (position is none or @strata.any(each => each.answers == 0))
   claim if succeeds and position is some(at) {
-    identical(result.mean, mean_by_size(@strata, F64(@population), at))
+    identical(result, @estimate_at(at))
+      and identical(result.mean, mean_by_size(@strata, F64(@population), at))
   }
 
   index = @measures.find_where(each => each.name == measure) else fail :unknown_measure(measure)

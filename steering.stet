@@ -5,22 +5,76 @@ part of strata
 // margin that it would give. Chasing the last of it would use up the whole population.
 const near_enough = 1.1
 
+// Where a survey stands. A remaining cost includes the next wave, and is in the unit of the
+// reports.
+pub type Outlook =
+  // Every goal is met, and every group has its minimum or has nobody left.
+  | done
+  | on_track(remaining_cost: F64)
+  // Too little is known to say what the goals will cost, so this is just for the next step.
+  | too_early(cost_of_next_step: F64)
+  // So many don't respond that asking everyone isn't expected to meet a goal. The cost is for
+  // meeting the other goals, and getting that margin within a tenth of the best that's possible.
+  | out_of_reach(remaining_cost: F64)
+  // Everyone in this group has been asked and nobody answered, so there can be no overall estimate.
+  | no_estimate(group: Text)
+
+pub fn Survey.outlook(self) -> Outlook {
+  claim (result is :done)
+    == ((every each in @strata { each.answers > 0 and owed(each) == 0 })
+      and every measure in 0..@measures.size {
+        @estimate_at(measure).margin <= @estimate_at(measure).goal_margin
+      })
+
+  if @strata.first_where(each => each.answers == 0 and each.left() == 0) is some(lost) {
+    return :no_estimate(lost.group.name)
+  }
+
+  if @is_done() { return :done }
+
+  plan = @plan()
+  var cost = 0.0
+  for i, each in @strata { cost += F64(plan.demands[i].most) * each.cost_per_request() }
+  if plan.is_out_of_reach or @strata.all(each => each.left() == 0) { return :out_of_reach(cost) }
+  if plan.is_blind { :too_early(cost) } else { :on_track(cost) }
+}
+
+fn Survey.is_done(self) -> Bool {
+  if @strata.any(each => each.answers == 0 or each.shortfall() > 0) { return false }
+  for measure in 0..@measures.size {
+    if not @estimate_at(measure).meets_goal() { return false }
+  }
+
+  true
+}
+
+type Plan {
+  // One for each group, which includes what it needs for its minimum.
+  demands: List<Demand>,
+  // Whether some measure gave nothing to steer by.
+  is_blind: Bool,
+  is_out_of_reach: Bool,
+}
+
 // What a plan has to do for one measure.
 type Aim { measure: Size, samples: List<Sample>, typical_variance: F64, margin: F64 }
 
-// Returns one demand for each group, which includes what it needs for its minimum.
-fn Survey.plan(self) -> List<Demand> {
-  claim result.size == @strata.size
-  claim every i, each in @strata { result[i].most <= each.left() }
+fn Survey.plan(self) -> Plan {
+  claim result.demands.size == @strata.size
+  claim every i, each in @strata { result.demands[i].most <= each.left() }
 
   var floors = @strata.map(each => demand(each, each.padded_shortfall(), @weight(each)))
-  if @strata.any(each => each.answers == 0) { return floors }
+  if @strata.any(each => each.answers == 0) {
+    return Plan { demands: floors, is_blind: true, is_out_of_reach: false }
+  }
 
-  var aims = List<Aim>(), is_blind = false
+  var aims = List<Aim>(), is_blind = false, is_out_of_reach = false
   for measure in 0..@measures.size {
     estimate = @estimate_at(measure)
     if @typical_variance(measure) is some(typical) and is_known(@measures[measure].goal, estimate) {
-      aims.push(@aim(measure, typical, estimate.goal_margin))
+      aim = @aim(measure, typical, estimate.goal_margin)
+      if aim.margin > estimate.goal_margin and not estimate.meets_goal() { is_out_of_reach = true }
+      aims.push(aim)
     } else if not estimate.meets_goal() {
       is_blind = true
     }
@@ -31,7 +85,7 @@ fn Survey.plan(self) -> List<Demand> {
     floors = @strata.map(each => demand(each, min(each.asked(), each.left()), @weight(each)))
   }
 
-  @raised_to_meet(aims, floors)
+  Plan { demands: @raised_to_meet(aims, floors), is_blind, is_out_of_reach }
 }
 
 // While an error bar spans zero, a fraction of the mean could be anything down to nothing.

@@ -70,7 +70,7 @@ fn Survey.fill_in_turn(self, edit cart: Cart) -> Funding {
   }
 
   if not cart.fill(@strata.map(each => demand(each, each.padded_shortfall()))) { return :partial }
-  if cart.fill(@plan()) { :complete } else { :partial }
+  if cart.fill(@plan().demands) { :complete } else { :partial }
 }
 
 // At equal paces, the groups with the fewest answers go first.
