@@ -97,14 +97,18 @@ fn Survey.typical_variance(self, measure: Size) -> F64? {
   if typical > 0.0 { typical } else { none }
 }
 
+// This many answers can agree before they count as a sign that a group is steady. For a yes or no
+// with a spread_guess of 0.5, it gives the "rule of three": after n noes, a margin of about 3 / n.
+const chance_agreements = 10.0
+
 // A group whose few answers happen to agree mustn't look certain, or it would never be asked again.
-// So it borrows the typical variance, and less of it with each answer that agrees.
+// So it borrows the typical variance, and less of it as more answers agree.
 fn Survey.samples(self, measure: Size, typical: F64) -> List<Sample> {
   @strata.map(each => {
     answers = F64(each.answers)
     variance = match each.moments[measure].variance() {
       some(own) if own > 0.0 => own
-      else => typical / answers
+      else => typical * min(chance_agreements / answers, 1.0)
     }
 
     Sample { weight: @weight(each), size: F64(each.group.size), answers, variance }

@@ -147,8 +147,7 @@ fn room(member: Stratum, floor: Count) -> Room {
 fn Survey.need(self, aim: Aim) -> Need {
   loads = List.filled_by(@strata.size, i => {
     sample = aim.samples[i]
-    own = @strata[i].moments[aim.measure].variance() else 0.0
-    cautious = own + max(aim.typical_variance - own, 0.0) / sample.answers
+    cautious = sample.variance + max(aim.typical_variance - sample.variance, 0.0) / sample.answers
     sample.weight * sample.weight * cautious
   })
 

@@ -61,7 +61,11 @@ test "answers that all agree don't make the estimate certain" {
   report(edit unguessed, "g0", [0.0; 10])
   report(edit guessed, "g0", [0.0; 10])
   expect unguessed.estimate("score").margin == F64.infinity()
-  expect is_close(guessed.estimate("score").standard_error, 0.99.sqrt() * 0.05)
+  expect is_close(guessed.estimate("score").standard_error, (0.99 * 0.25 / 10.0).sqrt())
+
+  // After 100 noes, the usual bound on the share of yeses is 3 in 100.
+  report(edit guessed, "g0", [0.0; 90])
+  expect 0.029 < guessed.estimate("score").margin < 0.031
 }
 
 test "a group with one answer borrows the others' spread" {

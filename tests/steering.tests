@@ -74,11 +74,14 @@ test "each measure draws requests to the group where it varies" {
   expect 0 < wave[2] < wave[0] / 10
 }
 
-test "a group whose answers all agree still gets some extra" {
+test "a group whose answers all agree still gets extra, but less as more of them do" {
   var survey = pair(:absolute(margin))
   report(edit survey, "a", [5.0; 10], cost: 10)
   report(edit survey, "b", spread_of(20.0, 10), cost: 10)
-  expect 100 < counts(survey, 1000)[0] < 300
+  expect 400 < counts(survey, 1000)[0] < 420
+
+  report(edit survey, "a", [5.0; 90], cost: 90)
+  expect 100 < counts(survey, 1000)[0] < 120
 }
 
 test "with nothing to steer by, each wave doubles the sample" {
