@@ -67,10 +67,17 @@ pub type Survey {
   confidence: F64,
 }
   claim @population == @strata.sum(each => each.group.size)
+  claim every name, at in @positions { at < @strata.size and @strata[at].group.name == name }
 
 // Starts a survey. Its goals and error bars are all at the given confidence.
 pub fn Survey.new(groups: [Group], measures: [Measure], confidence: F64 = 0.95) -> Survey
     fails SetupError {
+  claim if succeeds {
+    result.strata.size == groups.size and every i, each in result.strata {
+      identical(each.group, groups[i]) and each.answers == each.nonresponses == each.spent == 0
+    }
+  }
+
   if groups.is_empty() { fail :no_groups }
   check_measures(measures)
   if not (0.0 < confidence < 1.0) { fail :bad_confidence }

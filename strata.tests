@@ -87,3 +87,10 @@ test "a refused report changes nothing" {
   survey.report("town", [[1.0]], nonresponses: 1, cost: 0)
   expect survey.groups()[0].left == 0
 }
+
+test "a failure says what was wrong, and where" {
+  expect "{SetupError.bad_size("town")}" == "the size of town must be at least 1"
+  expect "{ReportError.wrong_value_count(3)}" == "answer 3 must have one value for each measure"
+  expect "{EstimateError.no_answers("town")}" == "there's no estimate until town has an answer"
+  expect "{NegativeBudget {}}" == "a wave's budget can't be negative"
+}
