@@ -1,0 +1,10 @@
+import system { FakeLog, FakeStdout }
+
+test "the demo starts with the minimums, and reaches its goals" {
+  var stdout = FakeStdout.new()
+  code = with Console = edit stdout, Log = FakeLog.new() { main() }
+  printed = stdout.out.utf8_lossy()
+  expect code == 0
+  expect printed.starts_with("wave 1: asked 10 small, 10 medium, 10 large; about $")
+  expect printed.contains("; done\n") and printed.contains("\nsales: 50.")
+}
