@@ -7,6 +7,9 @@
 - **What is a group's minimum?** We take it to be a number of answers over the whole survey, and not
   of requests in each wave. So a group that hardly answers, or costs more than a whole budget,
   holds up every other group's extra until it has its minimum or has nobody left.
+- **What if everyone in a group is asked and nobody answers?** We give no overall estimate, since any
+  would shift that group's weight, and ask only for the other groups' minimums. The user can start a
+  new survey with the group merged into a like one, and replay the reports.
 
 ## Rules that must always hold
 1. A wave never costs more than its budget.
@@ -15,3 +18,24 @@
 4. Oversampling a group never changes its weight in the overall estimate.
 5. A report that's refused changes nothing, and one that's accepted is counted in full.
 6. I'm never told that I'm done while an error bar is wider than its goal.
+
+## Other rules
+- A member is asked once. A nonresponse uses them up, and can't become an answer later.
+- An answer has a value for every measure. A value beyond ±1e100 is refused, as its square could
+  overflow a sum.
+- Sizes, minimums, cost guesses and maximum costs are at least 1, and so is every price.
+- A budget goes first to the bare minimums, then to padding them for nonresponse, and then to the
+  goals. Short of the minimums, the groups with the fewest answers go first, and a tie goes to the
+  earlier group.
+- Until every group has an answer, a wave asks only for minimums. A wave never asks for more than the
+  goals are expected to need, so it may leave budget unspent.
+- A group's response rate counts its guess as one request. Its cost guess is dropped once anyone has
+  been asked.
+- A group with one answer, or whose answers all agree, borrows the typical variance of the groups, or
+  the measure's guess if that's larger. It borrows less after ten answers.
+- If no group has shown a spread and there's no guess, the margin is infinite, unless every member
+  has answered.
+- While a margin is infinite, or a relative goal's error bar spans zero, the outlook is `:too_early`,
+  and each wave asks every group for as many again, budget allowing.
+- If asking everyone isn't expected to meet a goal, waves stop once its margin is within a tenth of
+  the best that's possible.

@@ -1,3 +1,87 @@
 # strata
-Steers each wave of a survey or simulation toward the groups where more samples shrink the error
-most.
+A Stet package that steers each wave of a survey or simulation toward the groups where more samples
+shrink the error most. You give it the groups' sizes and a precision goal for each measure. It says
+how many to ask in each group, and learns their spread, cost and response rate from what you report.
+
+Add it to your project with `stet add PATH/TO/THIS/FOLDER survey/strata`.
+
+```stet
+import random
+import survey/strata { Group, Measure, Survey }
+
+fn main() {
+  groups = [Group { name: "homes", size: 9000 }, Group { name: "shops", size: 1000 }]
+  var survey = Survey.new(groups, [Measure { name: "kwh", goal: :absolute(2.0) }])
+  var rng = random.new(1)
+
+  for _ in 0..20 {
+    wave = survey.next_wave(budget: 500)
+    if wave.is_empty() { break }
+    for request in wave.requests {
+      // Ask request.count members, drawn at random from those who haven't been asked.
+      (usual, spread) = if request.group == "homes" { (30.0, 8.0) } else { (400.0, 150.0) }
+      var answers = List<List<F64>>()  // Each answer has one value for each measure.
+      for _ in 0..request.count {
+        if rng.chance(0.7) { answers.push([usual + spread * rng.normal()]) }
+      }
+
+      nonresponses = request.count - answers.size
+      survey.report(request.group, answers, nonresponses, cost: 5 * request.count)
+    }
+  }
+
+  kwh = survey.estimate("kwh")
+  Console.print("{kwh.mean.to_fixed(1)} ± {kwh.margin.to_fixed(1)}, {survey.outlook()}")
+}
+```
+
+demo/main.stet is a longer example, with two measures. Run it with `stet run demo/main.stet`.
+
+## The calls
+| Call | What it does |
+|-|-|
+| `Survey.new(groups, measures, confidence = 0.95)` | Starts a survey. |
+| `next_wave(budget)` | Returns a whole number of requests for each group, their cost, and whether the budget was enough. It changes nothing, so report one wave before you plan the next. |
+| `report(group, answers, nonresponses, cost)` | Records what came back. It can also bring in a pilot study, or replay an earlier run's reports. |
+| `estimate(measure)` | Returns the weighted `mean`, its `margin` and its `standard_error`. It fails until every group has an answer. |
+| `outlook()` | Returns `:done`, or `:on_track` with the expected remaining cost, or else `:too_early`, `:out_of_reach` or `:no_estimate`. |
+| `groups()` | Returns each group's weight, counts, response rate, cost per answer, means and spreads. |
+
+A `Group` may also have a `minimum` number of answers (10 unless you say), a `cost_guess`, a
+`response_guess` and a `max_cost`. A `Measure`'s goal is `:absolute(2.0)` or `:relative(0.05)`. Give
+a yes or no as 1 or 0, with `spread_guess: 0.5`.
+
+## Using it well
+- **Costs** are whole numbers in a unit of yours. Prices are rounded up, so choose a small one, such
+  as cents.
+- **A budget holds at the prices known so far.** To make it hold for the real bill, give each group
+  a `max_cost`.
+- **Several modest waves beat one large one,** since each is planned from what the others found.
+- **For a simulation** that can draw without end, give very large sizes in the groups' proportions.
+- **The error bars assume** that those who answer are like those in their group who don't. They're
+  t intervals, so they run a little narrow for rare events and long tails: in our simulations, 95%
+  bars held the truth 94 to 95% of the time, and 92 to 93% when a yes was rare in a large group. A
+  higher `minimum` gives rare values more chance to show.
+
+Planning a wave for 1,000 groups and 10 measures takes about 30 ms.
+
+## What's proved
+For every call that returns:
+- A wave's requests, at their prices, add up to no more than its budget. A price is never below the
+  group's `max_cost`, nor its average cost so far, nor its `cost_guess` before anyone's been asked.
+- A wave never asks a group for more members than it has left.
+- If a wave asks a group for fewer than it lacks for its minimum, and could have asked more of it,
+  then the rest of the budget can't buy one more request there, and no group gets extra.
+- The overall mean is the sum of the groups' means, each weighted by its size over the population's.
+  No report changes a size. Working out a group's own mean is only tested.
+- A refused report changes nothing. An accepted one adds its answers, nonresponses and cost to the
+  counts of the group that it names, and changes no other group.
+- The outlook is `:done` exactly when every group has an answer, every group has its minimum or has
+  nobody left, and every margin is within its goal. Working out those margins is only tested.
+
+## What's only tested
+- Spreads, response rates, error bars and the remaining cost, against textbook formulas and tables.
+- That the extra requests go where they help most. On simulated populations, whole surveys cost
+  within 5% of what they would if every spread, cost and response rate were known beforehand.
+- That bad setups and reports are refused, that good ones aren't, and that extreme sizes, costs and
+  values cause no panic. Indexes and sums that aren't proved safe are checked at run time.
