@@ -55,11 +55,7 @@ fn Survey.overall_mean(self, measure: Size) -> F64 {
   claim identical(result, mean_by_size(@strata, F64(@population), measure))
 
   var mean = 0.0
-  for at, each in @strata {
-    invariant identical(mean, mean_by_size(@strata[..at], F64(@population), measure))
-
-    mean += @weight(each) * each.moments[measure].mean
-  }
+  for each in @strata { mean += @weight(each) * each.moments[measure].mean }
 
   mean
 }

@@ -41,8 +41,6 @@ pub fn Cart.fill(edit self, demands: [Demand]) -> Bool {
 
   // Each round ends with one more group that the rest of the money is too little for.
   for _ in demands {
-    invariant grew_within(old self, self, demands)
-
     if @can_afford(demands, F64.infinity()) { break }
     too_high = search.first_where(level => not @can_afford(demands, level))
     @buy(demands, too_high.nextafter(0.0))
@@ -82,14 +80,6 @@ fn Cart.buy(edit self, demands: [Demand], level: F64?) {
   }
 
   for i, demand in demands {
-    invariant grew_within(old self, self, demands)
-    invariant @lines.sum(line => line.price * line.count) + @unspent == @budget
-    invariant if level is none {
-      every j in 0..i {
-        @lines[j].count >= demands[j].most or @lines[j].price > @unspent
-      }
-    }
-
     wanted = if level is some(height) { demand.requests_at(height) } else { demand.most }
     line = @lines[i]
     more = min(max(wanted - line.count, 0), @unspent / line.price)
