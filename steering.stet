@@ -19,6 +19,19 @@ pub type Outlook =
   // Everyone in this group has been asked and nobody answered, so there can be no overall estimate.
   | no_estimate(group: Text)
 
+Outlook is Shown {
+  fn text(self) -> Text {
+    match self {
+      :done => "done"
+      :on_track(cost) => "on track, with about {cost.to_fixed(0)} to spend"
+      :too_early(cost) =>
+        "too early to tell, with about {cost.to_fixed(0)} to spend on the next step"
+      :out_of_reach(cost) => "a goal is out of reach, with about {cost.to_fixed(0)} to spend"
+      :no_estimate(group) => "no estimate, since nobody in {group} answered"
+    }
+  }
+}
+
 pub fn Survey.outlook(self) -> Outlook {
   claim (result is :done)
     == ((every each in @strata { each.answers > 0 and owed(each) == 0 })

@@ -1,4 +1,4 @@
-import strata { Group, Measure, Survey }
+import strata { Group, Measure, Outlook, Survey }
 import ./helpers { counts, report, spread_of }
 
 fn pair(margin: F64, size_a: Int, size_b: Int) -> Survey {
@@ -56,3 +56,5 @@ test "a group that never answered stops all but the minimums" {
   expect survey.outlook() == :no_estimate("a")
   expect counts(survey, 1000) == [0, 2]
 }
+
+expect "{Outlook.on_track(1234.6)}" == "on track, with about 1235 to spend"
