@@ -68,13 +68,16 @@ pub type Survey {
 }
   claim @population == @strata.sum(each => each.group.size)
   claim every name, at in @positions { at < @strata.size and @strata[at].group.name == name }
+  claim every each in @strata { each.moments.size == @measures.size }
 
 // Starts a survey. Its goals and error bars are all at the given confidence.
 pub fn Survey.new(groups: [Group], measures: [Measure], confidence: F64 = 0.95) -> Survey
     fails SetupError {
   claim if succeeds {
     result.strata.size == groups.size and every i, each in result.strata {
-      identical(each.group, groups[i]) and each.answers == each.nonresponses == each.spent == 0
+      identical(each.group, groups[i])
+        and each.answers == each.nonresponses == each.spent == 0
+        and every moments in each.moments { moments.is_empty() }
     }
   }
 
@@ -161,6 +164,7 @@ pub fn Survey.report(edit self, group: Str, answers: [List<F64>], nonresponses: 
           and @strata[i].answers == before.answers + answers.size
           and @strata[i].nonresponses == before.nonresponses + nonresponses
           and @strata[i].spent == before.spent + cost
+          and stratum.has_taken_in(before, @strata[i], answers)
       } else {
         identical(@strata[i], before)
       }

@@ -94,3 +94,28 @@ test "a failure says what was wrong, and where" {
   expect "{EstimateError.no_answers("town")}" == "there's no estimate until town has an answer"
   expect "{NegativeBudget {}}" == "a wave's budget can't be negative"
 }
+
+test "every answer of a large report counts toward the mean and the spread" {
+  count = 100_000
+  age = Measure { name: "age", goal: :absolute(1.0) }
+  var survey = Survey.new([Group { name: "city", size: 2 * count }], [income(), age])
+  survey.report("city", List.filled_by(count, i => [F64(i), -2.0 * F64(i)].map(x => x)), cost: 0)
+
+  // The numbers below n have a mean of (n - 1) / 2, and a variance of n (n + 1) / 12.
+  n = F64(count)
+  city = survey.groups()[0]
+  expect city.means == [(n - 1.0) / 2.0, 1.0 - n]
+  expect city.spreads[0] is some(spread) and (spread - (n * (n + 1.0) / 12.0).sqrt()).abs() < 1e-6
+  expect city.spreads[1] == city.spreads[0].map(spread => 2.0 * spread)
+}
+
+test "a report counts the same whole or in two parts" (values: List<i16>, cut: u8, silent: u8) {
+  answers = values.map(value => List.filled(1, F64(value) / 7.0))
+  at = Int(cut) % (answers.size + 1)
+  var whole = Survey.new([Group { name: "city", size: 1_000_000 }], [income()])
+  var parts = copy whole
+  whole.report("city", answers, Int(silent) + 1, cost: 30)
+  parts.report("city", answers[..at], 1, cost: 10)
+  parts.report("city", answers[at..], Int(silent), cost: 20)
+  expect parts.groups() == whole.groups()
+}

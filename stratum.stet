@@ -45,11 +45,25 @@ pub fn Stratum.left(self) -> Count { @group.size - @asked() }
 pub fn Stratum.record(edit self, answers: [List<F64>], nonresponses: Count, cost: Count) {
   require answers.size + nonresponses <= @left()
 
+  claim has_taken_in(old self, self, answers)
+
   @answers += answers.size
   @nonresponses += nonresponses
   @spent += cost
   for measure, edit moments in @moments {
-    for answer in answers { moments.add(answer[measure]) }
+    invariant @moments.size == old @moments.size
+    invariant every i, before in old @moments {
+      identical(@moments[i], if i < measure { before.with_answers(answers, i) } else { before })
+    }
+
+    moments.add_answers(answers, measure)
+  }
+}
+
+// Each measure's mean and spread have taken in its value from every answer, and nothing else.
+pub spec fn has_taken_in(before: Stratum, after: Stratum, answers: [List<F64>]) -> Bool {
+  after.moments.size == before.moments.size and every measure, moments in before.moments {
+    identical(after.moments[measure], moments.with_answers(answers, measure))
   }
 }
 

@@ -12,7 +12,33 @@ pub fn Moments.add(edit self, value: F64) {
   @squared_deviations += deviation * (value - @mean)
 }
 
+// Adds one measure's value from each answer.
+pub fn Moments.add_answers(edit self, answers: [List<F64>], measure: Size) {
+  claim identical(self, (old self).with_answers(answers, measure))
+
+  for done, answer in answers {
+    invariant identical(self, (old self).with_answers(answers[..done], measure))
+
+    @add(answer[measure])
+  }
+}
+
 // The sample variance, which takes at least two numbers.
 pub fn Moments.variance(self) -> F64? {
   if @count < 2.0 { none } else { @squared_deviations / (@count - 1.0) }
+}
+
+pub spec fn Moments.is_empty(self) -> Bool {
+  @count == 0.0 and @mean == 0.0 and @squared_deviations == 0.0
+}
+
+// These moments once they've taken in one measure's value from each answer, once and in order.
+pub spec fn Moments.with_answers(self, answers: [List<F64>], measure: Int) -> Moments {
+  last = answers.last() else return self
+  value = last.get(measure) else 0.0
+  before = @with_answers(answers[..answers.size - 1], measure)
+  count = before.count + 1.0
+  mean = before.mean + (value - before.mean) / count
+  squared_deviations = before.squared_deviations + (value - before.mean) * (value - mean)
+  Moments { count, mean, squared_deviations }
 }
