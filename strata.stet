@@ -68,11 +68,18 @@ pub type Survey {
 }
   claim @population == @strata.sum(each => each.group.size)
   claim every name, at in @positions { at < @strata.size and @strata[at].group.name == name }
+  claim every at, each in @strata { @positions.get(each.group.name) == at }
   claim every each in @strata { each.moments.size == @measures.size }
 
 // Starts a survey. Its goals and error bars are all at the given confidence.
 pub fn Survey.new(groups: [Group], measures: [Measure], confidence: F64 = 0.95) -> Survey
     fails SetupError {
+  claim succeeds
+    == (are_valid_groups(groups) and are_valid_measures(measures) and 0.0 < confidence < 1.0)
+  claim if succeeds {
+    identical(result.measures[..], measures) and identical(result.confidence, confidence)
+  }
+
   claim if succeeds {
     result.strata.size == groups.size and every i, each in result.strata {
       identical(each.group, groups[i])
@@ -97,6 +104,31 @@ pub fn Survey.new(groups: [Group], measures: [Measure], confidence: F64 = 0.95) 
   Survey { strata, positions, population, measures: copy measures, confidence }
 }
 
+spec fn are_valid_groups(groups: [Group]) -> Bool {
+  groups.size > 0
+    and groups.sum(group => group.size) <= Int.max_value()
+    and every i, group in groups {
+      group.size >= 1
+        and group.minimum >= 1
+        and group.cost_guess >= 1
+        and (group.max_cost else 1) >= 1
+        and 0.0 < group.response_guess <= 1.0
+        and every earlier in 0..i { groups[earlier].name != group.name }
+    }
+}
+
+spec fn are_valid_measures(measures: [Measure]) -> Bool {
+  measures.size > 0 and every i, measure in measures {
+    width = match measure.goal {
+      :absolute(amount) | :relative(amount) => amount
+    }
+
+    0.0 < width < F64.infinity()
+      and 0.0 <= measure.spread_guess <= 1e100
+      and every earlier in 0..i { measures[earlier].name != measure.name }
+  }
+}
+
 fn check_group(group: Group) fails SetupError {
   if group.size < 1 { fail :bad_size(group.name) }
 
@@ -108,9 +140,15 @@ fn check_group(group: Group) fails SetupError {
 }
 
 fn check_measures(measures: [Measure]) fails SetupError {
+  claim succeeds == are_valid_measures(measures)
+
   if measures.is_empty() { fail :no_measures }
   var names = Set<Text>()
-  for measure in measures {
+  for done, measure in measures {
+    invariant every name in names {
+      any earlier in measures[..done] { earlier.name == name }
+    }
+
     if names.has(measure.name) { fail :repeated_name(measure.name) }
     names.add(measure.name)
     width = match measure.goal {
@@ -155,11 +193,15 @@ ReportError is Shown {
 // so it can bring in a pilot study, or a part of a wave.
 pub fn Survey.report(edit self, group: Str, answers: [List<F64>], nonresponses: Int = 0, cost: Int)
     fails ReportError {
+  claim succeeds == any each in old @strata {
+    each.group.name == group and can_take(each, answers, nonresponses, cost)
+  }
+
   claim if fails { identical(self, old self) }
-  claim @population == old @population and @strata.size == old @strata.size
+  claim identical(self, Survey { ..old self, strata: @strata }) and @strata.size == old @strata.size
   claim if succeeds {
     every i, before in old @strata {
-      if (old @positions).get(group) == i {
+      if before.group.name == group {
         identical(@strata[i].group, before.group)
           and @strata[i].answers == before.answers + answers.size
           and @strata[i].nonresponses == before.nonresponses + nonresponses
@@ -183,6 +225,16 @@ pub fn Survey.report(edit self, group: Str, answers: [List<F64>], nonresponses: 
   }
 
   @strata[position].record(answers, nonresponses, cost)
+}
+
+// The group has the members for this report, and each answer has a usable value for each measure.
+spec fn can_take(member: Stratum, answers: [List<F64>], nonresponses: Int, cost: Int) -> Bool {
+  nonresponses >= 0
+    and member.answers + answers.size + member.nonresponses + nonresponses <= member.group.size
+    and 0 <= cost <= Int.max_value() - member.spent
+    and every answer in answers {
+      answer.size == member.moments.size and every value in answer { value.abs() <= 1e100 }
+    }
 }
 
 // What's known about one group.

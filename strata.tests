@@ -119,3 +119,11 @@ test "a report counts the same whole or in two parts" (values: List<i16>, cut: u
   parts.report("city", answers[at..], Int(silent), cost: 20)
   expect parts.groups() == whole.groups()
 }
+
+test "the ends of each range are allowed" {
+  hermit = Group { name: "", size: 1, minimum: 1, max_cost: 1, response_guess: 1e-300 }
+  wide = Measure { name: "", goal: :relative(F64.max_value()), spread_guess: largest_value }
+  var survey = Survey.new([hermit], [wide])
+  survey.report("", [[each(largest_value, -largest_value)]], cost: Int.max_value())
+  expect survey.outlook() == :done
+}
