@@ -4,10 +4,12 @@ import ./student
 // One group's part in one measure. The answers are at least 1, and in a forecast needn't be whole.
 pub data Sample { weight: F64, size: F64, answers: F64, variance: F64 }
 
-// What this group adds to the variance of the overall mean. It's 0 once every member has answered.
+// What this group adds to the variance of the overall mean. It's 0 only once every member has
+// answered, since a product that underflowed to 0 would pass for certainty.
 fn Sample.contribution(self) -> F64 {
-  unmeasured = max(@size - @answers, 0.0) / @size
-  @weight * @weight * unmeasured * @variance / @answers
+  if @answers >= @size { return 0.0 }
+  unmeasured = (@size - @answers) / @size
+  max(@weight * @weight * unmeasured * @variance / @answers, F64.smallest_normal())
 }
 
 pub data ErrorBar { standard_error: F64, multiplier: F64 }

@@ -87,6 +87,16 @@ test "the largest values leave the error bar finite" {
   expect survey.estimate("score").margin.is_finite()
 }
 
+test "values so small that their variance underflows don't make the estimate certain" {
+  unit = each(1e-150, 1e-160, 1e-161, 3e-162, 1e-200)
+  var survey = survey_of([1_000_000], Measure { ..score(), goal: :relative(0.001) })
+  report(edit survey, "g0", List.filled_by(100, i => F64(1 + i % 5) * unit))
+
+  // In a unit of 1, these give 3 ± 0.282.
+  expect survey.estimate("score").margin >= 0.282 * unit
+  expect survey.outlook() is not :done
+}
+
 test "a spread guess must be in range" {
   measure = Measure { ..score(), spread_guess: each(-1.0, 1e101, F64.nan()) }
   expect survey_of([10], measure) fails :bad_spread_guess("score")
