@@ -33,6 +33,16 @@ pub fn Survey.estimate(self, measure: Str) -> Estimate fails EstimateError {
   claim if succeeds and position is some(at) {
     identical(result, @estimate_at(at))
       and identical(result.mean, mean_by_size(@strata, F64(@population), at))
+      and identical(result.goal_margin, widest_margin(@measures[at].goal, result.mean))
+  }
+
+  // Only a census is certain. Past 2^53 answers, a float can't tell that a few members are missing.
+  claim if succeeds and @strata.all(each => each.answers < 1 << 53) {
+    (result.standard_error == 0.0) == is_census(@strata)
+  }
+
+  claim if succeeds and position is some(at) and @is_in_the_dark(at) {
+    result.margin == F64.infinity() and not result.meets_goal()
   }
 
   index = @measures.find_where(each => each.name == measure) else fail :unknown_measure(measure)
@@ -51,6 +61,27 @@ spec fn mean_by_size(strata: [Stratum], population: F64, measure: Int) -> F64 {
     + F64(last.group.size) / population * mean
 }
 
+spec fn widest_margin(goal: Goal, mean: F64) -> F64 {
+  match goal {
+    :absolute(amount) => amount
+    :relative(fraction) => min(fraction * mean.abs(), F64.max_value())
+  }
+}
+
+spec fn is_census(strata: [Stratum]) -> Bool {
+  every each in strata { each.answers == each.group.size }
+}
+
+// Someone hasn't answered, and neither a guess nor any group's answers say how far off they may be.
+spec fn Survey.is_in_the_dark(self, measure: Int) -> Bool {
+  0 <= measure < @measures.size
+    and not is_census(@strata)
+    and @measures[measure].spread_guess == 0.0
+    and every each in @strata {
+      each.moments.get(measure) is some(moments) and moments.has_no_spread()
+    }
+}
+
 fn Survey.overall_mean(self, measure: Size) -> F64 {
   claim identical(result, mean_by_size(@strata, F64(@population), measure))
 
@@ -62,6 +93,16 @@ fn Survey.overall_mean(self, measure: Size) -> F64 {
 
 // This and the functions below are for a survey in which every group has an answer.
 fn Survey.estimate_at(self, measure: Size) -> Estimate {
+  claim if @strata.all(each => each.answers < 1 << 53) {
+    (result.standard_error == 0.0) == is_census(@strata)
+  }
+
+  prove every each in @strata {
+    if each.answers < 1 << 53 {
+      (F64(each.answers) >= F64(each.group.size)) == (each.answers == each.group.size)
+    }
+  }
+
   mean = @overall_mean(measure)
   goal_margin = match @measures[measure].goal {
     :absolute(amount) => amount
@@ -73,23 +114,28 @@ fn Survey.estimate_at(self, measure: Size) -> Estimate {
     return Estimate { mean, margin: bar.margin(), standard_error: bar.standard_error, goal_margin }
   }
 
-  is_census = @strata.all(each => each.answers == each.group.size)
-  margin = if is_census { 0.0 } else { F64.infinity() }
+  have_all_answered = @strata.all(each => each.answers == each.group.size)
+  margin = if have_all_answered { 0.0 } else { F64.infinity() }
   Estimate { mean, margin, standard_error: margin, goal_margin }
 }
 
 // The variance that's usual within a group, or the user's guess if that's larger. It's none if
 // there's no guess, and no group has had two different values.
 fn Survey.typical_variance(self, measure: Size) -> F64? {
+  claim if @is_in_the_dark(measure) { result is none }
+
   var total = 0.0, weights = 0.0
   for each in @strata {
+    invariant if @is_in_the_dark(measure) { total == 0.0 or total.is_nan() }
+
     variance = each.moments[measure].variance() else continue
     total += @weight(each) * variance
     weights += @weight(each)
   }
 
   seen = if weights > 0.0 { total / weights } else { 0.0 }
-  typical = max(seen, @measures[measure].spread_guess.powi(2))
+  guess = @measures[measure].spread_guess
+  typical = max(seen, guess * guess)
   if typical > 0.0 { typical } else { none }
 }
 
@@ -100,6 +146,12 @@ const chance_agreements = 10.0
 // A group whose few answers happen to agree mustn't look certain, or it would never be asked again.
 // So it borrows the typical variance, and less of it as more answers agree.
 fn Survey.samples(self, measure: Size, typical: F64) -> List<Sample> {
+  claim result.size == @strata.size and every i, each in @strata {
+    identical(result[i].weight, F64(each.group.size) / F64(@population))
+      and result[i].size == F64(each.group.size)
+      and result[i].answers == F64(each.answers)
+  }
+
   @strata.map(each => {
     answers = F64(each.answers)
     variance = match each.moments[measure].variance() {

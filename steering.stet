@@ -39,6 +39,11 @@ pub fn Survey.outlook(self) -> Outlook {
         @estimate_at(measure).margin <= @estimate_at(measure).goal_margin
       })
 
+  // It's never done while nothing is known of some measure's spread.
+  claim if result is :done {
+    every measure in 0..@measures.size { not @is_in_the_dark(measure) }
+  }
+
   if @strata.first_where(each => each.answers == 0 and each.left() == 0) is some(lost) {
     return :no_estimate(lost.group.name)
   }

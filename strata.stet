@@ -69,6 +69,7 @@ pub type Survey {
   claim @population == @strata.sum(each => each.group.size)
   claim every name, at in @positions { at < @strata.size and @strata[at].group.name == name }
   claim every at, each in @strata { @positions.get(each.group.name) == at }
+  claim are_valid_measures(@measures)
   claim every each in @strata { each.moments.size == @measures.size }
 
 // Starts a survey. Its goals and error bars are all at the given confidence.

@@ -32,6 +32,8 @@ pub spec fn Moments.is_empty(self) -> Bool {
   @count == 0.0 and @mean == 0.0 and @squared_deviations == 0.0
 }
 
+pub spec fn Moments.has_no_spread(self) -> Bool { @squared_deviations == 0.0 }
+
 // These moments once they've taken in one measure's value from each answer, once and in order.
 pub spec fn Moments.with_answers(self, answers: [List<F64>], measure: Int) -> Moments {
   last = answers.last() else return self

@@ -21,3 +21,9 @@ test "it agrees with two passes over the numbers" (first: i16, second: i16, rest
   expect (moments.mean - mean).abs() <= 1e-9
   expect moments.variance() is some(found) and (found - variance).abs() <= 1e-9 * variance
 }
+
+test "numbers that all agree have exactly their own mean, and no spread" (value: F64, more: u8) {
+  if not value.is_finite() { return }
+  moments = moments_of(List.filled(Int(more) + 2, value))
+  expect moments.mean == value and moments.variance() == 0.0
+}

@@ -55,6 +55,14 @@ test "a census has no error" {
   expect survey.estimate("score").margin == 0.0
 }
 
+test "one group that has answered in full says nothing of the others" {
+  var survey = survey_of([2, 1000])
+  report(edit survey, "g0", [4.0, 4.0])
+  report(edit survey, "g1", [9.0; 10])
+  expect survey.estimate("score").margin == F64.infinity()
+  expect survey.outlook() is :too_early(_)
+}
+
 test "answers that all agree don't make the estimate certain" {
   var unguessed = survey_of([1000])
   var guessed = survey_of([1000], Measure { ..score(), spread_guess: 0.5 })
