@@ -109,3 +109,13 @@ test "a spread guess must be in range" {
   measure = Measure { ..score(), spread_guess: each(-1.0, 1e101, F64.nan()) }
   expect survey_of([10], measure) fails :bad_spread_guess("score")
 }
+
+test "each measure falls back on its own spread guess" {
+  guesses = [0.0, 2.0, 30.0]
+  measures = List.filled_by(3, i => Measure { ..score(), name: "m{i}", spread_guess: guesses[i] })
+  var survey = Survey.new([Group { name: "town", size: 100 }], measures)
+  survey.report("town", [[5.0, 5.0, 5.0]], cost: 1)
+  expect survey.estimate("m0").standard_error == F64.infinity()
+  expect is_close(survey.estimate("m1").standard_error, 2.0 * (0.99).sqrt())
+  expect is_close(survey.estimate("m2").standard_error, 30.0 * (0.99).sqrt())
+}

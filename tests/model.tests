@@ -1,0 +1,94 @@
+// Estimates, compared with a slow and plain version that keeps every answer.
+import strata { Goal, Group, Measure, Survey }
+import ../stats/student
+
+// With so few choices, groups often answer in full, and their answers often agree.
+type Few = Int where 0 <= it <= 3
+type Values = List<[Few; 2]> where 1 <= it.size <= 14
+
+data Sketch { values: Values, unasked: Few, nonresponses: Few }
+data MeasureSketch { width: Few, is_relative: Bool, guess: Few, varies: Bool }
+
+type Sketches = List<Sketch> where 1 <= it.size <= 4
+
+// One group's answers for one measure.
+data Column { size: F64, values: List<F64> }
+
+fn mean_of(values: [F64]) -> F64 { values.sum() / F64(values.size) }
+
+fn variance_of(values: [F64]) -> F64 {
+  values.sum(value => (value - mean_of(values)).powi(2)) / F64(values.size - 1)
+}
+
+// Returns the standard error and the margin, by Cochran's formulas and the rules in NOTES.md.
+fn plain_error_bar(columns: [Column], guess: F64, confidence: F64) -> (F64, F64) {
+  if columns.all(column => F64(column.values.size) == column.size) { return (0.0, 0.0) }
+
+  several = columns.filter(column => column.values.size > 1)
+  pooled = several.sum(column => column.size * variance_of(column.values))
+  seen = if several.is_empty() { 0.0 } else { pooled / several.sum(column => column.size) }
+  typical = max(seen, guess * guess)
+  if typical == 0.0 { return (F64.infinity(), F64.infinity()) }
+
+  var total = 0.0, per_degree = 0.0
+  for column in columns {
+    n = F64(column.values.size)
+    do_agree = column.values.all(value => value == column.values[0])
+    variance = if do_agree { typical * 10.0 / max(n, 10.0) } else { variance_of(column.values) }
+    term = column.size * (column.size - n) * variance / n
+    total += term
+    per_degree += term * term / max(n - 1.0, 1.0)
+  }
+
+  error = total.sqrt() / columns.sum(column => column.size)
+  (error, error * student.multiplier(confidence, total * total / per_degree))
+}
+
+fn is_close(found: F64, expected: F64) -> Bool {
+  found == expected or (expected.is_finite() and (found - expected).abs() <= 1e-9 * expected.abs())
+}
+
+test "each measure's estimate agrees with a plain version" (
+  sketches: Sketches,
+  measure_sketches: [MeasureSketch; 2],
+  percent: u8,
+) {
+  confidence = (F64(percent) + 1.0) / 257.0
+  groups = List.filled_by(sketches.size, i => {
+    sketch = sketches[i]
+    Group { name: "g{i}", size: sketch.values.size + sketch.nonresponses + 100 * sketch.unasked }
+  })
+
+  measures = List.filled_by(2, m => {
+    sketch = measure_sketches[m]
+    width = (F64(sketch.width) + 1.0) / 8.0
+    goal = if sketch.is_relative { Goal.relative(width) } else { Goal.absolute(width) }
+    Measure { name: "m{m}", goal, spread_guess: F64(sketch.guess) / 2.0 }
+  })
+
+  var survey = Survey.new(groups, measures, confidence), columns = List.filled(2, List<Column>())
+  for i, sketch in sketches {
+    answers = sketch.values.map(values => List.filled_by(2, m => {
+      F64(1 + i + if measure_sketches[m].varies { values[m] } else { 0 })
+    }))
+
+    survey.report(groups[i].name, answers, sketch.nonresponses, cost: 1)
+    for m, edit column in columns {
+      column.push(Column { size: F64(groups[i].size), values: answers.map(answer => answer[m]) })
+    }
+  }
+
+  for m, measure in measures {
+    estimate = survey.estimate(measure.name)
+    total = columns[m].sum(column => column.size * mean_of(column.values))
+    mean = total / columns[m].sum(column => column.size)
+    (error, margin) = plain_error_bar(columns[m], measure.spread_guess, confidence)
+    expect is_close(estimate.mean, mean)
+    expect is_close(estimate.standard_error, error)
+    expect is_close(estimate.margin, margin)
+    expect is_close(estimate.goal_margin, match measure.goal {
+      :absolute(amount) => amount
+      :relative(fraction) => fraction * mean
+    })
+  }
+}
