@@ -3,7 +3,7 @@
 ## Open questions about the spec
 - **What does a budget limit, when costs are still being learned?** We take it to limit the wave's
   cost at the prices known when it's planned. The real bill can be higher if requests turn out
-  dearer. A group that has a `max_cost` is priced at that, so its real bill can't be.
+  dearer. A group that has a `max_cost` is priced at no less, so its real bill can't be.
 - **What is a group's minimum?** We take it to be a number of answers over the whole survey, and not
   of requests in each wave. So a group that hardly answers, or costs more than a whole budget,
   holds up every other group's extra until it has its minimum or has nobody left.

@@ -80,6 +80,9 @@ type Aim { measure: Size, samples: List<Sample>, typical_variance: F64, margin: 
 fn Survey.plan(self) -> Plan {
   claim result.demands.size == @strata.size
   claim every i, each in @strata { result.demands[i].most <= each.left() }
+  claim if @strata.any(each => each.answers == 0) {
+    every i, each in @strata { result.demands[i].most == each.padded_shortfall() }
+  }
 
   var floors = @strata.map(each => demand(each, each.padded_shortfall(), @weight(each)))
   if @strata.any(each => each.answers == 0) {

@@ -259,6 +259,15 @@ pub data GroupSummary {
 
 // Describes the groups, in the order that they were given.
 pub fn Survey.groups(self) -> List<GroupSummary> {
+  claim result.size == @strata.size and every i, each in @strata {
+    result[i].name == each.group.name
+      and identical(result[i].weight, F64(each.group.size) / F64(@population))
+      and result[i].answers == each.answers
+      and result[i].nonresponses == each.nonresponses
+      and result[i].left == each.group.size - each.answers - each.nonresponses
+      and result[i].spent == each.spent
+  }
+
   @strata.map(each => GroupSummary {
     name: each.group.name,
     weight: @weight(each),

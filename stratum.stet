@@ -97,6 +97,8 @@ pub fn Stratum.shortfall(self) -> Count {
 // The requests that are expected to bring it there, allowing for nonresponse.
 pub fn Stratum.padded_shortfall(self) -> Count {
   claim @shortfall() <= result <= @left()
+  claim if @answers >= @group.minimum { result == 0 }
 
+  if @shortfall() == 0 { return 0 }
   (F64(@shortfall()) / @response_rate()).ceil().to_int_clamped(@shortfall(), @left())
 }

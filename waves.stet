@@ -36,6 +36,13 @@ pub fn Survey.next_wave(self, budget: Int) -> Wave fails NegativeBudget {
     result.cost == result.requests.sum(request => request.price * request.count) <= budget
   }
 
+  // The real bill is within the budget too, if every request costs the most that it can.
+  claim if succeeds {
+    range_list(0, @strata.size)
+        .sum(i => (@strata[i].group.max_cost else 0) * result.requests[i].count)
+      <= budget
+  }
+
   claim if succeeds {
     every i, each in @strata {
       0 <= result.requests[i].count <= each.group.size - each.answers - each.nonresponses
@@ -49,6 +56,21 @@ pub fn Survey.next_wave(self, budget: Int) -> Wave fails NegativeBudget {
         result.requests[i].price > budget - result.cost
           and result.funding is :short_of_minimums
           and every j, other in @strata { result.requests[j].count <= owed(other) }
+      }
+    }
+  }
+
+  claim if succeeds {
+    (result.funding is :short_of_minimums)
+      == any i, each in @strata { result.requests[i].count < owed(each) }
+  }
+
+  // Nor does anyone get more than a minimum that's padded for nonresponse, until every group has an
+  // answer and its own padding.
+  claim if succeeds {
+    every i, each in @strata {
+      if each.answers == 0 or result.requests[i].count < each.padded_shortfall() {
+        every j, other in @strata { result.requests[j].count <= other.padded_shortfall() }
       }
     }
   }
@@ -84,14 +106,20 @@ spec fn owed(member: Stratum) -> Int {
   min(max(member.group.minimum - member.answers, 0), left)
 }
 
-// Each group has its request, priced at no less than its requests have cost on average, or were
-// guessed to, or can at most.
+// Each group has its request, at the lowest price that covers it. A higher one would let a wave
+// plead lack of money.
 spec fn is_priced(requests: [Request], strata: [Stratum]) -> Bool {
   requests.size == strata.size and every i, each in strata {
-    price = requests[i].price
-    asked = each.answers + each.nonresponses
     requests[i].group == each.group.name
-      and price >= (each.group.max_cost else 1)
-      and if asked == 0 { price >= each.group.cost_guess } else { price * asked >= each.spent }
+      and covers(requests[i].price, each)
+      and not covers(requests[i].price - 1, each)
   }
+}
+
+// The price is no less than the group's requests have cost on average, or were guessed to, or can
+// at most.
+spec fn covers(price: Int, member: Stratum) -> Bool {
+  asked = member.answers + member.nonresponses
+  price >= max(member.group.max_cost else 1, 1)
+    and if asked == 0 { price >= member.group.cost_guess } else { price * asked >= member.spent }
 }
