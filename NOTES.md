@@ -1,6 +1,10 @@
 # Notes
 
 ## Open questions about the spec
+- **Must an error bar hold its confidence for rare events and long tails?** Ours are t intervals, and
+  there they can fall far short of it (README.md has figures). No bar can hold for every population
+  without a bound on the values, which the spec doesn't have the user give. So rule 6 is about the
+  bar that's reported, and it's left to the user to raise a `minimum` or give a `spread_guess`.
 - **What does a budget limit, when costs are still being learned?** We take it to limit the wave's
   cost at the prices known when it's planned. The real bill can be higher if requests turn out
   dearer. A group that has a `max_cost` is priced at no less, so its real bill can't be.

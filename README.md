@@ -57,13 +57,52 @@ a yes or no as 1 or 0, with `spread_guess: 0.5`.
 - **A budget holds at the prices known so far.** To make it hold for the real bill, give each group
   a `max_cost`.
 - **Several modest waves beat one large one,** since each is planned from what the others found.
+  A budget of about a quarter of the whole cost did well in the simulations below.
 - **For a simulation** that can draw without end, give very large sizes in the groups' proportions.
-- **The error bars assume** that those who answer are like those in their group who don't. They're
-  t intervals, so they run a little narrow for rare events and long tails: in our simulations, 95%
-  bars held the truth 94 to 95% of the time, and 92 to 93% when a yes was rare in a large group. A
-  higher `minimum` gives rare values more chance to show.
+- **The error bars assume** that those who answer are like those in their group who don't, and that
+  a group's answers so far show its real spread. For rare events and long tails they often don't, so
+  read the next section.
 
 Planning a wave for 1,000 groups and 10 measures takes about 30 ms.
+
+## How far to trust an error bar
+**If much of the total comes from a few members, the bars can be far too narrow, and `:done` can come
+far too soon.** A sample that has missed those members looks both low and steady, and the survey
+can't tell. In these simulations, 95% bars held the truth from 95% of the time down to 39%, and a
+more extreme population would do worse.
+
+| Values | Goal | Budget of a wave | `minimum` | Bar held the truth | Bar was too low | Cost ÷ ideal |
+|-|-|-|-|-|-|-|
+| Bell-shaped | ±2 | 1000 | 10 | 95% | 3% | 1.02 |
+| Bell-shaped | ±2 | no limit | 10 | 95% | 2% | 1.42 |
+| Bell-shaped | ±10 | 50 | 10 | 94% | 3% | 1.39 |
+| Bell-shaped | ±10 | 50 | 2 | 87% | 6% | 1.16 |
+| Rare yes | ±0.01 | 200 | 10 | 86% | 13% | 0.91 |
+| Rare yes | ±0.01 | 200 | 100 | 81% | 18% | 0.83 |
+| Rare yes | ±0.01 | 200 | 10, `spread_guess: 0.5` | 94% | 5% | 1.00 |
+| Mostly 0 | ±1 | 300 | 10 | 58% | 41% | 0.72 |
+| Mostly 0 | ±1 | 300 | 100 | 83% | 17% | 0.89 |
+| Mostly 0 | ±1 | 300 | 300 | 94% | 5% | 1.05 |
+| Long tail | ±40 | 300 | 10 | 39% | 61% | 0.24 |
+| Long tail | ±40 | 300 | 300 | 80% | 20% | 0.55 |
+
+Each row is 2,000 whole surveys, so its shares are good to about two points. The ideal is what the
+goal would cost with every spread, cost and response rate known beforehand, and a cost below it means
+that surveys stopped too soon. study/main.stet prints the table, and you can put your own case there.
+
+- **Bell-shaped** is three groups whose spreads are 4, 20 and 200. Surveys cost within 5% of the
+  ideal only when they take several waves and need far more than the minimums. With a budget that
+  never binds, most of the money is committed on the strength of ten answers a group, and they cost
+  about 1.4 to 1.5 times the ideal. A `minimum` far below 10 makes even these bars too narrow.
+- **Rare yes** is a yes in 1% of 900,000 members and in 20% of 100,000. Give a yes or no
+  `spread_guess: 0.5`. Raising the `minimum` without that can make the bars worse.
+- **Mostly 0** is like errors in an audit. Groups of 90,000, 9,000 and 1,000 have an error in 3%, 5%
+  and 10% of their members, exponential with means of 20, 200 and 2,000. Set each group's `minimum`
+  high enough to expect about ten amounts that aren't 0. A `spread_guess` is no substitute, since a
+  group's bar stops using it once two of its answers differ.
+- **Long tail** is lognormal with a sigma of 2, where the top 2% of a group hold about half of its
+  total. A high `minimum` isn't enough. If you can tell beforehand who the largest members are, make
+  them a group of their own, with its size as its `minimum`.
 
 ## What's proved
 For every call that returns:
@@ -81,7 +120,7 @@ For every call that returns:
 
 ## What's only tested
 - Spreads, response rates, error bars and the remaining cost, against textbook formulas and tables.
-- That the extra requests go where they help most. On simulated populations, whole surveys cost
-  within 5% of what they would if every spread, cost and response rate were known beforehand.
+- That the extra requests go where they help most. The table above has what whole surveys cost,
+  and test/readme_figures.sh checks its figures.
 - That bad setups and reports are refused, that good ones aren't, and that extreme sizes, costs and
   values cause no panic. Indexes and sums that aren't proved safe are checked at run time.
