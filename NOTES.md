@@ -42,6 +42,7 @@
 - A standard error is never below about 1e-154 until every member has answered, as a smaller
   variance would round to 0. Measure tiny amounts in a smaller unit.
 - While a margin is infinite, or a relative goal's error bar spans zero, the outlook is `:too_early`,
-  and each wave asks every group for as many again, budget allowing.
+  unless that goal is met all the same or another is out of reach. Once the minimums are met, each
+  wave then asks every group for as many again, budget allowing.
 - If asking everyone isn't expected to meet a goal, waves stop once its margin is within a tenth of
   the best that's possible.

@@ -18,6 +18,10 @@ test "short money is shared by level, and a tie goes to the earlier group" {
   expect filled([1, 1], 30, [wants(99, response_rate: 0.5), wants(99)]) == [20, 10]
 }
 
+test "a share is rounded to the nearest request, so a slow pace isn't shut out" {
+  expect filled([1, 1], 2, [wants(9, pace: 5.0), wants(9, pace: 2.0)]) == [1, 1]
+}
+
 test "what's too little for a dear group is shared among the others" {
   expect filled([1, 1, 60], 100, [wants(99), wants(99), wants(99)]) == [20, 20, 1]
 }

@@ -37,6 +37,10 @@ test "requests allow for nonresponse, once every group has its bare minimum" {
   expect counts(survey, 8) == [4, 4]
 }
 
+test "the allowance for nonresponse is rounded up" {
+  expect counts(survey_of([Group { ..group("a"), response_guess: 0.9 }]), 100) == [5]
+}
+
 test "those who didn't respond aren't asked again" {
   var survey = survey_of([group("a")])
   report(edit survey, "a", [], nonresponses: 998)

@@ -43,6 +43,25 @@ test "a goal that nonresponse has put out of reach doesn't use up the other grou
   expect survey.next_wave(1_000_000).is_empty()
 }
 
+test "a goal that's out of reach is chased to within a tenth of the best margin" {
+  var survey = pair(0.1, 1_000_000, 1_000_000)
+  report(edit survey, "a", spread_of(10.0, 1000), nonresponses: 999_000)
+  report(edit survey, "b", spread_of(10.0, 1000))
+  var everyone = copy survey
+  report(edit everyone, "b", spread_of(10.0, 999_000))
+  report(edit survey, "b", spread_of(10.0, counts(survey, 1_000_000)[1]))
+  expect 1.095 < survey.estimate("score").margin / everyone.estimate("score").margin < 1.105
+}
+
+test "a goal that's met isn't out of reach, though asking everyone would widen its bar" {
+  // With b known exactly, the error would rest on a's one degree of freedom.
+  var survey = pair(5.0, 100, 1000)
+  report(edit survey, "a", spread_of(10.0, 2), nonresponses: 98)
+  report(edit survey, "b", spread_of(5.0, 8), cost: 8)
+  expect survey.estimate("score").meets_goal()
+  expect survey.outlook() == :on_track(2.0)
+}
+
 test "a spread that's never been seen is out of reach once nobody is left" {
   var survey = pair(1.0, 3, 3)
   for group in ["a", "b"] { report(edit survey, group, [4.0, 4.0], nonresponses: 1) }

@@ -105,3 +105,53 @@ test "once the goals are met, only minimums are asked for" {
   report(edit survey, "b", spread_of(20.0, 4))
   expect survey.next_wave(plenty).is_empty()
 }
+
+test "doubling waits for every minimum, counts nonresponses, and favors the larger group" {
+  var survey = pair(:absolute(margin), size_b: 3 * plenty)
+  report(edit survey, "a", [0.0; 10], nonresponses: 30)
+  report(edit survey, "b", [0.0; 8])
+  expect counts(survey, plenty) == [0, 2]
+
+  report(edit survey, "b", [0.0; 2])
+  expect counts(survey, plenty) == [40, 10]
+  expect counts(survey, 10) == [0, 10]
+}
+
+test "a relative goal steers the same for a mean below zero" {
+  var survey = pair(:relative(margin / 100.0))
+  report(edit survey, "a", spread_of(10.0, 1000).map(value => -value), cost: 1000)
+  report(edit survey, "b", spread_of(30.0, 1000).map(value => -value), cost: 1000)
+  expect is_about(counts(survey, plenty), [9000, 29_000])
+}
+
+test "the answers that a large minimum will bring count toward the goal" {
+  generous = Group { name: "a", size: plenty, minimum: 40_000 }
+  var groups = [generous, Group { name: "b", size: plenty }]
+  if each(false, true) { groups.reverse() }
+  var survey = Survey.new(groups, [Measure { name: "score", goal: :absolute(margin) }])
+  for group in ["a", "b"] {
+    report(edit survey, group, spread_of(20.0, 1000), cost: 1000)
+  }
+
+  // The variance may be 0.01. With 100 / 40,000 from a, that leaves 100 / 13,333 for b.
+  wave = survey.next_wave(plenty).requests.sorted_by(request => request.group[..])
+  expect is_about(wave.map(request => request.count), [39_000, 12_333])
+}
+
+test "a group whose few answers look steady is steered as if one more were typical" {
+  var survey = pair(:absolute(margin))
+  report(edit survey, "a", spread_of(0.001, 10), cost: 10)
+  report(edit survey, "b", spread_of(20.0, 10), cost: 10)
+
+  // The typical variance is 200, so a counts as 200 / 10, and gets √(20 / 400) of b's answers.
+  expect is_about(counts(survey, 1000), [176, 824])
+}
+
+test "a group that has cost nothing is favored, but isn't asked without end" {
+  var survey = pair(:absolute(margin))
+  report(edit survey, "a", spread_of(20.0, 400), cost: 0)
+  report(edit survey, "b", spread_of(20.0, 400), cost: 400)
+
+  // It counts as costing 1 / 400 an answer, so it ends up with 20 times b's 10,500.
+  expect is_about(counts(survey, plenty), [209_600, 10_100])
+}
