@@ -50,14 +50,7 @@ pub fn Stratum.record(edit self, answers: [List<F64>], nonresponses: Count, cost
   @answers += answers.size
   @nonresponses += nonresponses
   @spent += cost
-  for measure, edit moments in @moments {
-    invariant @moments.size == old @moments.size
-    invariant every i, before in old @moments {
-      identical(@moments[i], if i < measure { before.with_answers(answers, i) } else { before })
-    }
-
-    moments.add_answers(answers, measure)
-  }
+  for measure, edit moments in @moments { moments.add_answers(answers, measure) }
 }
 
 // Each measure's mean and spread have taken in its value from every answer, and nothing else.

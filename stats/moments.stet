@@ -16,11 +16,7 @@ pub fn Moments.add(edit self, value: F64) {
 pub fn Moments.add_answers(edit self, answers: [List<F64>], measure: Size) {
   claim identical(self, (old self).with_answers(answers, measure))
 
-  for done, answer in answers {
-    invariant identical(self, (old self).with_answers(answers[..done], measure))
-
-    @add(answer[measure])
-  }
+  for answer in answers { @add(answer[measure]) }
 }
 
 // The sample variance, which takes at least two numbers.
