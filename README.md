@@ -106,21 +106,40 @@ that surveys stopped too soon. study/main.stet prints the table, and you can put
 
 ## What's proved
 For every call that returns:
-- A wave's requests, at their prices, add up to no more than its budget. A price is never below the
-  group's `max_cost`, nor its average cost so far, nor its `cost_guess` before anyone's been asked.
+- A wave's requests, at their prices, add up to no more than its budget. A price is the lowest whole
+  number, from 1 up, that covers the group's `max_cost` and its average cost so far, or its
+  `cost_guess` before anyone's been asked. If every group has a `max_cost` and keeps to it, the real
+  bill is within the budget too.
 - A wave never asks a group for more members than it has left.
 - If a wave asks a group for fewer than it lacks for its minimum, and could have asked more of it,
-  then the rest of the budget can't buy one more request there, and no group gets extra.
+  then the rest of the budget can't buy one more request there, and no group gets extra. Its funding
+  is `:short_of_minimums` exactly then.
+- No group is asked for more than its minimum, padded for nonresponse, until every group has an
+  answer and its own padding. The size of the padding is only tested.
 - The overall mean is the sum of the groups' means, each weighted by its size over the population's.
-  No report changes a size. Working out a group's own mean is only tested.
-- A refused report changes nothing. An accepted one adds its answers, nonresponses and cost to the
-  counts of the group that it names, and changes no other group.
+  `groups()` shows those weights, and no report changes a size.
+- A setup is refused exactly when it has no groups or no measures, repeats a name, or has a number out
+  of range. Otherwise the survey has the groups, measures and confidence that you gave, and keeps them.
+- A report is refused exactly when it names no group, has more members than are left, lacks or adds a
+  value, or has a number out of range. A refused report changes nothing.
+- An accepted report adds its answers, nonresponses and cost to the counts of the group that it
+  names, and changes no other group. Every value goes once into its measure's running mean and spread,
+  by Welford's method. How little that method loses to rounding is only tested.
 - The outlook is `:done` exactly when every group has an answer, every group has its minimum or has
-  nobody left, and every margin is within its goal. Working out those margins is only tested.
+  nobody left, and every margin is within its own measure's goal.
+- A standard error is 0 exactly when every member of every group has answered, in groups of up to
+  2^53 - 1 answers. Until they all have, a measure with no `spread_guess` and no spread in any group
+  has an infinite margin, and the outlook isn't `:done`. Beyond that, the size of a margin is only
+  tested, and no proof says that a bar holds the truth.
 
 ## What's only tested
-- Spreads, response rates, error bars and the remaining cost, against textbook formulas and tables.
-- That the extra requests go where they help most. The table above has what whole surveys cost,
-  and test/readme_figures.sh checks its figures.
-- That bad setups and reports are refused, that good ones aren't, and that extreme sizes, costs and
-  values cause no panic. Indexes and sums that aren't proved safe are checked at run time.
+- Means, spreads and error bars, against a plain version that keeps every answer, and against
+  textbook formulas and tables. That includes that answers which all agree show no spread.
+- Response rates, the remaining cost, the outlooks other than `:done`, and which error a refusal gives.
+- That a wave asks for any extra at all, and for just enough to meet every goal at the survey's
+  confidence.
+- That the extra requests go where they help most. The table above has what whole surveys with one
+  measure cost, and test/readme_figures.sh checks its figures. Several measures are balanced only
+  approximately, and their order has changed a wave's cost by as much as 6%.
+- That extreme sizes, costs and values cause no panic. Indexes and sums that aren't proved safe are
+  checked at run time.
