@@ -119,3 +119,13 @@ test "each measure falls back on its own spread guess" {
   expect is_close(survey.estimate("m1").standard_error, 2.0 * (0.99).sqrt())
   expect is_close(survey.estimate("m2").standard_error, 30.0 * (0.99).sqrt())
 }
+
+test "a tiny group that varies doesn't make ten noes from a large one look certain" {
+  var survey = survey_of([1_000_000, 1000], Measure { ..score(), goal: :absolute(0.01) })
+  report(edit survey, "g0", [0.0; 10])
+  report(edit survey, "g1", List.filled_by(10, i => F64(i % 2)))
+
+  // If a quarter would say yes, ten noes in a row still come more than one time in twenty.
+  expect survey.estimate("score").margin > 0.25
+  expect survey.outlook() is not :done
+}
