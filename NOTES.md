@@ -35,8 +35,8 @@
   goals are expected to need, so it may leave budget unspent.
 - A group's response rate counts its guess as one request. Its cost guess is dropped once anyone has
   been asked.
-- A group with one answer, or whose answers all agree, borrows the typical variance of the groups, or
-  the measure's guess if that's larger. It borrows less after ten answers.
+- A group with one answer, or whose answers all agree, borrows the typical variance of the groups
+  whose answers differ, or the measure's guess if that's larger. It borrows less after ten answers.
 - If no group has shown a spread and there's no guess, the margin is infinite, unless every member
   has answered.
 - A standard error is never below about 1e-154 until every member has answered, as a smaller

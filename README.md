@@ -77,11 +77,11 @@ more extreme population would do worse.
 | Bell-shaped | ±2 | no limit | 10 | 95% | 2% | 1.42 |
 | Bell-shaped | ±10 | 50 | 10 | 94% | 3% | 1.39 |
 | Bell-shaped | ±10 | 50 | 2 | 87% | 6% | 1.16 |
-| Rare yes | ±0.01 | 200 | 10 | 86% | 13% | 0.91 |
-| Rare yes | ±0.01 | 200 | 100 | 81% | 18% | 0.83 |
-| Rare yes | ±0.01 | 200 | 10, `spread_guess: 0.5` | 94% | 5% | 1.00 |
-| Mostly 0 | ±1 | 300 | 10 | 58% | 41% | 0.72 |
-| Mostly 0 | ±1 | 300 | 100 | 83% | 17% | 0.89 |
+| Rare yes | ±0.01 | 200 | 10 | 92% | 7% | 0.99 |
+| Rare yes | ±0.01 | 200 | 100 | 94% | 5% | 1.00 |
+| Rare yes | ±0.01 | 200 | 10, `spread_guess: 0.5` | 94% | 5% | 0.99 |
+| Mostly 0 | ±1 | 300 | 10 | 59% | 40% | 0.74 |
+| Mostly 0 | ±1 | 300 | 100 | 84% | 15% | 0.90 |
 | Mostly 0 | ±1 | 300 | 300 | 94% | 5% | 1.05 |
 | Long tail | ±40 | 300 | 10 | 39% | 61% | 0.24 |
 | Long tail | ±40 | 300 | 300 | 80% | 20% | 0.55 |
@@ -95,7 +95,7 @@ that surveys stopped too soon. study/main.stet prints the table, and you can put
   never binds, most of the money is committed on the strength of ten answers a group, and they cost
   about 1.4 to 1.5 times the ideal. A `minimum` far below 10 makes even these bars too narrow.
 - **Rare yes** is a yes in 1% of 900,000 members and in 20% of 100,000. Give a yes or no
-  `spread_guess: 0.5`. Raising the `minimum` without that can make the bars worse.
+  `spread_guess: 0.5`, since a group with only noes otherwise goes by the other groups' spread.
 - **Mostly 0** is like errors in an audit. Groups of 90,000, 9,000 and 1,000 have an error in 3%, 5%
   and 10% of their members, exponential with means of 20, 200 and 2,000. Set each group's `minimum`
   high enough to expect about ten amounts that aren't 0. A `spread_guess` is no substitute, since a

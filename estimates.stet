@@ -119,8 +119,9 @@ fn Survey.estimate_at(self, measure: Size) -> Estimate {
   Estimate { mean, margin, standard_error: margin, goal_margin }
 }
 
-// The variance that's usual within a group, or the user's guess if that's larger. It's none if
-// there's no guess, and no group has had two different values.
+// The variance that's usual within the groups that have had two different values, or the user's
+// guess if that's larger. It's none if there's neither. A group whose answers all agree is left
+// out, or its 0 would water down the very variance that it has to borrow.
 fn Survey.typical_variance(self, measure: Size) -> F64? {
   claim if @is_in_the_dark(measure) { result is none }
 
@@ -129,6 +130,7 @@ fn Survey.typical_variance(self, measure: Size) -> F64? {
     invariant if @is_in_the_dark(measure) { total == 0.0 or total.is_nan() }
 
     variance = each.moments[measure].variance() else continue
+    if variance == 0.0 { continue }
     total += @weight(each) * variance
     weights += @weight(each)
   }

@@ -16,6 +16,8 @@ data Column { size: F64, values: List<F64> }
 
 fn mean_of(values: [F64]) -> F64 { values.sum() / F64(values.size) }
 
+fn do_agree(values: [F64]) -> Bool { values.all(value => value == values[0]) }
+
 fn variance_of(values: [F64]) -> F64 {
   values.sum(value => (value - mean_of(values)).powi(2)) / F64(values.size - 1)
 }
@@ -24,17 +26,17 @@ fn variance_of(values: [F64]) -> F64 {
 fn plain_error_bar(columns: [Column], guess: F64, confidence: F64) -> (F64, F64) {
   if columns.all(column => F64(column.values.size) == column.size) { return (0.0, 0.0) }
 
-  several = columns.filter(column => column.values.size > 1)
-  pooled = several.sum(column => column.size * variance_of(column.values))
-  seen = if several.is_empty() { 0.0 } else { pooled / several.sum(column => column.size) }
+  varied = columns.filter(column => not do_agree(column.values))
+  pooled = varied.sum(column => column.size * variance_of(column.values))
+  seen = if varied.is_empty() { 0.0 } else { pooled / varied.sum(column => column.size) }
   typical = max(seen, guess * guess)
   if typical == 0.0 { return (F64.infinity(), F64.infinity()) }
 
   var total = 0.0, per_degree = 0.0
   for column in columns {
     n = F64(column.values.size)
-    do_agree = column.values.all(value => value == column.values[0])
-    variance = if do_agree { typical * 10.0 / max(n, 10.0) } else { variance_of(column.values) }
+    borrowed = typical * 10.0 / max(n, 10.0)
+    variance = if do_agree(column.values) { borrowed } else { variance_of(column.values) }
     term = column.size * (column.size - n) * variance / n
     total += term
     per_degree += term * term / max(n - 1.0, 1.0)
