@@ -129,3 +129,11 @@ test "a tiny group that varies doesn't make ten noes from a large one look certa
   expect survey.estimate("score").margin > 0.25
   expect survey.outlook() is not :done
 }
+
+test "a bar that rests on one pair of answers is as wide as for one pair" {
+  var survey = survey_of([1_000_000; 30])
+  for i in 0..30 { report(edit survey, "g{i}", [5.0]) }
+  report(edit survey, "g0", [6.0])
+  estimate = survey.estimate("score")
+  expect is_close(estimate.margin, 12.706205 * estimate.standard_error)
+}
