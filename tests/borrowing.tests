@@ -1,5 +1,6 @@
 // What a bar may take for granted about a group that hasn't shown a spread of its own.
 import strata { Group, Measure, Survey }
+import ../stats/student
 import ./helpers { report, spread_of }
 
 type Power = Int where 0 <= it <= 6
@@ -29,4 +30,19 @@ test "up to ten answers that agree are never surer than the steadiest that diffe
 
   least = differing.estimate("score").standard_error
   expect agreeing.estimate("score").standard_error >= (1.0 - 1e-9) * least
+}
+
+type Few = Int where 1 <= it <= 3
+type Tallies = List<(Few, Power)> where 1 <= it.size <= 40
+
+test "a group's first answer never counts as evidence of a spread" (tallies: Tallies) {
+  var survey = survey_of(tallies.map(((answers, size)) => answers + Int(size)))
+  for i, (answers, _) in tallies {
+    report(edit survey, "g{i}", List.filled_by(answers, turn => F64(turn * (1 + i % 3))))
+  }
+
+  degrees = F64(max(tallies.sum(((answers, _)) => answers - 1), 1))
+  estimate = survey.estimate("score")
+  least = student.multiplier(0.95, degrees) * estimate.standard_error
+  expect estimate.margin >= (1.0 - 1e-9) * least
 }
