@@ -33,10 +33,31 @@ pub fn error_bar(samples: [Sample], confidence: F64) -> ErrorBar {
     return ErrorBar { standard_error: 0.0, multiplier: student.normal_multiplier(confidence) }
   }
 
-  // Satterthwaite's degrees of freedom, from each group's share so that no square overflows.
-  degrees = 1.0 / samples.sum(sample => {
+  multiplier = student.multiplier(confidence, degrees_of_freedom(samples, variance))
+  ErrorBar { standard_error: variance.sqrt(), multiplier }
+}
+
+// Satterthwaite's formula, from each group's share of the variance so that no square overflows.
+fn degrees_of_freedom(samples: [Sample], variance: F64) -> F64 {
+  apart = 1.0 / samples.sum(sample => {
     (sample.contribution() / variance).powi(2) / max(sample.answers - 1.0, 1.0)
   })
 
-  ErrorBar { standard_error: variance.sqrt(), multiplier: student.multiplier(confidence, degrees) }
+  // Groups with one answer all borrow the same variance. However many they are, it's no surer than
+  // the groups that lent it, so the formula is tried again with their shares passed to those.
+  borrowed = samples.sum(sample => if sample.answers < 2.0 { sample.contribution() } else { 0.0 })
+  if borrowed == 0.0 { return apart }
+  lenders = samples.filter(sample => sample.answers >= 2.0)
+  if lenders.is_empty() { return 1.0 }
+
+  lent = lenders.sum(lender => lender.loan())
+  pooled = 1.0 / lenders.sum(lender => {
+    share = (lender.contribution() + borrowed * (lender.loan() / lent)) / variance
+    share * share / (lender.answers - 1.0)
+  })
+
+  min(apart, pooled)
 }
+
+// This group's part in the variance that others borrow. It's never 0, so that it can be divided by.
+fn Sample.loan(self) -> F64 { max(@weight * @variance, F64.smallest_normal()) }

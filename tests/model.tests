@@ -32,18 +32,39 @@ fn plain_error_bar(columns: [Column], guess: F64, confidence: F64) -> (F64, F64)
   typical = max(seen, guess * guess)
   if typical == 0.0 { return (F64.infinity(), F64.infinity()) }
 
-  var total = 0.0, per_degree = 0.0
+  var parts = List<Part>()
   for column in columns {
     n = F64(column.values.size)
     borrowed = typical * 10.0 / max(n, 10.0)
     variance = if do_agree(column.values) { borrowed } else { variance_of(column.values) }
     term = column.size * (column.size - n) * variance / n
-    total += term
-    per_degree += term * term / max(n - 1.0, 1.0)
+    parts.push(Part { term, degrees: n - 1.0, loan: column.size * variance })
   }
 
-  error = total.sqrt() / columns.sum(column => column.size)
-  (error, error * student.multiplier(confidence, total * total / per_degree))
+  error = parts.sum(part => part.term).sqrt() / columns.sum(column => column.size)
+  (error, error * student.multiplier(confidence, plain_degrees(parts)))
+}
+
+// What a group adds to the variance of the total, and its part in the variance that's borrowed.
+data Part { term: F64, degrees: F64, loan: F64 }
+
+fn satterthwaite(parts: [Part]) -> F64 {
+  parts.sum(part => part.term).powi(2) / parts.sum(part => part.term.powi(2) / part.degrees)
+}
+
+// A group with one answer counts as having one degree, or as part of its lenders if that's fewer.
+fn plain_degrees(parts: [Part]) -> F64 {
+  lenders = parts.filter(part => part.degrees > 0.0)
+  if lenders.is_empty() { return 1.0 }
+  borrowed = parts.filter(part => part.degrees == 0.0).sum(part => part.term)
+  lent = lenders.sum(part => part.loan)
+  min(
+    satterthwaite(parts.map(part => Part { ..part, degrees: max(part.degrees, 1.0) })),
+    satterthwaite(lenders.map(part => Part {
+      ..part,
+      term: part.term + borrowed * part.loan / lent,
+    })),
+  )
 }
 
 fn is_close(found: F64, expected: F64) -> Bool {
