@@ -156,3 +156,12 @@ test "a group that has cost nothing is favored, but isn't asked without end" {
   // It counts as costing 1 / 400 an answer, so it ends up with 20 times b's 10,500.
   expect is_about(counts(survey, plenty), [209_600, 10_100])
 }
+
+test "a small, wild group doesn't send the wave to a large, steady one" {
+  var survey = pair(:absolute(0.1), size_a: 999 * plenty)
+  report(edit survey, "a", spread_of(1.0, 10), cost: 10)
+  report(edit survey, "b", spread_of(10_000.0, 10), cost: 10)
+
+  // Weight times spread is 1 for a and 10 for b, so the best mix gives b ten answers in eleven.
+  expect counts(survey, 1000)[1] > 700
+}
