@@ -39,6 +39,8 @@
   whose answers differ, or the measure's guess if that's larger. It borrows less after ten answers.
 - A group's first answer is no evidence of a spread. While every group has just one, a bar has one
   degree of freedom, even with a guess.
+- A group that looks steadier than the average is steered as if one of its answers had shown the
+  average spread. Its error bar doesn't use that.
 - If no group has shown a spread and there's no guess, the margin is infinite, unless every member
   has answered.
 - A standard error is never below about 1e-154 until every member has answered, as a smaller

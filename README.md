@@ -68,23 +68,23 @@ Planning a wave for 1,000 groups and 10 measures takes about 30 ms.
 ## How far to trust an error bar
 **If much of the total comes from a few members, the bars can be far too narrow, and `:done` can come
 far too soon.** A sample that has missed those members looks both low and steady, and the survey
-can't tell. In these simulations, 95% bars held the truth from 95% of the time down to 39%, and a
+can't tell. In these simulations, 95% bars held the truth from 95% of the time down to 38%, and a
 more extreme population would do worse.
 
 | Values | Goal | Budget of a wave | `minimum` | Bar held the truth | Bar was too low | Cost ÷ ideal |
 |-|-|-|-|-|-|-|
-| Bell-shaped | ±2 | 1000 | 10 | 95% | 3% | 1.02 |
-| Bell-shaped | ±2 | no limit | 10 | 95% | 2% | 1.42 |
-| Bell-shaped | ±10 | 50 | 10 | 94% | 3% | 1.39 |
-| Bell-shaped | ±10 | 50 | 2 | 87% | 6% | 1.16 |
-| Rare yes | ±0.01 | 200 | 10 | 92% | 7% | 0.99 |
-| Rare yes | ±0.01 | 200 | 100 | 94% | 5% | 1.00 |
-| Rare yes | ±0.01 | 200 | 10, `spread_guess: 0.5` | 94% | 5% | 0.99 |
-| Mostly 0 | ±1 | 300 | 10 | 59% | 40% | 0.74 |
-| Mostly 0 | ±1 | 300 | 100 | 84% | 15% | 0.90 |
-| Mostly 0 | ±1 | 300 | 300 | 94% | 5% | 1.05 |
-| Long tail | ±40 | 300 | 10 | 39% | 61% | 0.24 |
-| Long tail | ±40 | 300 | 300 | 80% | 20% | 0.55 |
+| Bell-shaped | ±2 | 1000 | 10 | 95% | 3% | 1.01 |
+| Bell-shaped | ±2 | no limit | 10 | 95% | 2% | 1.29 |
+| Bell-shaped | ±10 | 50 | 10 | 93% | 3% | 1.33 |
+| Bell-shaped | ±10 | 50 | 2 | 87% | 6% | 1.06 |
+| Rare yes | ±0.01 | 200 | 10 | 93% | 6% | 0.98 |
+| Rare yes | ±0.01 | 200 | 100 | 93% | 6% | 1.00 |
+| Rare yes | ±0.01 | 200 | 10, `spread_guess: 0.5` | 93% | 6% | 0.99 |
+| Mostly 0 | ±1 | 300 | 10 | 57% | 43% | 0.71 |
+| Mostly 0 | ±1 | 300 | 100 | 81% | 18% | 0.82 |
+| Mostly 0 | ±1 | 300 | 300 | 93% | 6% | 1.04 |
+| Long tail | ±40 | 300 | 10 | 38% | 62% | 0.24 |
+| Long tail | ±40 | 300 | 300 | 84% | 16% | 0.54 |
 
 Each row is 2,000 whole surveys, so its shares are good to about two points. The ideal is what the
 goal would cost with every spread, cost and response rate known beforehand, and a cost below it means
@@ -93,7 +93,7 @@ that surveys stopped too soon. study/main.stet prints the table, and you can put
 - **Bell-shaped** is three groups whose spreads are 4, 20 and 200. Surveys cost within 5% of the
   ideal only when they take several waves and need far more than the minimums. With a budget that
   never binds, most of the money is committed on the strength of ten answers a group, and they cost
-  about 1.4 to 1.5 times the ideal. A `minimum` far below 10 makes even these bars too narrow.
+  about 1.3 times the ideal. A `minimum` far below 10 makes even these bars too narrow.
 - **Rare yes** is a yes in 1% of 900,000 members and in 20% of 100,000. Give a yes or no
   `spread_guess: 0.5`, since a group with only noes otherwise goes by the other groups' spread.
 - **Mostly 0** is like errors in an audit. Groups of 90,000, 9,000 and 1,000 have an error in 3%, 5%

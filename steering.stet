@@ -75,7 +75,7 @@ type Plan {
 }
 
 // What a plan has to do for one measure.
-type Aim { measure: Size, samples: List<Sample>, typical_variance: F64, margin: F64 }
+type Aim { samples: List<Sample>, margin: F64 }
 
 fn Survey.plan(self) -> Plan {
   claim result.demands.size == @strata.size
@@ -118,7 +118,7 @@ fn Survey.aim(self, measure: Size, typical_variance: F64, goal_margin: F64) -> A
   samples = @samples(measure, typical_variance)
   best = @bar_after(samples, i => @strata[i].left()).margin()
   margin = if best <= goal_margin { goal_margin } else { near_enough * best }
-  Aim { measure, samples, typical_variance, margin }
+  Aim { samples, margin }
 }
 
 // Raises the floors along the cheapest mix of answers, until every aim is expected to be met.
@@ -132,7 +132,7 @@ fn Survey.raised_to_meet(self, aims: [Aim], floors: [Demand]) -> List<Demand> {
   if unmet.is_empty() { return copy floors }
 
   rooms = List.filled_by(@strata.size, i => room(@strata[i], floors[i].most))
-  paces = balance.paces(rooms, unmet.map(aim => @need(aim)))
+  paces = balance.paces(rooms, unmet.map(aim => @need(aim, rooms)))
   open = List.filled_by(@strata.size, i => demand(@strata[i], @strata[i].left(), paces[i]))
   level = search.first_where(height => unmet.all(aim => {
     @bar_after(aim.samples, i => max(floors[i].most, open[i].requests_at(height))).margin()
@@ -164,15 +164,29 @@ fn room(member: Stratum, floor: Count) -> Room {
 
 // A few answers can make a group look steadier than it is, and then it wouldn't get the answers
 // that would show otherwise. So for steering, a low variance is mixed with one answer's worth of
-// the typical one.
-fn Survey.need(self, aim: Aim) -> Need {
+// the average spread.
+fn Survey.need(self, aim: Aim, rooms: [Room]) -> Need {
+  average = average_spread(aim.samples, rooms)
   loads = List.filled_by(@strata.size, i => {
     sample = aim.samples[i]
-    cautious = sample.variance + max(aim.typical_variance - sample.variance, 0.0) / sample.answers
+    cautious = sample.variance + max(average * average - sample.variance, 0.0) / sample.answers
     sample.weight * sample.weight * cautious
   })
 
   best = @bar_after(aim.samples, i => @strata[i].left())
   slack = (aim.margin / best.multiplier).powi(2) - best.standard_error.powi(2)
   Need { loads, slack: max(slack, 0.0) }
+}
+
+// Averaged this way, caution about n answers adds at most 1 / √n to what the goal costs. An average
+// of variances has no such limit, since one small, wild group can make up nearly all of it.
+fn average_spread(samples: [Sample], rooms: [Room]) -> F64 {
+  var total = 0.0, weights = 0.0
+  for i, sample in samples {
+    weight = sample.weight * rooms[i].cost.sqrt()
+    total += weight * sample.variance.sqrt()
+    weights += weight
+  }
+
+  total / weights
 }

@@ -144,8 +144,9 @@ test "a group whose few answers look steady is steered as if one more were typic
   report(edit survey, "a", spread_of(0.001, 10), cost: 10)
   report(edit survey, "b", spread_of(20.0, 10), cost: 10)
 
-  // The typical variance is 200, so a counts as 200 / 10, and gets √(20 / 400) of b's answers.
-  expect is_about(counts(survey, 1000), [176, 824])
+  // The average spread is 10, so a's variance counts as 100 / 10. It gets √(10 / 400) of b's
+  // answers.
+  expect is_about(counts(survey, 1000), [129, 871])
 }
 
 test "a group that has cost nothing is favored, but isn't asked without end" {
