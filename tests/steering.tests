@@ -166,3 +166,19 @@ test "a small, wild group doesn't send the wave to a large, steady one" {
   // Weight times spread is 1 for a and 10 for b, so the best mix gives b ten answers in eleven.
   expect counts(survey, 1000)[1] > 700
 }
+
+test "a measure that needs a few more from a small group doesn't inflate another's sample" {
+  groups = [Group { name: "homes", size: 1_000_000 }, Group { name: "mills", size: 500 }]
+  x = Measure { name: "x", goal: :absolute(3.0) }
+  y = Measure { name: "y", goal: :absolute(0.27) }
+  var survey = Survey.new(groups, [x, y])
+  for (name, count, spreads) in [("homes", 200, [50.0, 1.5]), ("mills", 10, [10.0, 800.0])] {
+    columns = spreads.map(spread => spread_of(spread, count))
+    answers = List.filled_by(count, i => columns.map(column => column[i]))
+    survey.report(name, answers, cost: count)
+  }
+
+  // By itself x takes (1.96 × 50 / 3)² = 1,067 homes, and with those y takes a few more mills.
+  wave = counts(survey, plenty)
+  expect 860 < wave[0] < 880 and 0 < wave[1] < 20
+}
