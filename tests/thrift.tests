@@ -1,6 +1,6 @@
 // Whether a wave's money goes where it shrinks the error most, for groups that differ wildly.
 import strata { Group, Measure, Survey }
-import ./helpers { report, spread_of }
+import ./helpers { counts, report, spread_of }
 
 type Power = Int where 0 <= it <= 4
 
@@ -53,4 +53,56 @@ test "a wave costs little more than the cheapest way to its error" (
   goal = margin / (2.0).powi(1 + narrowing)
   survey = piloted(sketches, Measure { name: "x", goal: :absolute(goal) })
   expect 0.0 < cost_ratio(survey, sketches) <= worst_ratio
+}
+
+type Digit = Int where 0 <= it <= 9
+
+// A group after ten answers, with two measures. Its size, spreads and cost are powers of three.
+data Twofold { size: Digit, spreads: [Digit; 2], cost: Power }
+
+// What a survey with just these of the two measures asks for. Each goal is a part of today's
+// margin.
+fn counts_for(sketches: [Twofold], narrowings: [Digit; 2], order: [Int]) -> List<Int> {
+  pilot = twofold(sketches, [0, 1], [1.0, 1.0])
+  goals = [0, 1].map(m => pilot.estimate("m{m}").margin / (1.05 * (1.5).powi(narrowings[m])))
+  counts(twofold(sketches, order, goals), Int.max_value())
+}
+
+fn twofold(sketches: [Twofold], order: [Int], goals: [F64]) -> Survey {
+  var survey = Survey.new(
+    List.filled_by(sketches.size, i => Group {
+      name: "g{i}",
+      size: 20 * (3).pow(sketches[i].size),
+    }),
+    order.map(m => Measure { name: "m{m}", goal: :absolute(goals[m]) }),
+  )
+
+  for i, sketch in sketches {
+    columns = order.map(m => spread_of((3.0).powi(sketch.spreads[m]), 10))
+    answers = List.filled_by(10, turn => columns.map(column => column[turn]))
+    survey.report("g{i}", answers, cost: 10 * (3).pow(sketch.cost))
+  }
+
+  survey
+}
+
+type Twofolds = List<Twofold> where 2 <= it.size <= 4
+
+test "two measures cost no more together than giving each group the most that either would" (
+  sketches: Twofolds,
+  narrowings: [Digit; 2],
+) {
+  set_time_limit(120s)
+  first = counts_for(sketches, narrowings, [0])
+  second = counts_for(sketches, narrowings, [1])
+  for order in [[0, 1], [1, 0]] {
+    both = counts_for(sketches, narrowings, order)
+    var together = 0, apart = 0
+    for i, sketch in sketches {
+      together += both[i] * (3).pow(sketch.cost)
+      apart += max(first[i], second[i]) * (3).pow(sketch.cost)
+    }
+
+    expect together <= apart
+  }
 }
