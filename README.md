@@ -140,6 +140,7 @@ For every call that returns:
   confidence.
 - That the extra requests go where they help most. The table above has what whole surveys with one
   measure cost, and test/readme_figures.sh checks its figures. Several measures are balanced only
-  approximately, and their order has changed a wave's cost by as much as 6%.
+  approximately, and their order can change a survey's cost by a few percent. Two measures are tested
+  to cost no more than giving each group the most that either would by itself.
 - That extreme sizes, costs and values cause no panic. Indexes and sums that aren't proved safe are
   checked at run time.

@@ -132,16 +132,59 @@ fn Survey.raised_to_meet(self, aims: [Aim], floors: [Demand]) -> List<Demand> {
   if unmet.is_empty() { return copy floors }
 
   rooms = List.filled_by(@strata.size, i => room(@strata[i], floors[i].most))
-  paces = balance.paces(rooms, unmet.map(aim => @need(aim, rooms)))
-  open = List.filled_by(@strata.size, i => demand(@strata[i], @strata[i].left(), paces[i]))
-  level = search.first_where(height => unmet.all(aim => {
-    @bar_after(aim.samples, i => max(floors[i].most, open[i].requests_at(height))).margin()
-      <= aim.margin
-  }))
+  balanced = @raised_along(balance.paces(rooms, unmet.map(aim => @need(aim, rooms))), unmet, floors)
+  if unmet.size == 1 { return balanced }
 
+  // The balance knows nothing of whole requests, or of how few answers widen a bar. So it can
+  // slight a small group that one aim depends on, and then all the groups are raised to make up for
+  // that.
+  overlaid = @raised_along(@overlaid_paces(rooms, unmet, floors), unmet, floors)
+  if cost_of(overlaid, rooms) < cost_of(balanced, rooms) { overlaid } else { balanced }
+}
+
+// The mix in which each group has the most answers that any one aim would give it by itself.
+fn Survey.overlaid_paces(self, rooms: [Room], aims: [Aim], floors: [Demand]) -> List<F64> {
+  var overlaid = List.filled(@strata.size, F64.smallest_normal())
+  for aim in aims {
+    paces = balance.paces(rooms, [@need(aim, rooms)])
+    level = @level_to_meet([aim], @open_demands(paces), floors)
+    for i, edit pace in overlaid { pace = max(pace, level * paces[i]) }
+  }
+
+  overlaid
+}
+
+// Raises the floors at these paces, until every aim is expected to be met.
+fn Survey.raised_along(self, paces: [F64], aims: [Aim], floors: [Demand]) -> List<Demand> {
+  require floors.size == @strata.size
+
+  claim result.size == @strata.size
+  claim every i, each in @strata { result[i].most <= max(each.left(), floors[i].most) }
+
+  open = @open_demands(paces)
+  level = @level_to_meet(aims, open, floors)
   List.filled_by(@strata.size, i => {
     Demand { ..open[i], most: max(floors[i].most, open[i].requests_at(level)) }
   })
+}
+
+// Demands that go on at these paces until nobody is left.
+fn Survey.open_demands(self, paces: [F64]) -> List<Demand> {
+  List.filled_by(@strata.size, i => demand(@strata[i], @strata[i].left(), paces[i]))
+}
+
+fn Survey.level_to_meet(self, aims: [Aim], open: [Demand], floors: [Demand]) -> F64 {
+  search.first_where(level => aims.all(aim => {
+    @bar_after(aim.samples, i => max(floors[i].most, open[i].requests_at(level))).margin()
+      <= aim.margin
+  }))
+}
+
+fn cost_of(demands: [Demand], rooms: [Room]) -> F64 {
+  var cost = 0.0
+  for i, each in demands { cost += F64(each.most) * each.response_rate * rooms[i].cost }
+
+  cost
 }
 
 // The error bar that's expected after each group has had this many more requests.
