@@ -77,3 +77,12 @@ test "a group that never answered stops all but the minimums" {
 }
 
 expect "{Outlook.on_track(1234.6)}" == "on track, with about 1235 to spend"
+
+test "a relative goal whose bar will always span zero doesn't use up the other groups" {
+  groups = [Group { name: "a", size: 100 }, Group { name: "b", size: 1_000_000 }]
+  var survey = Survey.new(groups, [Measure { name: "score", goal: :relative(0.1) }])
+  report(edit survey, "a", spread_of(1e7, 20), nonresponses: 80, cost: 100)
+  report(edit survey, "b", spread_of(1.0, 10), cost: 10)
+  expect survey.outlook() == :out_of_reach(0.0)
+  expect survey.next_wave(1_000_000).is_empty()
+}

@@ -182,3 +182,12 @@ test "a measure that needs a few more from a small group doesn't inflate another
   wave = counts(survey, plenty)
   expect 860 < wave[0] < 880 and 0 < wave[1] < 20
 }
+
+test "while a relative goal's bar spans zero, waves still go where the spread is" {
+  var survey = pair(:relative(0.1))
+  report(edit survey, "a", spread_of(0.1, 10_000).map(value => value - 99.0), cost: 10_000)
+  report(edit survey, "b", spread_of(300.0, 100).map(value => value - 99.0), cost: 100)
+  expect survey.outlook() is :too_early(_)
+  wave = counts(survey, plenty)
+  expect wave[0] == 0 and 90 < wave[1] <= 100
+}
