@@ -55,6 +55,12 @@ test "a wave costs little more than the cheapest way to its error" (
   expect 0.0 < cost_ratio(survey, sketches) <= worst_ratio
 }
 
+test "so does a wave for a relative goal whose bar spans zero" (sketches: Sketches) {
+  survey = piloted(sketches, Measure { name: "x", goal: :relative(0.05) })
+  expect survey.outlook() is :too_early(_)
+  expect 0.0 < cost_ratio(survey, sketches) <= worst_ratio
+}
+
 type Digit = Int where 0 <= it <= 9
 
 // A group after ten answers, with two measures. Its size, spreads and cost are powers of three.
