@@ -45,8 +45,10 @@
   has answered.
 - A standard error is never below about 1e-154 until every member has answered, as a smaller
   variance would round to 0. Measure tiny amounts in a smaller unit.
-- While a margin is infinite, or a relative goal's error bar spans zero, the outlook is `:too_early`,
-  unless that goal is met all the same or another is out of reach. Once the minimums are met, each
-  wave then asks every group for as many again, budget allowing.
+- While a margin is infinite, the outlook is `:too_early`, unless another goal is out of reach or
+  nobody is left. Once the minimums are met, each wave asks every group for as many again, budget
+  allowing.
+- It's also `:too_early` while an unmet relative goal's error bar spans zero, and each wave then aims
+  to divide the margin by √2. That ends once the margin is within a tenth of the best that's possible.
 - If asking everyone isn't expected to meet a goal, waves stop once its margin is within a tenth of
   the best that's possible.

@@ -69,13 +69,16 @@ fn Survey.is_done(self) -> Bool {
 type Plan {
   // One for each group, which includes what it needs for its minimum.
   demands: List<Demand>,
-  // Whether some measure gave nothing to steer by.
+  // Whether some measure has no spread or no goal to steer by, so that this is just the next step.
   is_blind: Bool,
   is_out_of_reach: Bool,
 }
 
 // What a plan has to do for one measure.
-type Aim { samples: List<Sample>, margin: F64 }
+type Aim { samples: List<Sample>, margin: F64, kind: AimKind }
+
+// The margin is the goal's own, a step toward a goal that isn't known yet, or what's settled for.
+type AimKind = goal | step | fallback
 
 fn Survey.plan(self) -> Plan {
   claim result.demands.size == @strata.size
@@ -89,36 +92,41 @@ fn Survey.plan(self) -> Plan {
     return Plan { demands: floors, is_blind: true, is_out_of_reach: false }
   }
 
-  var aims = List<Aim>(), is_blind = false, is_out_of_reach = false
+  var aims = List<Aim>(), lacks_spread = false
   for measure in 0..@measures.size {
     estimate = @estimate_at(measure)
-    if @typical_variance(measure) is some(typical) and is_known(@measures[measure].goal, estimate) {
-      aim = @aim(measure, typical, estimate.goal_margin)
-      if aim.margin > estimate.goal_margin and not estimate.meets_goal() { is_out_of_reach = true }
-      aims.push(aim)
+    if @typical_variance(measure) is some(typical) {
+      aims.push(@aim(@measures[measure].goal, estimate, @samples(measure, typical)))
     } else if not estimate.meets_goal() {
-      is_blind = true
+      lacks_spread = true
     }
   }
 
-  // With no spread or no goal to steer by, all that can be done is to look further, by doubling.
-  if is_blind and @strata.all(each => each.shortfall() == 0) {
+  // With no spread to steer by, all that can be done is to look further, by doubling.
+  if lacks_spread and @strata.all(each => each.shortfall() == 0) {
     floors = @strata.map(each => demand(each, min(each.asked(), each.left()), @weight(each)))
   }
 
-  Plan { demands: @raised_to_meet(aims, floors), is_blind, is_out_of_reach }
+  Plan {
+    demands: @raised_to_meet(aims, floors),
+    is_blind: lacks_spread or aims.any(aim => aim.kind is :step),
+    is_out_of_reach: aims.any(aim => aim.kind is :fallback),
+  }
 }
 
-// While an error bar spans zero, a fraction of the mean could be anything down to nothing.
-fn is_known(goal: Goal, estimate: Estimate) -> Bool {
-  goal is :absolute(_) or estimate.mean.abs() > estimate.margin
-}
-
-fn Survey.aim(self, measure: Size, typical_variance: F64, goal_margin: F64) -> Aim {
-  samples = @samples(measure, typical_variance)
+fn Survey.aim(self, goal: Goal, estimate: Estimate, take samples: List<Sample>) -> Aim {
   best = @bar_after(samples, i => @strata[i].left()).margin()
-  margin = if best <= goal_margin { goal_margin } else { near_enough * best }
-  Aim { samples, margin }
+  settled = near_enough * best
+  margin = if best <= estimate.goal_margin { estimate.goal_margin } else { settled }
+  if estimate.meets_goal() { return Aim { samples, margin, kind: :goal } }
+
+  // While an error bar spans zero, a fraction of the mean could be anything down to nothing. So the
+  // next step is to halve the squared margin, for as long as the bar can still shrink.
+  if goal is :relative(_) and estimate.margin >= estimate.mean.abs() and estimate.margin > settled {
+    return Aim { samples, margin: max(estimate.margin / (2.0).sqrt(), margin), kind: :step }
+  }
+
+  Aim { samples, margin, kind: if best <= estimate.goal_margin { :goal } else { :fallback } }
 }
 
 // Raises the floors along the cheapest mix of answers, until every aim is expected to be met.

@@ -85,7 +85,7 @@ test "a group whose answers all agree still gets extra, but less as more of them
   expect 165 < counts(survey, 1000)[0] < 180
 }
 
-test "with nothing to steer by, each wave doubles the sample" {
+test "with nothing to steer by, each wave about doubles the sample" {
   var flat = pair(:absolute(margin), size_b: 25), centered = pair(:relative(0.1))
   report(edit flat, "a", [0.0; 10])
   report(edit flat, "b", [0.0; 20])
@@ -95,7 +95,8 @@ test "with nothing to steer by, each wave doubles the sample" {
     for _ in 0..6 { report(edit centered, group, [-1.0, 1.0]) }
   }
 
-  expect counts(centered, plenty) == [12, 12]
+  // The t multiplier shrinks too, so halving the squared margin takes a little less than doubling.
+  expect counts(centered, plenty) == [11, 11]
 }
 
 test "once the goals are met, only minimums are asked for" {
