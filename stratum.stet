@@ -62,6 +62,8 @@ pub spec fn has_taken_in(before: Stratum, after: Stratum, answers: [List<F64>]) 
 
 // Counting the guess as one request keeps this above zero after a run of nonresponses.
 pub fn Stratum.response_rate(self) -> F64 {
+  claim if 0.0 < @group.response_guess <= 1.0 { result > 0.0 }
+
   (F64(@answers) + @group.response_guess) / (F64(@asked()) + 1.0)
 }
 
