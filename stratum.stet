@@ -64,7 +64,7 @@ pub spec fn has_taken_in(before: Stratum, after: Stratum, answers: [List<F64>]) 
 pub fn Stratum.response_rate(self) -> F64 {
   claim if 0.0 < @group.response_guess <= 1.0 { result > 0.0 }
 
-  (F64(@answers) + @group.response_guess) / (F64(@asked()) + 1.0)
+  max((F64(@answers) + @group.response_guess) / (F64(@asked()) + 1.0), F64.smallest_normal())
 }
 
 // The answers that the group is expected to have after this many more requests.
