@@ -192,3 +192,13 @@ test "while a relative goal's bar spans zero, waves still go where the spread is
   wave = counts(survey, plenty)
   expect wave[0] == 0 and 90 < wave[1] <= 100
 }
+
+test "a step toward a relative goal goes no further than the goal" {
+  var survey = pair(:relative(1.5))
+  for group in ["a", "b"] {
+    report(edit survey, group, spread_of(40.0, 1000).map(value => value - 99.0), cost: 1000)
+  }
+
+  // The margin is 1.75 around a mean of 1. To bring it to 1.5 takes (1.96 × 40 / 1.5)² = 2,732.
+  expect is_about(counts(survey, plenty), [366, 366])
+}
