@@ -5,9 +5,17 @@
   there they can fall far short of it (README.md has figures). No bar can hold for every population
   without a bound on the values, which the spec doesn't have the user give. So rule 6 is about the
   bar that's reported, and it's left to the user to raise a `minimum` or give a `spread_guess`.
+- **Should a `spread_guess` still count once a group's answers differ?** We drop it then, even if
+  they differ only by rounding. So 0.1 + 0.2 among nine answers of 0.3 gives a margin of 4e-17, and
+  `:done`. It could instead be a floor that fades with more answers, at a cost in steady groups.
+- **Should a wave hold back when its budget doesn't?** We ask for all that the goals are expected to
+  need, even on the strength of ten answers, which costs about 1.3 times the ideal. If a large group
+  has shown no spread, it can be several times. A limit on each wave's growth would take more waves.
 - **What does a budget limit, when costs are still being learned?** We take it to limit the wave's
   cost at the prices known when it's planned. The real bill can be higher if requests turn out
-  dearer. A group that has a `max_cost` is priced at no less, so its real bill can't be.
+  dearer. A group that has a `max_cost` is priced at no less, so its real bill can't be. A pilot
+  that's reported at no cost brings a price down to 1, whatever the `cost_guess`. Prices could instead
+  leave out free reports, or go by the latest ones.
 - **What is a group's minimum?** We take it to be a number of answers over the whole survey, and not
   of requests in each wave. So a group that hardly answers, or costs more than a whole budget,
   holds up every other group's extra until it has its minimum or has nobody left.
@@ -29,8 +37,8 @@
   overflow a sum.
 - Sizes, minimums, cost guesses and maximum costs are at least 1, and so is every price.
 - A budget goes first to the bare minimums, then to padding them for nonresponse, and then to the
-  goals. Short of the minimums, the groups with the fewest answers go first, and a tie goes to the
-  earlier group.
+  goals. Short of the minimums, each request goes to the group that's expected to have the fewest
+  answers, and a tie goes to the earlier group.
 - Until every group has an answer, a wave asks only for minimums. A wave never asks for more than the
   goals are expected to need, so it may leave budget unspent.
 - A group's response rate counts its guess as one request. Its cost guess is dropped once anyone has

@@ -55,15 +55,18 @@ a yes or no as 1 or 0, with `spread_guess: 0.5`.
 - **Costs** are whole numbers in a unit of yours. Prices are rounded up, so choose a small one, such
   as cents.
 - **A budget holds at the prices known so far.** To make it hold for the real bill, give each group
-  a `max_cost`.
+  a `max_cost`. Prices come from the reported costs, so report a pilot study at what it would cost
+  today, and not at 0.
 - **Several modest waves beat one large one,** since each is planned from what the others found.
   A budget of about a quarter of the whole cost did well in the simulations below.
 - **For a simulation** that can draw without end, give very large sizes in the groups' proportions.
+- **A group whose answers all agree keeps being asked,** until a rare exception in it could hardly
+  matter. If you know that a group is constant, leave it out and add its share yourself.
 - **The error bars assume** that those who answer are like those in their group who don't, and that
   a group's answers so far show its real spread. For rare events and long tails they often don't, so
   read the next section.
 
-Planning a wave for 1,000 groups and 10 measures takes about 30 ms.
+Planning a wave for 1,000 groups and 10 measures takes some tens of milliseconds.
 
 ## How far to trust an error bar
 **If much of the total comes from a few members, the bars can be far too narrow, and `:done` can come
@@ -118,8 +121,9 @@ For every call that returns:
   answer and its own padding. The size of the padding is only tested.
 - The overall mean is the sum of the groups' means, each weighted by its size over the population's.
   `groups()` shows those weights, and no report changes a size.
-- A setup is refused exactly when it has no groups or no measures, repeats a name, or has a number out
-  of range. Otherwise the survey has the groups, measures and confidence that you gave, and keeps them.
+- A setup is refused exactly when it has no groups or no measures, repeats a name, or has a number
+  out of range. Otherwise the survey has the groups, measures and confidence that you gave, and
+  keeps them.
 - A report is refused exactly when it names no group, has more members than are left, lacks or adds a
   value, or has a number out of range. A refused report changes nothing.
 - An accepted report adds its answers, nonresponses and cost to the counts of the group that it
@@ -135,12 +139,14 @@ For every call that returns:
 ## What's only tested
 - Means, spreads and error bars, against a plain version that keeps every answer, and against
   textbook formulas and tables. That includes that answers which all agree show no spread.
-- Response rates, the remaining cost, the outlooks other than `:done`, and which error a refusal gives.
+- Response rates, the remaining cost, the outlooks other than `:done`, and which error a refusal
+  gives.
 - That a wave asks for any extra at all, and for just enough to meet every goal at the survey's
   confidence.
-- That the extra requests go where they help most. The table above has what whole surveys with one
-  measure cost, and test/readme_figures.sh checks its figures. Several measures are balanced only
-  approximately, and their order can change a survey's cost by a few percent. Two measures are tested
-  to cost no more than giving each group the most that either would by itself.
+- That the extra requests go where they help most, against Cochran's formula. The table above has
+  what whole surveys with one measure cost, and test/readme_figures.sh checks its figures. Several
+  measures are balanced only approximately, and their order can change a survey's cost by a few
+  percent. With ten answers a group, two measures are tested to cost no more than giving each group
+  the most that either would by itself.
 - That extreme sizes, costs and values cause no panic. Indexes and sums that aren't proved safe are
   checked at run time.

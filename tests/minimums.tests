@@ -64,3 +64,8 @@ test "a group that costs more than the whole budget holds up everyone's extra" {
   expect counts(survey, 499) == [1, 0]
   expect survey.next_wave(499).funding == :short_of_minimums
 }
+
+test "a budget that's short of the minimums evens out the answers expected, not the requests" {
+  survey = survey_of([group("a"), Group { ..group("b"), response_guess: 0.05 }])
+  expect counts(survey, 4) == [0, 4]
+}
