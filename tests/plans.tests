@@ -1,5 +1,4 @@
 // Whether a plan buys what its goals need, for any confidence and for measures that differ.
-import arrays
 import strata { Goal, Group, Measure, Survey }
 import ../allocation/search
 import ./helpers { counts, spread_of }
@@ -156,11 +155,11 @@ test "a measure that's already met has no say in a wave, wherever it's listed" (
 }
 
 // What a group's answers can come to, and what each costs.
-data Span { size: F64, fewest: F64, most: F64, cost: F64, variances: [F64; 2] }
+data Span { size: F64, fewest: F64, most: F64, cost: F64, variances: List<F64> }
 
 // The least that all the answers could cost, for these limits on the variances of the two totals.
 // It tries a hundred blends of the two measures' Neyman allocations.
-fn least_cost(spans: [Span], limits: [F64; 2]) -> F64 {
+fn least_cost(spans: [Span], limits: [F64]) -> F64 {
   costs = List.filled_by(101, percent => {
     blend = [F64(percent) / limits[0], F64(100 - percent) / limits[1]]
     paces = spans.map(span => {
@@ -196,7 +195,7 @@ test "a plan for two measures costs within 2% of the least, given the minimums a
   set_time_limit(120s)
   var groups = groups_of(sketches)
   for i, edit group in groups { group.minimum = 20 * minimums[i] * minimums[i] }
-  goals = arrays.map(widths, width => F64(width + 6) / 100.0)
+  goals = widths.map(width => F64(width + 6) / 100.0)
   var survey =
     Survey.new(groups, [0, 1].map(m => Measure { name: "m{m}", goal: :absolute(goals[m]) }))
   for i, sketch in sketches { respond(edit survey, i, sketch, 400 * sketch.tries()) }
@@ -210,17 +209,17 @@ test "a plan for two measures costs within 2% of the least, given the minimums a
       fewest: F64(groups[i].minimum).clamp(400.0, most),
       most,
       cost: F64(sketches[i].cost * sketches[i].tries()),
-      variances: arrays.map(sketches[i].spreads, spread => F64(spread * spread)),
+      variances: sketches[i].spreads.map(spread => F64(spread * spread)),
     }
   })
 
   population = spans.sum(span => span.size)
 
   // With 400 answers or more in each group, a bar's multiplier is between these two.
-  [low, high] = arrays.map([Confidence.usual.z, 1.965927], multiplier => {
-    least_cost(spans, arrays.map(goals, goal => (goal * population / multiplier).powi(2)))
+  least = [Confidence.usual.z, 1.965927].map(multiplier => {
+    least_cost(spans, goals.map(goal => (goal * population / multiplier).powi(2)))
   })
 
   cost = rest + F64(survey.groups().sum(group => group.spent))
-  expect 0.99 * low < cost < 1.02 * high
+  expect 0.99 * least[0] < cost < 1.02 * least[1]
 }
