@@ -36,6 +36,13 @@ pub fn Survey.next_wave(self, budget: Int) -> Wave fails NegativeBudget {
     result.cost == result.requests.sum(request => request.price * request.count) <= budget
   }
 
+  // Free reports never make a group look cheaper than it was guessed to be.
+  claim if succeeds {
+    every i, each in @strata {
+      if each.spent == 0 { result.requests[i].price >= each.group.cost_guess }
+    }
+  }
+
   // The real bill is within the budget too, if every request costs the most that it can.
   claim if succeeds {
     range_list(0, @strata.size)
