@@ -13,9 +13,7 @@
   has shown no spread, it can be several times. A limit on each wave's growth would take more waves.
 - **What does a budget limit, when costs are still being learned?** We take it to limit the wave's
   cost at the prices known when it's planned. The real bill can be higher if requests turn out
-  dearer. A group that has a `max_cost` is priced at no less, so its real bill can't be. A pilot
-  that's reported at no cost brings a price down to 1, whatever the `cost_guess`. Prices could instead
-  leave out free reports, or go by the latest ones.
+  dearer. A group that has a `max_cost` is priced at no less, so its real bill can't be.
 - **What is a group's minimum?** We take it to be a number of answers over the whole survey, and not
   of requests in each wave. So a group that hardly answers, or costs more than a whole budget,
   holds up every other group's extra until it has its minimum or has nobody left.
@@ -30,6 +28,7 @@
 4. Oversampling a group never changes its weight in the overall estimate.
 5. A report that's refused changes nothing, and one that's accepted is counted in full.
 6. I'm never told that I'm done while an error bar is wider than its goal.
+7. Until I've paid for something in a group, its price is never below my `cost_guess`.
 
 ## Other rules
 - A member is asked once. A nonresponse uses them up, and can't become an answer later.
@@ -41,8 +40,13 @@
   answers, and a tie goes to the earlier group.
 - Until every group has an answer, a wave asks only for minimums. A wave never asks for more than the
   goals are expected to need, so it may leave budget unspent.
-- A group's response rate counts its guess as one request. Its cost guess is dropped once anyone has
-  been asked.
+- A group's response rate counts its guess as one request.
+- A group's *free start* is the members in its reports before the first that costs more than 0. They
+  count for everything but cost. If that first cost comes in a report with no members, it's the bill
+  for those before it, and there's no free start.
+- A group's cost per request is its `cost_guess` until it has spent something and a member has been
+  reported. Then it's the spending over the members since the free start, later free reports included.
+  Prices, cost per answer, steering and the remaining cost all go by it.
 - A group with one answer, or whose answers all agree, borrows the typical variance of the groups
   whose answers differ, or the measure's guess if that's larger. It borrows less after ten answers.
 - A group's first answer is no evidence of a spread. While every group has just one, a bar has one

@@ -55,8 +55,11 @@ a yes or no as 1 or 0, with `spread_guess: 0.5`.
 - **Costs** are whole numbers in a unit of yours. Prices are rounded up, so choose a small one, such
   as cents.
 - **A budget holds at the prices known so far.** To make it hold for the real bill, give each group
-  a `max_cost`. Prices come from the reported costs, so report a pilot study at what it would cost
-  today, and not at 0.
+  a `max_cost`. Prices come from the reported costs, or from the `cost_guess` until a group has spent
+  something.
+- **Report a pilot study first,** at a cost of 0. It then counts for everything but cost. A free
+  report that comes after a paid one lowers the group's price. So does a first cost that's reported
+  with no members, since it's taken as the bill for everyone before it.
 - **Several modest waves beat one large one,** since each is planned from what the others found.
   A budget of about a quarter of the whole cost did well in the simulations below.
 - **For a simulation** that can draw without end, give very large sizes in the groups' proportions.
@@ -110,9 +113,10 @@ that surveys stopped too soon. study/main.stet prints the table, and you can put
 ## What's proved
 For every call that returns:
 - A wave's requests, at their prices, add up to no more than its budget. A price is the lowest whole
-  number, from 1 up, that covers the group's `max_cost` and its average cost so far, or its
-  `cost_guess` before anyone's been asked. If every group has a `max_cost` and keeps to it, the real
-  bill is within the budget too.
+  number, from 1 up, that covers the group's `max_cost` and its average cost since its free start,
+  which is the members reported before its first cost. Until a group has spent something, its price is
+  never below its `cost_guess`. If every group has a `max_cost` and keeps to it, the real bill is
+  within the budget too.
 - A wave never asks a group for more members than it has left.
 - If a wave asks a group for fewer than it lacks for its minimum, and could have asked more of it,
   then the rest of the budget can't buy one more request there, and no group gets extra. Its funding
@@ -139,8 +143,8 @@ For every call that returns:
 ## What's only tested
 - Means, spreads and error bars, against a plain version that keeps every answer, and against
   textbook formulas and tables. That includes that answers which all agree show no spread.
-- Response rates, the remaining cost, the outlooks other than `:done`, and which error a refusal
-  gives.
+- Response rates, costs per answer, the remaining cost, the outlooks other than `:done`, and which
+  error a refusal gives.
 - That a wave asks for any extra at all, and for just enough to meet every goal at the survey's
   confidence.
 - That the extra requests go where they help most, against Cochran's formula. The table above has

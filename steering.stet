@@ -206,8 +206,7 @@ fn Survey.bar_after(self, samples: [Sample], requests: fn(Size) -> Count) -> Err
 
 fn room(member: Stratum, floor: Count) -> Room {
   Room {
-    // A group that has cost nothing so far counts as having cost one unit in all.
-    cost: max(member.cost_per_answer(), 1.0 / F64(member.answers)),
+    cost: member.cost_per_answer(),
     fewest: member.answers_after(floor),
     most: member.answers_after(member.left()),
   }

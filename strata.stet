@@ -191,7 +191,8 @@ ReportError is Shown {
 
 // Records what came of asking some members of a group. Each answer has one value for each measure,
 // in the measures' order, and the cost covers the nonresponses too. A report needn't match a wave,
-// so it can bring in a pilot study, or a part of a wave.
+// so it can bring in a pilot study, or a part of a wave. Members who are reported at no cost,
+// before the group has spent anything, count for everything but cost.
 pub fn Survey.report(edit self, group: Str, answers: [List<F64>], nonresponses: Int = 0, cost: Int)
     fails ReportError {
   claim succeeds == any each in old @strata {
@@ -207,6 +208,7 @@ pub fn Survey.report(edit self, group: Str, answers: [List<F64>], nonresponses: 
           and @strata[i].answers == before.answers + answers.size
           and @strata[i].nonresponses == before.nonresponses + nonresponses
           and @strata[i].spent == before.spent + cost
+          and @strata[i].free_start == free_start_after(before, answers.size + nonresponses, cost)
           and stratum.has_taken_in(before, @strata[i], answers)
       } else {
         identical(@strata[i], before)
@@ -236,6 +238,14 @@ spec fn can_take(member: Stratum, answers: [List<F64>], nonresponses: Int, cost:
     and every answer in answers {
       answer.size == member.moments.size and every value in answer { value.abs() <= 1e100 }
     }
+}
+
+// A free start is everyone before the first report that costs something, unless that has no
+// members.
+spec fn free_start_after(before: Stratum, members: Int, cost: Int) -> Int {
+  if before.spent > 0 { return before.free_start }
+  asked = before.answers + before.nonresponses
+  if cost == 0 { asked + members } else if members > 0 { asked } else { 0 }
 }
 
 // What's known about one group.

@@ -131,5 +131,6 @@ test "the ends of each range are allowed" {
 test "a response rate stays above 0, however small its guess" {
   var survey = Survey.new([Group { ..town(), response_guess: 5e-324 }], [income()])
   survey.report("town", [], nonresponses: 3, cost: 0)
-  expect survey.groups()[0].response_rate > 0.0 and survey.groups()[0].cost_per_answer == 0.0
+  rate = survey.groups()[0].response_rate
+  expect rate > 0.0 and survey.groups()[0].cost_per_answer == 1.0 / rate
 }

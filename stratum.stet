@@ -12,7 +12,7 @@ pub data Group {
   size: Int,
   // How many answers it has to have, over all waves, before any group gets extra.
   minimum: Int = 10,
-  // What one request costs, answered or not. It's used until the group's first report.
+  // What one request costs, answered or not. It's used until the group has spent something.
   cost_guess: Int = 1,
   // The most that one request can cost, if that's known. Waves set this much aside for each.
   max_cost: Int? = none,
@@ -25,16 +25,19 @@ pub type Stratum {
   pub readonly answers: Count,
   pub readonly nonresponses: Count,
   pub readonly spent: Count,
+  // The members who were reported before anything was spent, and so say nothing about cost.
+  pub readonly free_start: Count,
   // One for each measure.
   pub readonly moments: List<Moments>,
 }
-  claim @answers + @nonresponses <= @group.size
+  claim @free_start <= @answers + @nonresponses <= @group.size
+  claim if @spent == 0 { @free_start == @answers + @nonresponses }
 
 pub fn Stratum.new(take group: Group, measures: Size) -> Stratum {
   require group.size >= 1
 
   moments = List.filled(measures, Moments.new())
-  Stratum { group, answers: 0, nonresponses: 0, spent: 0, moments }
+  Stratum { group, answers: 0, nonresponses: 0, spent: 0, free_start: 0, moments }
 }
 
 pub fn Stratum.asked(self) -> Count { @answers + @nonresponses }
@@ -46,6 +49,16 @@ pub fn Stratum.record(edit self, answers: [List<F64>], nonresponses: Count, cost
   require answers.size + nonresponses <= @left()
 
   claim has_taken_in(old self, self, answers)
+
+  if @spent == 0 {
+    members = answers.size + nonresponses
+    if cost == 0 {
+      @free_start += members
+    } else if members == 0 {
+      // This is the bill for those who came before it, so they weren't free.
+      @free_start = 0
+    }
+  }
 
   @answers += answers.size
   @nonresponses += nonresponses
@@ -72,15 +85,18 @@ pub fn Stratum.answers_after(self, requests: Count) -> F64 {
   F64(@answers) + F64(requests) * @response_rate()
 }
 
+// The members that the spending is shared among.
+fn Stratum.paid_for(self) -> Count { @asked() - @free_start }
+
 pub fn Stratum.cost_per_request(self) -> F64 {
-  if @asked() == 0 { F64(@group.cost_guess) } else { F64(@spent) / F64(@asked()) }
+  if @paid_for() == 0 { F64(@group.cost_guess) } else { F64(@spent) / F64(@paid_for()) }
 }
 
 pub fn Stratum.cost_per_answer(self) -> F64 { @cost_per_request() / @response_rate() }
 
 // What a wave sets aside for one request. The average is rounded up, to err on the budget's side.
 pub fn Stratum.price(self) -> Positive {
-  expected = if @asked() == 0 { @group.cost_guess } else { @spent.ceil_div(@asked()) }
+  expected = if @paid_for() == 0 { @group.cost_guess } else { @spent.ceil_div(@paid_for()) }
   max(max(expected, 1), @group.max_cost else 1)
 }
 

@@ -123,10 +123,14 @@ spec fn is_priced(requests: [Request], strata: [Stratum]) -> Bool {
   }
 }
 
-// The price is no less than the group's requests have cost on average, or were guessed to, or can
-// at most.
+// The price is no less than the group's requests since its free start have cost on average, or were
+// guessed to, or can at most.
 spec fn covers(price: Int, member: Stratum) -> Bool {
-  asked = member.answers + member.nonresponses
+  paid_for = member.answers + member.nonresponses - member.free_start
   price >= max(member.group.max_cost else 1, 1)
-    and if asked == 0 { price >= member.group.cost_guess } else { price * asked >= member.spent }
+    and if paid_for == 0 {
+      price >= member.group.cost_guess
+    } else {
+      price * paid_for >= member.spent
+    }
 }

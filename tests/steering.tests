@@ -150,13 +150,13 @@ test "a group whose few answers look steady is steered as if one more were typic
   expect is_about(counts(survey, 1000), [129, 871])
 }
 
-test "a group that has cost nothing is favored, but isn't asked without end" {
+test "a group that has cost nothing is steered by its cost guess" {
   var survey = pair(:absolute(margin))
   report(edit survey, "a", spread_of(20.0, 400), cost: 0)
   report(edit survey, "b", spread_of(20.0, 400), cost: 400)
 
-  // It counts as costing 1 / 400 an answer, so it ends up with 20 times b's 10,500.
-  expect is_about(counts(survey, plenty), [209_600, 10_100])
+  // Its guess of 1 is what b's requests cost, so each ends up with 20,000.
+  expect is_about(counts(survey, plenty), [19_600, 19_600])
 }
 
 test "a small, wild group doesn't send the wave to a large, steady one" {
