@@ -154,6 +154,12 @@ fn Survey.samples(self, measure: Size, typical: F64) -> List<Sample> {
       and result[i].answers == F64(each.answers)
   }
 
+  // No answers, however close together, take a variance below what the guess allows for that many.
+  spec guess = @measures[measure].spread_guess
+  claim every sample in result {
+    not sample.variance < guess * guess * min(10.0 / sample.answers, 1.0)
+  }
+
   @strata.map(each => {
     answers = F64(each.answers)
     variance = match each.moments[measure].variance() {

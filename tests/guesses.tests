@@ -37,3 +37,33 @@ test "a guess fades with more answers, until their own spread takes over" {
   ten_yeses = answered(List.filled(90, 0.0) + List.filled(10, 1.0), spread_guess: 0.5, goal: 0.01)
   expect margin_of(ten_yeses, 6) == "0.059796"
 }
+
+type Power = Int where -20 <= it <= 2
+
+// A group's answers are 1, plus these steps of a power of ten.
+data Sketch { steps: List<i8>, step: Power, unasked: u16 }
+
+type Sketches = List<Sketch> where 1 <= it.size <= 4
+
+test "no answers make a bar's error smaller than the guess allows for that many" (
+  sketches: Sketches,
+  guess: Power,
+) {
+  spread_guess = (10.0).powi(guess)
+  groups = List.filled_by(sketches.size, i => {
+    Group { name: "g{i}", size: 1 + sketches[i].steps.size + Int(sketches[i].unasked) }
+  })
+
+  var survey = Survey.new(groups, [Measure { name: "score", goal: :absolute(1.0), spread_guess }])
+  var least = 0.0
+  for i, sketch in sketches {
+    values = sketch.steps.map(steps => 1.0 + F64(steps) * (10.0).powi(sketch.step)) + [1.0]
+    report(edit survey, "g{i}", values)
+    n = F64(values.size)
+    size = F64(groups[i].size)
+    least += size * (size - n) * spread_guess.powi(2) * min(1.0, 10.0 / n) / n
+  }
+
+  population = F64(groups.sum(group => group.size))
+  expect survey.estimate("score").standard_error >= (1.0 - 1e-9) * least.sqrt() / population
+}

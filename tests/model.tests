@@ -36,7 +36,8 @@ fn plain_error_bar(columns: [Column], guess: F64, confidence: F64) -> (F64, F64)
   for column in columns {
     n = F64(column.values.size)
     borrowed = typical * 10.0 / max(n, 10.0)
-    variance = if do_agree(column.values) { borrowed } else { variance_of(column.values) }
+    shown = if do_agree(column.values) { borrowed } else { variance_of(column.values) }
+    variance = max(shown, guess * guess * min(1.0, 10.0 / n))
     term = column.size * (column.size - n) * variance / n
     parts.push(Part { term, degrees: n - 1.0, loan: column.size * variance })
   }
