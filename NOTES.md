@@ -5,9 +5,6 @@
   there they can fall far short of it (README.md has figures). No bar can hold for every population
   without a bound on the values, which the spec doesn't have the user give. So rule 6 is about the
   bar that's reported, and it's left to the user to raise a `minimum` or give a `spread_guess`.
-- **Should a `spread_guess` still count once a group's answers differ?** We drop it then, even if
-  they differ only by rounding. So 0.1 + 0.2 among nine answers of 0.3 gives a margin of 4e-17, and
-  `:done`. It could instead be a floor that fades with more answers, at a cost in steady groups.
 - **Should a wave hold back when its budget doesn't?** We ask for all that the goals are expected to
   need, even on the strength of ten answers, which costs about 1.3 times the ideal. If a large group
   has shown no spread, it can be several times. A limit on each wave's growth would take more waves.
@@ -29,6 +26,8 @@
 5. A report that's refused changes nothing, and one that's accepted is counted in full.
 6. I'm never told that I'm done while an error bar is wider than its goal.
 7. Until I've paid for something in a group, its price is never below my `cost_guess`.
+8. No answers, however close together, take a group's variance below what my guess allows for that
+   many.
 
 ## Other rules
 - A member is asked once. A nonresponse uses them up, and can't become an answer later.
@@ -49,6 +48,8 @@
   Prices, cost per answer, steering and the remaining cost all go by it.
 - A group with one answer, or whose answers all agree, borrows the typical variance of the groups
   whose answers differ, or the measure's guess if that's larger. It borrows less after ten answers.
+- Whether or not its n answers differ, a group's variance in the bar is never below
+  `spread_guess`² × min(1, 10 / n). `groups()` shows the answers' own spread, and only that is lent.
 - A group's first answer is no evidence of a spread. While every group has just one, a bar has one
   degree of freedom, even with a guess.
 - A group that looks steadier than the average is steered as if one of its answers had shown the

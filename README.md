@@ -63,6 +63,8 @@ a yes or no as 1 or 0, with `spread_guess: 0.5`.
 - **Several modest waves beat one large one,** since each is planned from what the others found.
   A budget of about a quarter of the whole cost did well in the simulations below.
 - **For a simulation** that can draw without end, give very large sizes in the groups' proportions.
+- **A `spread_guess` is a floor** under every group's spread, which fades after ten answers. So too
+  high a guess costs more, since even a steady group is asked until the guess has faded.
 - **A group whose answers all agree keeps being asked,** until a rare exception in it could hardly
   matter. If you know that a group is constant, leave it out and add its share yourself.
 - **The error bars assume** that those who answer are like those in their group who don't, and that
@@ -85,7 +87,7 @@ more extreme population would do worse.
 | Bell-shaped | ±10 | 50 | 2 | 87% | 6% | 1.06 |
 | Rare yes | ±0.01 | 200 | 10 | 93% | 6% | 0.98 |
 | Rare yes | ±0.01 | 200 | 100 | 93% | 6% | 1.00 |
-| Rare yes | ±0.01 | 200 | 10, `spread_guess: 0.5` | 93% | 6% | 0.99 |
+| Rare yes | ±0.01 | 200 | 10, `spread_guess: 0.5` | 95% | 5% | 1.07 |
 | Mostly 0 | ±1 | 300 | 10 | 57% | 43% | 0.71 |
 | Mostly 0 | ±1 | 300 | 100 | 81% | 18% | 0.82 |
 | Mostly 0 | ±1 | 300 | 300 | 93% | 6% | 1.04 |
@@ -104,8 +106,7 @@ that surveys stopped too soon. study/main.stet prints the table, and you can put
   `spread_guess: 0.5`, since a group with only noes otherwise goes by the other groups' spread.
 - **Mostly 0** is like errors in an audit. Groups of 90,000, 9,000 and 1,000 have an error in 3%, 5%
   and 10% of their members, exponential with means of 20, 200 and 2,000. Set each group's `minimum`
-  high enough to expect about ten amounts that aren't 0. A `spread_guess` is no substitute, since a
-  group's bar stops using it once two of its answers differ.
+  high enough to expect about ten amounts that aren't 0.
 - **Long tail** is lognormal with a sigma of 2, where the top 2% of a group hold about half of its
   total. A high `minimum` isn't enough. If you can tell beforehand who the largest members are, make
   them a group of their own, with its size as its `minimum`.
@@ -135,6 +136,8 @@ For every call that returns:
   by Welford's method. How little that method loses to rounding is only tested.
 - The outlook is `:done` exactly when every group has an answer, every group has its minimum or has
   nobody left, and every margin is within its own measure's goal.
+- The variance that a bar uses for a group with n answers is never below `spread_guess`² ×
+  min(1, 10 / n), whatever those answers are.
 - A standard error is 0 exactly when every member of every group has answered, in groups of up to
   2^53 - 1 answers. Until they all have, a measure with no `spread_guess` and no spread in any group
   has an infinite margin, and the outlook isn't `:done`. Beyond that, the size of a margin is only

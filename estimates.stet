@@ -146,7 +146,8 @@ fn Survey.typical_variance(self, measure: Size) -> F64? {
 const chance_agreements = 10.0
 
 // A group whose few answers happen to agree mustn't look certain, or it would never be asked again.
-// So it borrows the typical variance, and less of it as more answers agree.
+// So it borrows the typical variance, and less of it as more answers agree. The guess fades in the
+// same way, and counts even if the answers differ, since they may differ by next to nothing.
 fn Survey.samples(self, measure: Size, typical: F64) -> List<Sample> {
   claim result.size == @strata.size and every i, each in @strata {
     identical(result[i].weight, F64(each.group.size) / F64(@population))
@@ -155,17 +156,17 @@ fn Survey.samples(self, measure: Size, typical: F64) -> List<Sample> {
   }
 
   // No answers, however close together, take a variance below what the guess allows for that many.
-  spec guess = @measures[measure].spread_guess
   claim every sample in result {
+    guess = @measures[measure].spread_guess
     not sample.variance < guess * guess * min(10.0 / sample.answers, 1.0)
   }
 
+  guess = @measures[measure].spread_guess
   @strata.map(each => {
     answers = F64(each.answers)
-    variance = match each.moments[measure].variance() {
-      some(own) if own > 0.0 => own
-      else => typical * min(chance_agreements / answers, 1.0)
-    }
+    fade = min(chance_agreements / answers, 1.0)
+    own = each.moments[measure].variance() else 0.0
+    variance = max(if own > 0.0 { own } else { typical * fade }, guess * guess * fade)
 
     Sample { weight: @weight(each), size: F64(each.group.size), answers, variance }
   })

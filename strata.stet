@@ -21,8 +21,8 @@ pub type Goal = absolute(F64) | relative(F64)
 pub data Measure {
   name: Text,
   goal: Goal,
-  // A rough standard deviation, such as 0.5 for a yes or no, or 0 for no guess. It stands in where
-  // a group's own answers don't yet show a spread.
+  // A rough standard deviation, such as 0.5 for a yes or no, or 0 for no guess. A group's
+  // variance counts as at least its square for ten answers, and 10 / n of that for n.
   spread_guess: F64 = 0.0,
 }
 
