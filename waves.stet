@@ -82,6 +82,26 @@ pub fn Survey.next_wave(self, budget: Int) -> Wave fails NegativeBudget {
     }
   }
 
+  // A spread that nobody has seen brings at most three times as many as have been asked.
+  claim if succeeds {
+    every i, each in @strata {
+      every measure in 0..@measures.size {
+        if @has_stand_in(each, measure) and not @estimate_at(measure).meets_goal() {
+          result.requests[i].count <= max(3 * each.asked(), each.padded_shortfall())
+        }
+      }
+    }
+  }
+
+  // Only a lack of money keeps a group from its padded minimum.
+  claim if succeeds {
+    every i, each in @strata {
+      if result.requests[i].count < each.padded_shortfall() {
+        result.funding is :short_of_minimums or result.requests[i].price > budget - result.cost
+      }
+    }
+  }
+
   if budget < 0 { fail NegativeBudget {} }
   var cart = Cart.new(@strata.map(each => each.price()), budget)
   funding = @fill_in_turn(edit cart)
@@ -111,6 +131,15 @@ fn demand(member: Stratum, most: Count, pace: F64 = 1.0) -> Demand {
 spec fn owed(member: Stratum) -> Int {
   left = member.group.size - member.answers - member.nonresponses
   min(max(member.group.minimum - member.answers, 0), left)
+}
+
+// The group's bar goes by a borrowed or guessed variance, and not by its own.
+spec fn Survey.has_stand_in(self, member: Stratum, measure: Size) -> Bool {
+  moments = member.moments.get(measure) else return false
+  guess = @measures.get(measure)?.spread_guess else return false
+  own = moments.variance() else 0.0
+  @typical_variance(measure) is not none
+    and (own == 0.0 or own < guess * guess * min(10.0 / F64(member.answers), 1.0))
 }
 
 // Each group has its request, at the lowest price that covers it. A higher one would let a wave

@@ -1,6 +1,6 @@
 // What's planned and asked for while a group's bar goes by a borrowed or guessed variance.
 import strata { Group, Measure, Survey }
-import ./helpers { counts, report }
+import ./helpers { counts, report, spread_of }
 
 const plenty = 1_000_000
 
@@ -29,4 +29,112 @@ test "a group that's held back still gets its minimum" {
 test "a group that goes by its own spread is asked for all that it needs" {
   survey = answered(List.filled(5, 0.0) + List.filled(5, 100.0))
   expect counts(survey, plenty) == [9635] and survey.next_wave(plenty).funding == :complete
+}
+
+type Few = Int where 0 <= it <= 3
+
+// A group after a pilot with two measures. A spread of 0 means that its answers all agree.
+data Sketch { size: Few, pairs: Few, nonresponses: Few, minimum: Few, spreads: [Few; 2] }
+
+type Sketches = List<Sketch> where 1 <= it.size <= 3
+
+fn Sketch.answers(self) -> Size { 4 << @pairs }
+
+fn Sketch.asked(self) -> Int { @answers() + 10 * @nonresponses }
+
+// Reports this many answers, which must be even, with the group's spreads and at a cost of 1 each.
+fn Sketch.respond(self, edit survey: Survey, group: Str, count: Size) {
+  columns = @spreads.map(spread => spread_of(F64(spread), count))
+  survey.report(group, List.filled_by(count, i => columns.map(column => column[i])), cost: count)
+}
+
+fn piloted(sketches: [Sketch], measures: [Measure]) -> Survey {
+  groups = List.filled_by(sketches.size, i => Group {
+    name: "g{i}",
+    size: 100 * (10).pow(sketches[i].size),
+    minimum: (6).pow(sketches[i].minimum),
+  })
+
+  var survey = Survey.new(groups, measures)
+  for i, sketch in sketches {
+    sketch.respond(edit survey, "g{i}", sketch.answers())
+    survey.report("g{i}", [], 10 * sketch.nonresponses, cost: 10 * sketch.nonresponses)
+  }
+
+  survey
+}
+
+// No guess is close enough to a spread for rounding to decide between them.
+fn measures_of(widths: [Few; 2], guesses: [Few; 2]) -> List<Measure> {
+  [0, 1].map(m => Measure {
+    name: "m{m}",
+    goal: :absolute(0.04 * (5.0).powi(widths[m])),
+    spread_guess: 1.3 * F64(guesses[m]),
+  })
+}
+
+test "a wave holds back just the groups with a stand-in for a goal that isn't met" (
+  sketches: Sketches,
+  widths: [Few; 2],
+  guesses: [Few; 2],
+) {
+  measures = measures_of(widths, guesses)
+  survey = piloted(sketches, measures)
+  wave = survey.next_wave(Int.max_value())
+  var is_any_at_limit = false
+  for i, sketch in sketches {
+    has_stand_in = [0, 1].any(m => {
+      estimate = survey.estimate("m{m}")
+      floor = measures[m].spread_guess.powi(2) * min(1.0, 10.0 / F64(sketch.answers()))
+      own = F64(sketch.spreads[m]).powi(2)
+      estimate.goal_margin < estimate.margin < F64.infinity() and (own == 0.0 or own < floor)
+    })
+
+    summary = survey.groups()[i]
+    lacking = max((6).pow(sketch.minimum) - summary.answers, 0)
+    padded = min((F64(lacking) / summary.response_rate).ceil(), F64(summary.left))
+    limit = max(3.0 * F64(sketch.asked()), padded)
+    count = F64(wave.requests[i].count)
+    expect count >= padded
+    if has_stand_in {
+      expect count <= limit
+      if count == limit { is_any_at_limit = true }
+    }
+  }
+
+  // Every request costs 1, so what's held back is the rest of the remaining cost.
+  held_back = remaining_cost(survey) - F64(wave.cost)
+  expect held_back >= 0.0 and wave.funding == if held_back == 0.0 { :complete } else { :partial }
+  expect held_back == 0.0 or is_any_at_limit
+}
+
+fn remaining_cost(survey: Survey) -> F64 {
+  match survey.outlook() {
+    :done => 0.0
+    :on_track(cost) | :too_early(cost) | :out_of_reach(cost) => cost
+    :no_estimate(_) => panic("every group has answered")
+  }
+}
+
+test "if the answers go on as they began, the remaining cost is about what's then paid" (
+  drawn: Sketches,
+  widths: [Few; 2],
+  guesses: [Few; 2],
+) {
+  set_time_limit(120s)
+  sketches = drawn.map(sketch => Sketch { ..sketch, nonresponses: 0 })
+  var survey = piloted(sketches, measures_of(widths, guesses))
+  :on_track(expected) = survey.outlook() else return
+
+  // Small waves stop soon after the goals are met, whatever was expected.
+  var paid = 0
+  while survey.outlook() is not :done {
+    for i, count in counts(survey, 10 + paid / 4) {
+      sketches[i].respond(edit survey, "g{i}", count.round_up(2))
+      paid += count.round_up(2)
+    }
+  }
+
+  // Rounding up to pairs of answers can cost a few more.
+  expect F64(paid) / 1.5 - 10.0 <= expected <= 1.5 * F64(paid) + 10.0
 }
