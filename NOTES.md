@@ -50,6 +50,9 @@
   whose answers differ, or the measure's guess if that's larger. It borrows less after ten answers.
 - Whether or not its n answers differ, a group's variance in the bar is never below
   `spread_guess`² × min(1, 10 / n). `groups()` shows the answers' own spread, and only that is lent.
+- A group has a *stand-in* for a measure while its bar goes by a borrowed or guessed variance. Plans
+  and the remaining cost expect it to fade, by min(1, 10 / n), over the answers that they plan for,
+  but never below the group's own variance. A short budget is shared by today's variances.
 - A group's first answer is no evidence of a spread. While every group has just one, a bar has one
   degree of freedom, even with a guess.
 - A group that looks steadier than the average is steered as if one of its answers had shown the

@@ -82,14 +82,14 @@ more extreme population would do worse.
 | Values | Goal | Budget of a wave | `minimum` | Bar held the truth | Bar was too low | Cost ÷ ideal |
 |-|-|-|-|-|-|-|
 | Bell-shaped | ±2 | 1000 | 10 | 95% | 3% | 1.01 |
-| Bell-shaped | ±2 | no limit | 10 | 95% | 2% | 1.29 |
+| Bell-shaped | ±2 | no limit | 10 | 95% | 3% | 1.28 |
 | Bell-shaped | ±10 | 50 | 10 | 93% | 3% | 1.33 |
-| Bell-shaped | ±10 | 50 | 2 | 87% | 6% | 1.06 |
-| Rare yes | ±0.01 | 200 | 10 | 93% | 6% | 0.98 |
-| Rare yes | ±0.01 | 200 | 100 | 93% | 6% | 1.00 |
-| Rare yes | ±0.01 | 200 | 10, `spread_guess: 0.5` | 95% | 5% | 1.07 |
-| Mostly 0 | ±1 | 300 | 10 | 57% | 43% | 0.71 |
-| Mostly 0 | ±1 | 300 | 100 | 81% | 18% | 0.82 |
+| Bell-shaped | ±10 | 50 | 2 | 88% | 6% | 1.07 |
+| Rare yes | ±0.01 | 200 | 10 | 93% | 6% | 0.99 |
+| Rare yes | ±0.01 | 200 | 100 | 93% | 7% | 0.99 |
+| Rare yes | ±0.01 | 200 | 10, `spread_guess: 0.5` | 96% | 4% | 1.04 |
+| Mostly 0 | ±1 | 300 | 10 | 58% | 42% | 0.71 |
+| Mostly 0 | ±1 | 300 | 100 | 81% | 18% | 0.81 |
 | Mostly 0 | ±1 | 300 | 300 | 93% | 6% | 1.04 |
 | Long tail | ±40 | 300 | 10 | 38% | 62% | 0.24 |
 | Long tail | ±40 | 300 | 300 | 84% | 16% | 0.54 |

@@ -141,10 +141,6 @@ fn Survey.typical_variance(self, measure: Size) -> F64? {
   if typical > 0.0 { typical } else { none }
 }
 
-// This many answers can agree before they count as a sign that a group is steady. For a yes or no
-// with a spread_guess of 0.5, it gives the "rule of three": after n noes, a margin of about 3 / n.
-const chance_agreements = 10.0
-
 // A group whose few answers happen to agree mustn't look certain, or it would never be asked again.
 // So it borrows the typical variance, and less of it as more answers agree. The guess fades in the
 // same way, and counts even if the answers differ, since they may differ by next to nothing.
@@ -164,10 +160,16 @@ fn Survey.samples(self, measure: Size, typical: F64) -> List<Sample> {
   guess = @measures[measure].spread_guess
   @strata.map(each => {
     answers = F64(each.answers)
-    fade = min(chance_agreements / answers, 1.0)
+    fade = stratified.fade(answers)
     own = each.moments[measure].variance() else 0.0
     variance = max(if own > 0.0 { own } else { typical * fade }, guess * guess * fade)
 
-    Sample { weight: @weight(each), size: F64(each.group.size), answers, variance }
+    Sample {
+      weight: @weight(each),
+      size: F64(each.group.size),
+      answers,
+      variance,
+      own_variance: own,
+    }
   })
 }

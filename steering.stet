@@ -140,21 +140,62 @@ fn Survey.raised_to_meet(self, aims: [Aim], floors: [Demand]) -> List<Demand> {
   if unmet.is_empty() { return copy floors }
 
   rooms = List.filled_by(@strata.size, i => room(@strata[i], floors[i].most))
-  balanced = @raised_along(balance.paces(rooms, unmet.map(aim => @need(aim, rooms))), unmet, floors)
-  if unmet.size == 1 { return balanced }
+  today = @raised_cheaply(rooms, unmet, unmet.map(aim => @need(aim, aim.samples, rooms)), floors)
+  if not unmet.any(aim => aim.samples.any(sample => sample.has_stand_in())) { return today }
+
+  // Today's variances say who should go first. But by them, a stand-in calls for answers that will
+  // be worth little once it has faded, so where each group should stop is worked out again.
+  needs = unmet.map(aim => @need(aim, @faded(aim.samples, today), rooms))
+  later = @raised_cheaply(rooms, unmet, needs, floors)
+  if cost_of(today, rooms) <= cost_of(later, rooms) { return today }
+  List.filled_by(@strata.size, i => Demand { ..today[i], most: later[i].most })
+}
+
+// The samples with the variances that they should end with, given what today's would call for. A
+// group's answers go as the root of its variance, and a stand-in as one over the answers. So where
+// today's calls for k times as many answers, the two agree at k^(2/3) times.
+fn Survey.faded(self, samples: [Sample], today: [Demand]) -> List<Sample> {
+  List.filled_by(samples.size, i => {
+    sample = samples[i]
+    growth = @strata[i].answers_after(today[i].most) / sample.answers
+    Sample { ..sample, variance: sample.grown_to(sample.answers * growth.pow(2.0 / 3.0)).variance }
+  })
+}
+
+// Raises the floors along the cheaper of two mixes for these needs, one for each aim.
+fn Survey.raised_cheaply(
+  self,
+  rooms: [Room],
+  aims: [Aim],
+  needs: [Need],
+  floors: [Demand],
+) -> List<Demand> {
+  require floors.size == @strata.size
+
+  claim result.size == @strata.size
+  claim every i, each in @strata { result[i].most <= max(each.left(), floors[i].most) }
+
+  balanced = @raised_along(balance.paces(rooms, needs), aims, floors)
+  if aims.size == 1 { return balanced }
 
   // The balance knows nothing of whole requests, or of how few answers widen a bar. So it can
   // slight a small group that one aim depends on, and then all the groups are raised to make up for
   // that.
-  overlaid = @raised_along(@overlaid_paces(rooms, unmet, floors), unmet, floors)
+  overlaid = @raised_along(@overlaid_paces(rooms, aims, needs, floors), aims, floors)
   if cost_of(overlaid, rooms) < cost_of(balanced, rooms) { overlaid } else { balanced }
 }
 
 // The mix in which each group has the most answers that any one aim would give it by itself.
-fn Survey.overlaid_paces(self, rooms: [Room], aims: [Aim], floors: [Demand]) -> List<F64> {
+fn Survey.overlaid_paces(
+  self,
+  rooms: [Room],
+  aims: [Aim],
+  needs: [Need],
+  floors: [Demand],
+) -> List<F64> {
   var overlaid = List.filled(@strata.size, F64.smallest_normal())
-  for aim in aims {
-    paces = balance.paces(rooms, [@need(aim, rooms)])
+  for at, aim in aims {
+    paces = balance.paces(rooms, [needs[at]])
     level = @level_to_meet([aim], @open_demands(paces), floors)
     for i, edit pace in overlaid { pace = max(pace, level * paces[i]) }
   }
@@ -195,11 +236,11 @@ fn cost_of(demands: [Demand], rooms: [Room]) -> F64 {
   cost
 }
 
-// The error bar that's expected after each group has had this many more requests.
+// The error bar that's expected after each group has had this many more requests, by when any
+// stand-in will have faded.
 fn Survey.bar_after(self, samples: [Sample], requests: fn(Size) -> Count) -> ErrorBar {
-  expected = List.filled_by(samples.size, i => {
-    Sample { ..samples[i], answers: @strata[i].answers_after(requests(i)) }
-  })
+  expected =
+    List.filled_by(samples.size, i => samples[i].grown_to(@strata[i].answers_after(requests(i))))
 
   stratified.error_bar(expected, @confidence)
 }
@@ -215,10 +256,10 @@ fn room(member: Stratum, floor: Count) -> Room {
 // A few answers can make a group look steadier than it is, and then it wouldn't get the answers
 // that would show otherwise. So for steering, a low variance is mixed with one answer's worth of
 // the average spread.
-fn Survey.need(self, aim: Aim, rooms: [Room]) -> Need {
-  average = average_spread(aim.samples, rooms)
+fn Survey.need(self, aim: Aim, samples: [Sample], rooms: [Room]) -> Need {
+  average = average_spread(samples, rooms)
   loads = List.filled_by(@strata.size, i => {
-    sample = aim.samples[i]
+    sample = samples[i]
     cautious = sample.variance + max(average * average - sample.variance, 0.0) / sample.answers
     sample.weight * sample.weight * cautious
   })

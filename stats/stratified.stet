@@ -2,7 +2,32 @@
 import ./student
 
 // One group's part in one measure. The answers are at least 1, and in a forecast needn't be whole.
-pub data Sample { weight: F64, size: F64, answers: F64, variance: F64 }
+pub data Sample {
+  weight: F64,
+  size: F64,
+  answers: F64,
+  // What the bar goes by.
+  variance: F64,
+  // What the answers themselves show, which is 0 if there's just one.
+  own_variance: F64,
+}
+
+// Whether the bar goes by a borrowed or guessed variance.
+pub fn Sample.has_stand_in(self) -> Bool { @own_variance == 0.0 or @variance != @own_variance }
+
+// This many answers can agree before they count as a sign that a group is steady. For a yes or no
+// with a spread_guess of 0.5, it gives the "rule of three": after n noes, a margin of about 3 / n.
+const chance_agreements = 10.0
+
+// The share of a borrowed or guessed variance that still counts after this many answers.
+pub fn fade(answers: F64) -> F64 { min(chance_agreements / answers, 1.0) }
+
+// What the sample is expected to be once it has this many answers, if they're like those so far.
+pub fn Sample.grown_to(self, answers: F64) -> Sample {
+  if not @has_stand_in() { return Sample { ..self, answers } }
+  faded = @variance * (fade(answers) / fade(@answers))
+  Sample { ..self, answers, variance: max(faded, @own_variance) }
+}
 
 // What this group adds to the variance of the overall mean. It's 0 only once every member has
 // answered, since a product that underflowed to 0 would pass for certainty.
