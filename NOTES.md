@@ -5,9 +5,6 @@
   there they can fall far short of it (README.md has figures). No bar can hold for every population
   without a bound on the values, which the spec doesn't have the user give. So rule 6 is about the
   bar that's reported, and it's left to the user to raise a `minimum` or give a `spread_guess`.
-- **Should a wave hold back when its budget doesn't?** We ask for all that the goals are expected to
-  need, even on the strength of ten answers, which costs about 1.3 times the ideal. If a large group
-  has shown no spread, it can be several times. A limit on each wave's growth would take more waves.
 - **What does a budget limit, when costs are still being learned?** We take it to limit the wave's
   cost at the prices known when it's planned. The real bill can be higher if requests turn out
   dearer. A group that has a `max_cost` is priced at no less, so its real bill can't be.
@@ -28,6 +25,7 @@
 7. Until I've paid for something in a group, its price is never below my `cost_guess`.
 8. No answers, however close together, take a group's variance below what my guess allows for that
    many.
+9. Holding back never keeps a group from its minimum.
 
 ## Other rules
 - A member is asked once. A nonresponse uses them up, and can't become an answer later.
@@ -53,6 +51,11 @@
 - A group has a *stand-in* for a measure while its bar goes by a borrowed or guessed variance. Plans
   and the remaining cost expect it to fade, by min(1, 10 / n), over the answers that they plan for,
   but never below the group's own variance. A short budget is shared by today's variances.
+- While a group has a stand-in for a measure whose goal isn't met, a wave asks it for at most three
+  times as many as it has been asked in all, or for its minimum padded for nonresponse if that's more.
+  What's held back raises no other group's need. The remaining cost still counts it, and the wave's
+  funding is `:partial`.
+- A group that goes by its own spread is asked for all that it needs, budget allowing.
 - A group's first answer is no evidence of a spread. While every group has just one, a bar has one
   degree of freedom, even with a guess.
 - A group that looks steadier than the average is steered as if one of its answers had shown the

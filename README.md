@@ -41,7 +41,7 @@ demo/main.stet is a longer example, with two measures. Run it with `stet run dem
 | Call | What it does |
 |-|-|
 | `Survey.new(groups, measures, confidence = 0.95)` | Starts a survey. |
-| `next_wave(budget)` | Returns a whole number of requests for each group, their cost, and whether the budget was enough. It changes nothing, so report one wave before you plan the next. |
+| `next_wave(budget)` | Returns a whole number of requests for each group, their cost, and whether that's all that the survey needs. It changes nothing, so report one wave before you plan the next. |
 | `report(group, answers, nonresponses, cost)` | Records what came back. It can also bring in a pilot study, or replay an earlier run's reports. |
 | `estimate(measure)` | Returns the weighted `mean`, its `margin` and its `standard_error`. It fails until every group has an answer. |
 | `outlook()` | Returns `:done`, or `:on_track` with the expected remaining cost, or else `:too_early`, `:out_of_reach` or `:no_estimate`. |
@@ -62,6 +62,9 @@ a yes or no as 1 or 0, with `spread_guess: 0.5`.
   with no members, since it's taken as the bill for everyone before it.
 - **Several modest waves beat one large one,** since each is planned from what the others found.
   A budget of about a quarter of the whole cost did well in the simulations below.
+- **A wave holds back on a spread that nobody has seen.** While a goal is unmet and a group's bar goes
+  by a borrowed or guessed variance, a wave asks it for at most three times as many as so far, or for
+  its minimum. So a wave can be `:partial` with budget to spare. Report it, and plan another.
 - **For a simulation** that can draw without end, give very large sizes in the groups' proportions.
 - **A `spread_guess` is a floor** under every group's spread, which fades after ten answers. So too
   high a guess costs more, since even a steady group is asked until the guess has faded.
@@ -81,14 +84,14 @@ more extreme population would do worse.
 
 | Values | Goal | Budget of a wave | `minimum` | Bar held the truth | Bar was too low | Cost ÷ ideal |
 |-|-|-|-|-|-|-|
-| Bell-shaped | ±2 | 1000 | 10 | 95% | 3% | 1.01 |
+| Bell-shaped | ±2 | 1000 | 10 | 95% | 2% | 1.01 |
 | Bell-shaped | ±2 | no limit | 10 | 95% | 3% | 1.28 |
 | Bell-shaped | ±10 | 50 | 10 | 93% | 3% | 1.33 |
-| Bell-shaped | ±10 | 50 | 2 | 88% | 6% | 1.07 |
-| Rare yes | ±0.01 | 200 | 10 | 93% | 6% | 0.99 |
+| Bell-shaped | ±10 | 50 | 2 | 88% | 6% | 1.06 |
+| Rare yes | ±0.01 | 200 | 10 | 92% | 7% | 1.00 |
 | Rare yes | ±0.01 | 200 | 100 | 93% | 7% | 0.99 |
-| Rare yes | ±0.01 | 200 | 10, `spread_guess: 0.5` | 96% | 4% | 1.04 |
-| Mostly 0 | ±1 | 300 | 10 | 58% | 42% | 0.71 |
+| Rare yes | ±0.01 | 200 | 10, `spread_guess: 0.5` | 95% | 4% | 1.03 |
+| Mostly 0 | ±1 | 300 | 10 | 62% | 38% | 0.68 |
 | Mostly 0 | ±1 | 300 | 100 | 81% | 18% | 0.81 |
 | Mostly 0 | ±1 | 300 | 300 | 93% | 6% | 1.04 |
 | Long tail | ±40 | 300 | 10 | 38% | 62% | 0.24 |
@@ -124,6 +127,9 @@ For every call that returns:
   is `:short_of_minimums` exactly then.
 - No group is asked for more than its minimum, padded for nonresponse, until every group has an
   answer and its own padding. The size of the padding is only tested.
+- While a group's bar for an unmet goal goes by a borrowed or guessed variance, a wave asks it for at
+  most three times as many as it has been asked, or for its padded minimum if that's more. Only a lack
+  of money keeps a group from its padded minimum. That no more is held back is only tested.
 - The overall mean is the sum of the groups' means, each weighted by its size over the population's.
   `groups()` shows those weights, and no report changes a size.
 - A setup is refused exactly when it has no groups or no measures, repeats a name, or has a number
@@ -148,8 +154,9 @@ For every call that returns:
   textbook formulas and tables. That includes that answers which all agree show no spread.
 - Response rates, costs per answer, the remaining cost, the outlooks other than `:done`, and which
   error a refusal gives.
-- That a wave asks for any extra at all, and for just enough to meet every goal at the survey's
-  confidence.
+- That a wave asks for any extra at all, and, unless it holds back, for just enough to meet every goal
+  at the survey's confidence. Also that plans expect a borrowed or guessed variance to fade, and
+  whether a wave is `:partial` or `:complete`.
 - That the extra requests go where they help most, against Cochran's formula. The table above has
   what whole surveys with one measure cost, and test/readme_figures.sh checks its figures. Several
   measures are balanced only approximately, and their order can change a survey's cost by a few

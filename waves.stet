@@ -9,7 +9,8 @@ pub data Request {
   price: Int,
 }
 
-// How much of what the survey needs a wave's budget paid for.
+// How much of what the survey needs a wave asks for. It's also :partial if some is held back until
+// a group has shown its own spread.
 pub type Funding = short_of_minimums | partial | complete
 
 pub data Wave {
@@ -119,7 +120,46 @@ fn Survey.fill_in_turn(self, edit cart: Cart) -> Funding {
   }
 
   if not cart.fill(@strata.map(each => demand(each, each.padded_shortfall()))) { return :partial }
-  if cart.fill(@plan().demands) { :complete } else { :partial }
+  needed = @plan().demands
+  _ = cart.fill(@held_back(needed))
+  for i, line in cart.lines {
+    if line.count < needed[i].most { return :partial }
+  }
+
+  :complete
+}
+
+// Limits each group that has a stand-in for an unmet goal, so that a wave doesn't stake much on a
+// spread that nobody has seen. Its padded minimum is in the cart by now, and stays there.
+fn Survey.held_back(self, needed: [Demand]) -> List<Demand> {
+  require needed.size == @strata.size
+
+  claim result.size == needed.size and every i, each in result { each.most <= needed[i].most }
+  claim if @strata.all(each => each.answers > 0) {
+    every measure in 0..@measures.size {
+      every i, each in @strata {
+        if @has_stand_in(each, measure) and not @estimate_at(measure).meets_goal() {
+          result[i].most <= 3 * each.asked()
+        }
+      }
+    }
+  }
+
+  var allowed = copy needed
+  if @strata.any(each => each.answers == 0) { return allowed }
+  for measure in 0..@measures.size {
+    typical = @typical_variance(measure) else continue
+    if @estimate_at(measure).meets_goal() { continue }
+    for i, sample in @samples(measure, typical) {
+      if not sample.has_stand_in() { continue }
+
+      // A limit that's too large for an Int is more than any group has left.
+      limit = @strata[i].asked().checked_mul(3) else continue
+      allowed[i].most = min(allowed[i].most, limit)
+    }
+  }
+
+  allowed
 }
 
 // At equal paces, the groups with the fewest answers go first.

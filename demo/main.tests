@@ -8,7 +8,8 @@ test "the demo starts with the minimums, and reaches its goals" {
   expect printed.starts_with("wave 1: asked 10 small, 10 medium, 10 large; about $")
   expect printed.contains("; done\n")
 
-  // The firms' true average is 50.2.
+  // The firms' true average is 50.2, and the goal is 3%.
   (_, after) = printed.cut_text("\nsales: ")
-  expect after?.cut(' ').0.to_float() is some(sales) and (sales - 50.2).abs() <= 0.5
+  bar = (after else "").words().list().first_items(3).filter_map(word => word.to_float())
+  expect bar is [sales, margin] and (sales - 50.2).abs() <= margin <= 0.03 * sales
 }

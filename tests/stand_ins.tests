@@ -31,6 +31,31 @@ test "a group that goes by its own spread is asked for all that it needs" {
   expect counts(survey, plenty) == [9635] and survey.next_wave(plenty).funding == :complete
 }
 
+test "a stand-in isn't expected to fade below the group's own variance" {
+  // A spread of 20 takes (1.96 × 20)² = 1,537 answers, or 1,516 from a group of this size.
+  survey = answered(spread_of(20.0, 10))
+  expect survey.outlook() == :on_track(1506.0) and counts(survey, plenty) == [30]
+}
+
+test "what's held back raises no other group's need" {
+  groups = ["a", "b"].map(name => Group { name, size: 1_000_000_000 })
+  var survey = Survey.new(groups, [Measure { name: "score", goal: :absolute(0.196) }])
+  report(edit survey, "a", [5.0; 10], cost: 10)
+  report(edit survey, "b", spread_of(20.0, 10), cost: 10)
+
+  // By itself b takes (1.96 × 10 / 0.196)² = 10,000. No number would make up for a having just 40.
+  expect counts(survey, plenty) is [30, more] and 10_000 < more < 11_000
+}
+
+test "those who didn't respond count toward the limit, however many they are" {
+  measure = Measure { name: "score", goal: :absolute(1.0), spread_guess: 50.0 }
+  var survey = Survey.new([Group { name: "world", size: Int.max_value() }], [measure])
+  report(edit survey, "world", [0.0; 10], nonresponses: 90, cost: 100)
+  expect counts(survey, plenty) == [300]
+  report(edit survey, "world", [], nonresponses: Int.max_value() / 2)
+  expect counts(survey, plenty) == [plenty]
+}
+
 type Few = Int where 0 <= it <= 3
 
 // A group after a pilot with two measures. A spread of 0 means that its answers all agree.

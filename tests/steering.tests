@@ -78,7 +78,8 @@ test "a group whose answers all agree still gets extra, but less as more of them
   var survey = pair(:absolute(margin))
   report(edit survey, "a", [5.0; 10], cost: 10)
   report(edit survey, "b", spread_of(20.0, 10), cost: 10)
-  expect counts(survey, 1000) == [500, 500]
+  expect counts(survey, 60) == [30, 30]
+  expect counts(survey, 1000) == [30, 970]
 
   // It now borrows a tenth of b's variance, so it ends up with about √0.1 of b's answers.
   report(edit survey, "a", [5.0; 90], cost: 90)
