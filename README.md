@@ -91,9 +91,15 @@ more extreme population would do worse.
 | Rare yes | ±0.01 | 200 | 10 | 92% | 7% | 1.00 |
 | Rare yes | ±0.01 | 200 | 100 | 93% | 7% | 0.99 |
 | Rare yes | ±0.01 | 200 | 10, `spread_guess: 0.5` | 95% | 4% | 1.03 |
+| Rare yes | ±0.01 | no limit | 10 | 92% | 7% | 1.89 |
+| Rare yes | ±0.01 | no limit | 10, `spread_guess: 0.5` | 95% | 5% | 1.22 |
 | Mostly 0 | ±1 | 300 | 10 | 62% | 38% | 0.68 |
 | Mostly 0 | ±1 | 300 | 100 | 81% | 18% | 0.81 |
 | Mostly 0 | ±1 | 300 | 300 | 93% | 6% | 1.04 |
+| Mostly 0 | ±1 | 300 | 10, `spread_guess: 100` | 90% | 10% | 1.63 |
+| Mostly 0 | ±25% | 300 | 10 | 76% | 24% | 1.02 |
+| Mostly 0 | ±1 | no limit | 10 | 60% | 40% | 1.07 |
+| Mostly 0 | ±1 | no limit | 10, `spread_guess: 100` | 93% | 7% | 1.82 |
 | Long tail | ±40 | 300 | 10 | 38% | 62% | 0.24 |
 | Long tail | ±40 | 300 | 300 | 84% | 16% | 0.54 |
 
@@ -106,10 +112,13 @@ that surveys stopped too soon. study/main.stet prints the table, and you can put
   never binds, most of the money is committed on the strength of ten answers a group, and they cost
   about 1.3 times the ideal. A `minimum` far below 10 makes even these bars too narrow.
 - **Rare yes** is a yes in 1% of 900,000 members and in 20% of 100,000. Give a yes or no
-  `spread_guess: 0.5`, since a group with only noes otherwise goes by the other groups' spread.
+  `spread_guess: 0.5`, since a group with only noes otherwise goes by the other groups' spread. With
+  no limit on the budget, that also costs less.
 - **Mostly 0** is like errors in an audit. Groups of 90,000, 9,000 and 1,000 have an error in 3%, 5%
   and 10% of their members, exponential with means of 20, 200 and 2,000. Set each group's `minimum`
-  high enough to expect about ten amounts that aren't 0.
+  high enough to expect about ten amounts that aren't 0. A `spread_guess` helps too, but 100 is
+  far above the largest group's real spread of 5, so it costs more. The goal of ±25% is
+  `:relative(0.25)`, and its bars are too narrow as well.
 - **Long tail** is lognormal with a sigma of 2, where the top 2% of a group hold about half of its
   total. A high `minimum` isn't enough. If you can tell beforehand who the largest members are, make
   them a group of their own, with its size as its `minimum`.

@@ -1,7 +1,8 @@
 // Prints the README's table of how often 95% error bars hold the truth, and what surveys cost. Each
 // survey draws without replacement from a made-up population, and runs until it's done.
+import cores
 import random { Rng }
-import strata { Group, Measure, Survey }
+import strata { Goal, Group, Measure, Survey }
 
 // With this many, a share that's measured is within about two points of the true one.
 const populations = 20
@@ -19,7 +20,7 @@ data Part { size: Int, shape: Shape, cost: Int = 1, response_rate: F64 = 1.0 }
 data Trial {
   name: Text,
   parts: List<Part>,
-  margin: F64,
+  goal: Goal,
   budget: Int,
   minimum: Int = 10,
   spread_guess: F64 = 0.0,
@@ -33,14 +34,14 @@ fn trials() -> List<Trial> {
       Part { size: 200_000, shape: :bell(60.0, 20.0), cost: 3, response_rate: 0.5 },
       Part { size: 100_000, shape: :bell(400.0, 200.0), cost: 5, response_rate: 0.7 },
     ],
-    margin: 2.0,
+    goal: :absolute(2.0),
     budget: 1000,
   }
 
   rare = Trial {
     name: "Rare yes",
     parts: [Part { size: 900_000, shape: :yes(0.01) }, Part { size: 100_000, shape: :yes(0.2) }],
-    margin: 0.01,
+    goal: :absolute(0.01),
     budget: 200,
   }
 
@@ -51,7 +52,7 @@ fn trials() -> List<Trial> {
       Part { size: 9000, shape: :mostly_zero(0.05, 200.0) },
       Part { size: 1000, shape: :mostly_zero(0.1, 2000.0) },
     ],
-    margin: 1.0,
+    goal: :absolute(1.0),
     budget: 300,
   }
 
@@ -61,21 +62,27 @@ fn trials() -> List<Trial> {
       Part { size: 90_000, shape: :lognormal(10.0, 2.0) },
       Part { size: 10_000, shape: :lognormal(100.0, 2.0) },
     ],
-    margin: 40.0,
+    goal: :absolute(40.0),
     budget: 300,
   }
 
   [
     bell,
     Trial { ..bell, budget: Int.max_value() },
-    Trial { ..bell, margin: 10.0, budget: 50 },
-    Trial { ..bell, margin: 10.0, budget: 50, minimum: 2 },
+    Trial { ..bell, goal: :absolute(10.0), budget: 50 },
+    Trial { ..bell, goal: :absolute(10.0), budget: 50, minimum: 2 },
     rare,
     Trial { ..rare, minimum: 100 },
     Trial { ..rare, spread_guess: 0.5 },
+    Trial { ..rare, budget: Int.max_value() },
+    Trial { ..rare, budget: Int.max_value(), spread_guess: 0.5 },
     audit,
     Trial { ..audit, minimum: 100 },
     Trial { ..audit, minimum: 300 },
+    Trial { ..audit, spread_guess: 100.0 },
+    Trial { ..audit, goal: :relative(0.25) },
+    Trial { ..audit, budget: Int.max_value() },
+    Trial { ..audit, budget: Int.max_value(), spread_guess: 100.0 },
     tailed,
     Trial { ..tailed, minimum: 300 },
   ]
@@ -98,11 +105,11 @@ fn draw(edit rng: Rng, shape: Shape) -> F64 {
 fn Trial.finished_survey(self, edit members: [List<F64>], edit rng: Rng) -> Survey {
   groups =
     List.filled_by(@parts.size, i => Group { name: "{i}", size: @parts[i].size, minimum: @minimum })
-  measure = Measure { name: "value", goal: :absolute(@margin), spread_guess: @spread_guess }
+  measure = Measure { name: "value", goal: @goal, spread_guess: @spread_guess }
   var survey = Survey.new(groups, [measure]), asked = List.filled(@parts.size, 0)
-  while survey.outlook() is not :done {
+  loop {
     wave = survey.next_wave(@budget)
-    if wave.is_empty() { panic("every trial's goal is within reach") }
+    if wave.is_empty() { break }
     for i, request in wave.requests {
       var answers = List<List<F64>>()
       for next in asked[i]..asked[i] + request.count {
@@ -116,14 +123,20 @@ fn Trial.finished_survey(self, edit members: [List<F64>], edit rng: Rng) -> Surv
     }
   }
 
+  if survey.outlook() is not :done { panic("every trial's goal is within reach") }
   survey
 }
 
 // What the margin would cost someone who knew every spread, cost and response rate beforehand, by
 // Cochran's formula for the optimal allocation.
-fn Trial.ideal_cost(self, members: [List<F64>]) -> F64 {
+fn Trial.ideal_cost(self, members: [List<F64>], truth: F64) -> F64 {
+  margin = match @goal {
+    :absolute(amount) => amount
+    :relative(fraction) => fraction * truth
+  }
+
   population = F64(@parts.sum(part => part.size))
-  var effort = 0.0, allowed = (@margin / 1.96).powi(2)
+  var effort = 0.0, allowed = (margin / 1.96).powi(2)
   for i, part in @parts {
     mean = members[i].sum() / F64(part.size)
     variance = members[i].sum(value => (value - mean).powi(2)) / F64(part.size - 1)
@@ -144,7 +157,7 @@ fn Trial.row(self) -> Text {
     }
 
     truth = members.sum(values => values.sum()) / F64(@parts.sum(part => part.size))
-    ideal = @ideal_cost(members)
+    ideal = @ideal_cost(members, truth)
     for _ in 0..surveys_of_each {
       survey = @finished_survey(edit members, edit rng)
       estimate = survey.estimate("value")
@@ -157,7 +170,10 @@ fn Trial.row(self) -> Text {
   runs = F64(populations * surveys_of_each)
   cells: List<Text> = [
     @name,
-    "±{@margin}",
+    match @goal {
+      :absolute(amount) => "±{amount}"
+      :relative(fraction) => "±{100.0 * fraction}%"
+    },
     if @budget == Int.max_value() { "no limit" } else { "{@budget}" },
     if @spread_guess > 0.0 { "{@minimum}, `spread_guess: {@spread_guess}`" } else { "{@minimum}" },
     "{(100.0 * held / runs).to_fixed(0)}%",
@@ -169,5 +185,5 @@ fn Trial.row(self) -> Text {
 }
 
 fn main() {
-  for trial in trials() { Console.print(trial.row()) }
+  for row in cores.map(trials(), trial => trial.row()) { Console.print(row) }
 }
