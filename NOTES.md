@@ -1,22 +1,11 @@
 # Notes
 
 ## Open questions about the spec
-- **Must an error bar hold its confidence for rare events and long tails?** Ours are t intervals, and
-  there they can fall far short of it (README.md has figures). No bar can hold for every population
-  without a bound on the values, which the spec doesn't have the user give. So rule 6 is about the
-  bar that's reported, and it's left to the user to raise a `minimum` or give a `spread_guess`.
-- **What does a budget limit, when costs are still being learned?** We take it to limit the wave's
-  cost at the prices known when it's planned. The real bill can be higher if requests turn out
-  dearer. A group that has a `max_cost` is priced at no less, so its real bill can't be.
-- **What is a group's minimum?** We take it to be a number of answers over the whole survey, and not
-  of requests in each wave. So a group that hardly answers, or costs more than a whole budget,
-  holds up every other group's extra until it has its minimum or has nobody left.
-- **What if everyone in a group is asked and nobody answers?** We give no overall estimate, since any
-  would shift that group's weight, and ask only for the other groups' minimums. The user can start a
-  new survey with the group merged into a like one, and replay the reports.
+None.
 
 ## Rules that must always hold
-1. A wave never costs more than its budget.
+1. A wave never costs more than its budget, at the prices known when it's planned. That holds for the
+   real bill only with `max_cost`.
 2. A wave never asks a group for more members than it has left.
 3. Every group gets its minimum before any gets extra.
 4. Oversampling a group never changes its weight in the overall estimate.
@@ -28,6 +17,12 @@
 9. Holding back never keeps a group from its minimum.
 
 ## Other rules
+- Bars needn't hold their confidence for every rare event or long tail, so long as README.md gives
+  the figures. Rule 6 is about the bar that's reported.
+- A minimum counts answers over the whole survey. So a group that hardly answers, or costs more than
+  a whole budget, holds up every other group's extra until it has its minimum or has nobody left.
+- A group that's used up with no answer means no estimate, and waves then ask only for the other
+  groups' minimums.
 - A member is asked once. A nonresponse uses them up, and can't become an answer later.
 - An answer has a value for every measure. A value beyond ±1e100 is refused, as its square could
   overflow a sum.
