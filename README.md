@@ -74,7 +74,8 @@ a yes or no as 1 or 0, with `spread_guess: 0.5`.
   a group's answers so far show its real spread. For rare events and long tails they often don't, so
   read the next section.
 
-Planning a wave for 1,000 groups and 10 measures takes some tens of milliseconds.
+Planning a wave for 1,000 groups and 10 measures takes some tens of milliseconds, and about twice as
+long while any group goes by a borrowed or guessed variance.
 
 ## How far to trust an error bar
 **If much of the total comes from a few members, the bars can be far too narrow, and `:done` can come
@@ -126,10 +127,10 @@ that surveys stopped too soon. study/main.stet prints the table, and you can put
 ## What's proved
 For every call that returns:
 - A wave's requests, at their prices, add up to no more than its budget. A price is the lowest whole
-  number, from 1 up, that covers the group's `max_cost` and its average cost since its free start,
-  which is the members reported before its first cost. Until a group has spent something, its price is
-  never below its `cost_guess`. If every group has a `max_cost` and keeps to it, the real bill is
-  within the budget too.
+  number, from 1 up, that covers the group's `max_cost` and its average cost, or its `cost_guess`
+  until it has paid for a member. The average leaves out the members who were reported before the
+  group's first cost, unless that cost came with no members. If every group has a `max_cost` and keeps
+  to it, the real bill is within the budget too.
 - A wave never asks a group for more members than it has left.
 - If a wave asks a group for fewer than it lacks for its minimum, and could have asked more of it,
   then the rest of the budget can't buy one more request there, and no group gets extra. Its funding
@@ -152,7 +153,7 @@ For every call that returns:
 - The outlook is `:done` exactly when every group has an answer, every group has its minimum or has
   nobody left, and every margin is within its own measure's goal.
 - The variance that a bar uses for a group with n answers is never below `spread_guess`² ×
-  min(1, 10 / n), whatever those answers are.
+  min(1, 10 / n), whatever those answers are. Turning those variances into a margin is only tested.
 - A standard error is 0 exactly when every member of every group has answered, in groups of up to
   2^53 - 1 answers. Until they all have, a measure with no `spread_guess` and no spread in any group
   has an infinite margin, and the outlook isn't `:done`. Beyond that, the size of a margin is only
