@@ -255,7 +255,7 @@ fn room(member: Stratum, floor: Count) -> Room {
 
 // A few answers can make a group look steadier than it is, and then it wouldn't get the answers
 // that would show otherwise. So for steering, a low variance is mixed with one answer's worth of
-// the average spread.
+// the average spread. The samples are the ones to steer by: the aim's own, or those once faded.
 fn Survey.need(self, aim: Aim, samples: [Sample], rooms: [Room]) -> Need {
   average = average_spread(samples, rooms)
   loads = List.filled_by(@strata.size, i => {
