@@ -10,19 +10,31 @@ None.
 3. Every group gets its minimum before any gets extra.
 4. Oversampling a group never changes its weight in the overall estimate.
 5. A report that's refused changes nothing, and one that's accepted is counted in full.
-6. I'm never told that I'm done while an error bar is wider than its goal.
+6. I'm never told that I'm done while an error bar, overall or a segment's, is wider than its goal.
 7. Until I've paid for something in a group, its price is never below my `cost_guess`.
 8. No answers, however close together, take a group's variance below what my guess allows for that
    many.
 9. Holding back never keeps a group from its minimum.
+10. A group's weight in a segment is its share of the segment's members, however much it's sampled.
+11. Adding a segment changes no other estimate, and one with no goals changes no wave or outlook. An
+    addition that's refused changes nothing.
 
 ## Other rules
 - Bars needn't hold their confidence for every rare event or long tail, so long as README.md gives
   the figures. Rule 6 is about the bar that's reported.
 - A minimum counts answers over the whole survey. So a group that hardly answers, or costs more than
   a whole budget, holds up every other group's extra until it has its minimum or has nobody left.
-- A group that's used up with no answer means no estimate, and waves then ask only for the other
-  groups' minimums.
+- An overall goal *covers* every group, and a segment's goal covers that segment's groups. Waves, the
+  remaining cost and the outlook treat both alike.
+- A group that's used up with no answer means no estimate, overall and in its segments, and the
+  outlook says so. The goals that cover it ask for nothing and hold nothing back, and waves go on
+  toward the others.
+- A segment's estimate is worked out as if its groups were the whole population, and a relative goal
+  is a fraction of its own mean. But a group has the same variance in every bar, so it borrows from
+  the whole survey.
+- All goals are planned together, as cheaply as is practical. A goal brings no extra requests to a
+  group that it doesn't cover. An unmet goal that shares no group with another unmet one gets what it
+  would alone, within 2% or one request.
 - A member is asked once. A nonresponse uses them up, and can't become an answer later.
 - An answer has a value for every measure. A value beyond ±1e100 is refused, as its square could
   overflow a sum.
@@ -30,8 +42,8 @@ None.
 - A budget goes first to the bare minimums, then to padding them for nonresponse, and then to the
   goals. Short of the minimums, each request goes to the group that's expected to have the fewest
   answers, and a tie goes to the earlier group.
-- Until every group has an answer, a wave asks only for minimums. A wave never asks for more than the
-  goals are expected to need, so it may leave budget unspent.
+- While a group with members left has no answer, a wave asks only for minimums. A wave never asks for
+  more than the goals are expected to need, so it may leave budget unspent.
 - A group's response rate counts its guess as one request.
 - A group's *free start* is the members in its reports before the first that costs more than 0. They
   count for everything but cost. If that first cost comes in a report with no members, it's the bill
@@ -46,7 +58,7 @@ None.
 - A group has a *stand-in* for a measure while its bar goes by a borrowed or guessed variance. Plans
   and the remaining cost expect it to fade, by min(1, 10 / n), over the answers that they plan for,
   but never below the group's own variance. A short budget is shared by today's variances.
-- While a group has a stand-in for a measure whose goal isn't met, a wave asks it for at most three
+- While a group has a stand-in for an unmet goal that covers it, a wave asks it for at most three
   times as many as it has been asked in all, or for its minimum padded for nonresponse if that's more.
   What's held back raises no other group's need. The remaining cost still counts it, and the wave's
   funding is `:partial`.
@@ -55,14 +67,17 @@ None.
   degree of freedom, even with a guess.
 - A group that looks steadier than the average is steered as if one of its answers had shown the
   average spread. Its error bar doesn't use that.
-- If no group has shown a spread and there's no guess, the margin is infinite, unless every member
-  has answered.
+- If no group has shown a spread and there's no guess, a margin is infinite, unless every member
+  of its groups has answered.
 - A standard error is never below about 1e-154 until every member has answered, as a smaller
   variance would round to 0. Measure tiny amounts in a smaller unit.
-- While a margin is infinite, the outlook is `:too_early`, unless another goal is out of reach or
-  nobody is left. Once the minimums are met, each wave asks every group for as many again, budget
-  allowing.
+- While a goal's margin is infinite, the outlook is `:too_early`, unless another goal is out of reach or
+  nobody is left in its groups. Once all the minimums are met, each wave asks every group that its goal
+  covers for as many again, budget allowing.
 - It's also `:too_early` while an unmet relative goal's error bar spans zero, and each wave then aims
   to divide the margin by √2. That ends once the margin is within a tenth of the best that's possible.
 - If asking everyone isn't expected to meet a goal, waves stop once its margin is within a tenth of
   the best that's possible.
+- In the list of goals, a goal has no estimate while a group that it covers has no answer. Otherwise
+  it's met if its margin is within the goal, even before the minimums are. Otherwise it's what the
+  outlook would be if this were the only goal and its groups the only groups.
