@@ -3,7 +3,7 @@
 
 pub module
 
-part estimates, steering, waves
+part estimates, segments, steering, waves
 
 import ./allocation/balance { Need, Room }
 import ./allocation/cart { Cart, Demand }
@@ -16,6 +16,12 @@ pub type Group = stratum.Group
 // How wide an error bar may be on each side of its estimate: an amount in the measure's own unit,
 // or a fraction of the estimate, such as 0.05.
 pub type Goal = absolute(F64) | relative(F64)
+
+fn Goal.is_usable(self) -> Bool {
+  match self {
+    :absolute(amount) | :relative(amount) => amount > 0.0 and amount.is_finite()
+  }
+}
 
 // Something that's measured on every member who answers.
 pub data Measure {
@@ -65,6 +71,8 @@ pub type Survey {
   population: Positive,
   measures: List<Measure>,
   confidence: F64,
+  // By name, in the order that they were added.
+  segments: Map<Text, Scope>,
 }
   claim @population == @strata.sum(each => each.group.size)
   claim every name, at in @positions { at < @strata.size and @strata[at].group.name == name }
@@ -102,7 +110,7 @@ pub fn Survey.new(groups: [Group], measures: [Measure], confidence: F64 = 0.95) 
     strata.push(Stratum.new(group, measures.size))
   }
 
-  Survey { strata, positions, population, measures: copy measures, confidence }
+  Survey { strata, positions, population, measures: copy measures, confidence, segments: Map() }
 }
 
 spec fn are_valid_groups(groups: [Group]) -> Bool {
@@ -152,11 +160,7 @@ fn check_measures(measures: [Measure]) fails SetupError {
 
     if names.has(measure.name) { fail :repeated_name(measure.name) }
     names.add(measure.name)
-    width = match measure.goal {
-      :absolute(amount) | :relative(amount) => amount
-    }
-
-    if not (width > 0.0 and width.is_finite()) { fail :bad_goal(measure.name) }
+    if not measure.goal.is_usable() { fail :bad_goal(measure.name) }
     if not (0.0 <= measure.spread_guess <= largest_value) { fail :bad_spread_guess(measure.name) }
   }
 }

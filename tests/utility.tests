@@ -1,0 +1,37 @@
+// A survey of a utility's customers, in two regions by two kinds, for the tests of segments.
+import strata { Goal, Group, Measure, Segment, SegmentGoal, Survey }
+import ./helpers { report }
+
+pub const north: List<Text> = ["north homes", "north shops"]
+pub const south: List<Text> = ["south homes", "south shops"]
+pub const shops: List<Text> = ["north shops", "south shops"]
+
+// This many of each of two values.
+pub fn halves(low: F64, high: F64, count: Size = 10) -> List<F64> {
+  List.filled(count, low) + List.filled(count, high)
+}
+
+// Every member who's reported costs 1. The south's shops are the ones that tests vary.
+pub fn customers(
+  margin: F64 = 10.0,
+  south_shops: [F64] = halves(500.0, 900.0),
+  nonresponses: Int = 0,
+) -> Survey {
+  groups = [
+    Group { name: "north homes", size: 8000 },
+    Group { name: "north shops", size: 1000 },
+    Group { name: "south homes", size: 800 },
+    Group { name: "south shops", size: 200 },
+  ]
+
+  var survey = Survey.new(groups, [Measure { name: "kwh", goal: :absolute(margin) }])
+  report(edit survey, "north homes", halves(20.0, 40.0), cost: 20)
+  report(edit survey, "north shops", halves(300.0, 500.0), cost: 20)
+  report(edit survey, "south homes", halves(30.0, 70.0), cost: 20)
+  report(edit survey, "south shops", south_shops, nonresponses, south_shops.size + nonresponses)
+  survey
+}
+
+pub fn with_goal(name: Str, groups: [Text], goal: Goal) -> Segment {
+  Segment { name, groups: copy groups, goals: [SegmentGoal { measure: "kwh", goal }] }
+}
