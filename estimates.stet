@@ -82,41 +82,64 @@ spec fn Survey.is_in_the_dark(self, measure: Int) -> Bool {
     }
 }
 
-fn Survey.overall_mean(self, measure: Size) -> F64 {
-  claim identical(result, mean_by_size(@strata, F64(@population), measure))
-
-  var mean = 0.0
-  for each in @strata { mean += @weight(each) * each.moments[measure].mean }
-
-  mean
-}
-
-// This and the functions below are for a survey in which every group has an answer.
+// This is for a survey in which every group has an answer.
 fn Survey.estimate_at(self, measure: Size) -> Estimate {
   claim if @strata.all(each => each.answers < 1 << 53) {
     (result.standard_error == 0.0) == is_census(@strata)
   }
 
-  prove every each in @strata {
+  @figure(@strata, measure, @typical_variance(measure)).against(@measures[measure].goal)
+}
+
+// An estimate, apart from any goal.
+data Figure { mean: F64, margin: F64, standard_error: F64 }
+
+fn Figure.against(self, goal: Goal) -> Estimate {
+  goal_margin = match goal {
+    :absolute(amount) => amount
+    :relative(fraction) => min(fraction * @mean.abs(), F64.max_value())
+  }
+
+  Estimate { mean: @mean, margin: @margin, standard_error: @standard_error, goal_margin }
+}
+
+// Estimates a measure as if these groups, which all have an answer, were the whole population. The
+// typical variance is the whole survey's, so that a group has the same variance in every bar.
+fn Survey.figure(self, strata: [Stratum], measure: Size, typical: F64?) -> Figure {
+  claim identical(result.mean, mean_by_size(strata, F64(population_of(strata)), measure))
+  claim if strata.all(each => each.answers < 1 << 53) {
+    (result.standard_error == 0.0) == is_census(strata)
+  }
+
+  prove every each in strata {
     if each.answers < 1 << 53 {
       (F64(each.answers) >= F64(each.group.size)) == (each.answers == each.group.size)
     }
   }
 
-  mean = @overall_mean(measure)
-  goal_margin = match @measures[measure].goal {
-    :absolute(amount) => amount
-    :relative(fraction) => min(fraction * mean.abs(), F64.max_value())
+  mean = weighted_mean(strata, measure)
+  if typical is some(variance) {
+    bar = stratified.error_bar(@samples(strata, measure, variance), @confidence)
+    return Figure { mean, margin: bar.margin(), standard_error: bar.standard_error }
   }
 
-  if @typical_variance(measure) is some(typical) {
-    bar = stratified.error_bar(@samples(measure, typical), @confidence)
-    return Estimate { mean, margin: bar.margin(), standard_error: bar.standard_error, goal_margin }
-  }
-
-  have_all_answered = @strata.all(each => each.answers == each.group.size)
+  have_all_answered = strata.all(each => each.answers == each.group.size)
   margin = if have_all_answered { 0.0 } else { F64.infinity() }
-  Estimate { mean, margin, standard_error: margin, goal_margin }
+  Figure { mean, margin, standard_error: margin }
+}
+
+fn population_of(strata: [Stratum]) -> Int { strata.sum(each => each.group.size) }
+
+fn weighted_mean(strata: [Stratum], measure: Size) -> F64 {
+  claim identical(result, mean_by_size(strata, F64(population_of(strata)), measure))
+
+  population = F64(population_of(strata))
+  var mean = 0.0
+  for each in strata {
+    mean += F64(each.group.size) / population * each.moments[measure].mean
+  }
+
+  mean
 }
 
 // The variance that's usual within the groups that have had two different values, or the user's
@@ -144,9 +167,9 @@ fn Survey.typical_variance(self, measure: Size) -> F64? {
 // A group whose few answers happen to agree mustn't look certain, or it would never be asked again.
 // So it borrows the typical variance, and less of it as more answers agree. The guess fades in the
 // same way, and counts even if the answers differ, since they may differ by next to nothing.
-fn Survey.samples(self, measure: Size, typical: F64) -> List<Sample> {
-  claim result.size == @strata.size and every i, each in @strata {
-    identical(result[i].weight, F64(each.group.size) / F64(@population))
+fn Survey.samples(self, strata: [Stratum], measure: Size, typical: F64) -> List<Sample> {
+  claim result.size == strata.size and every i, each in strata {
+    identical(result[i].weight, F64(each.group.size) / F64(population_of(strata)))
       and result[i].size == F64(each.group.size)
       and result[i].answers == F64(each.answers)
   }
@@ -158,14 +181,15 @@ fn Survey.samples(self, measure: Size, typical: F64) -> List<Sample> {
   }
 
   guess = @measures[measure].spread_guess
-  @strata.map(each => {
+  population = F64(population_of(strata))
+  strata.map(each => {
     answers = F64(each.answers)
     fade = stratified.fade(answers)
     own = each.moments[measure].variance() else 0.0
     variance = max(if own > 0.0 { own } else { typical * fade }, guess * guess * fade)
 
     Sample {
-      weight: @weight(each),
+      weight: F64(each.group.size) / population,
       size: F64(each.group.size),
       answers,
       variance,

@@ -74,3 +74,42 @@ fn Survey.goals_by_measure(self, goals: [SegmentGoal]) -> List<Goal?> fails Segm
 
   found
 }
+
+// Copies of the groups at these positions.
+fn Survey.strata_at(self, groups: [Size]) -> List<Stratum> { groups.map(at => @strata[at]) }
+
+pub data SegmentEstimate {
+  mean: F64,
+  // As in an Estimate, this is infinite while nothing is known of the measure's spread.
+  margin: F64,
+  standard_error: F64,
+  // The widest margin that meets the segment's goal for the measure, if it has one.
+  goal_margin: F64?,
+}
+
+pub data UnknownSegment { name: Text }
+
+UnknownSegment is Shown {
+  fn text(self) -> Text { "there's no segment named {@name}" }
+}
+
+// Estimates a measure's average over a segment. Only the segment's own groups need an answer.
+pub fn Survey.segment_estimate(self, segment: Str, measure: Str) -> SegmentEstimate
+    fails UnknownSegment | EstimateError {
+  scope = @segments.get(segment) else fail UnknownSegment { name: segment }
+  index = @measures.find_where(each => each.name == measure)
+    else fail EstimateError.unknown_measure(measure)
+
+  strata = @strata_at(scope.groups)
+  if strata.first_where(each => each.answers == 0) is some(silent) {
+    fail EstimateError.no_answers(silent.group.name)
+  }
+
+  figure = @figure(strata, index, @typical_variance(index))
+  SegmentEstimate {
+    mean: figure.mean,
+    margin: figure.margin,
+    standard_error: figure.standard_error,
+    goal_margin: scope.goals[index].map(goal => figure.against(goal).goal_margin),
+  }
+}

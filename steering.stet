@@ -96,7 +96,7 @@ fn Survey.plan(self) -> Plan {
   for measure in 0..@measures.size {
     estimate = @estimate_at(measure)
     if @typical_variance(measure) is some(typical) {
-      aims.push(@aim(@measures[measure].goal, estimate, @samples(measure, typical)))
+      aims.push(@aim(@measures[measure].goal, estimate, @samples(@strata, measure, typical)))
     } else if not estimate.meets_goal() {
       lacks_spread = true
     }

@@ -150,7 +150,7 @@ fn Survey.held_back(self, needed: [Demand]) -> List<Demand> {
   for measure in 0..@measures.size {
     typical = @typical_variance(measure) else continue
     if @estimate_at(measure).meets_goal() { continue }
-    for i, sample in @samples(measure, typical) {
+    for i, sample in @samples(@strata, measure, typical) {
       if not sample.has_stand_in() { continue }
 
       // A limit that's too large for an Int is more than any group has left.

@@ -1,5 +1,5 @@
 // Estimates, compared with a slow and plain version that keeps every answer.
-import strata { Goal, Group, Measure, Survey }
+import strata { Goal, Group, Measure, Segment, SegmentGoal, Survey }
 import ../stats/student
 
 // With so few choices, groups often answer in full, and their answers often agree.
@@ -22,11 +22,16 @@ fn variance_of(values: [F64]) -> F64 {
   values.sum(value => (value - mean_of(values)).powi(2)) / F64(values.size - 1)
 }
 
-// Returns the standard error and the margin, by Cochran's formulas and the rules in NOTES.md.
-fn plain_error_bar(columns: [Column], guess: F64, confidence: F64) -> (F64, F64) {
+fn plain_mean(columns: [Column]) -> F64 {
+  columns.sum(column => column.size * mean_of(column.values)) / columns.sum(column => column.size)
+}
+
+// Returns the standard error and the margin, by Cochran's formulas and the rules in NOTES.md. The
+// bar is for some of the survey's columns, which borrow from all of them.
+fn plain_error_bar(columns: [Column], survey: [Column], guess: F64, confidence: F64) -> (F64, F64) {
   if columns.all(column => F64(column.values.size) == column.size) { return (0.0, 0.0) }
 
-  varied = columns.filter(column => not do_agree(column.values))
+  varied = survey.filter(column => not do_agree(column.values))
   pooled = varied.sum(column => column.size * variance_of(column.values))
   seen = if varied.is_empty() { 0.0 } else { pooled / varied.sum(column => column.size) }
   typical = max(seen, guess * guess)
@@ -72,10 +77,11 @@ fn is_close(found: F64, expected: F64) -> Bool {
   found == expected or (expected.is_finite() and (found - expected).abs() <= 1e-9 * expected.abs())
 }
 
-test "each measure's estimate agrees with a plain version" (
+test "each measure's estimate agrees with a plain version, overall and in a segment" (
   sketches: Sketches,
   measure_sketches: [MeasureSketch; 2],
   percent: u8,
+  are_in_segment: [Bool; 4],
 ) {
   confidence = (F64(percent) + 1.0) / 257.0
   groups = List.filled_by(sketches.size, i => {
@@ -104,9 +110,8 @@ test "each measure's estimate agrees with a plain version" (
 
   for m, measure in measures {
     estimate = survey.estimate(measure.name)
-    total = columns[m].sum(column => column.size * mean_of(column.values))
-    mean = total / columns[m].sum(column => column.size)
-    (error, margin) = plain_error_bar(columns[m], measure.spread_guess, confidence)
+    mean = plain_mean(columns[m])
+    (error, margin) = plain_error_bar(columns[m], columns[m], measure.spread_guess, confidence)
     expect is_close(estimate.mean, mean)
     expect is_close(estimate.standard_error, error)
     expect is_close(estimate.margin, margin)
@@ -114,5 +119,22 @@ test "each measure's estimate agrees with a plain version" (
       :absolute(amount) => amount
       :relative(fraction) => fraction * mean
     })
+  }
+
+  chosen = List.filled_by(groups.size, i => i).filter(i => are_in_segment[i])
+  if chosen.is_empty() { return }
+  goals: List<SegmentGoal> = [SegmentGoal { measure: "m1", goal: :relative(0.25) }]
+  survey.add_segment(Segment { name: "part", groups: chosen.map(i => "g{i}").reversed(), goals })
+  for m, measure in measures {
+    estimate = survey.segment_estimate("part", measure.name)
+    own = chosen.map(i => columns[m][i])
+    (error, margin) = plain_error_bar(own, columns[m], measure.spread_guess, confidence)
+    expect is_close(estimate.mean, plain_mean(own))
+    expect is_close(estimate.standard_error, error)
+    expect is_close(estimate.margin, margin)
+    expect match estimate.goal_margin {
+      some(width) => m == 1 and is_close(width, 0.25 * plain_mean(own))
+      none => m == 0
+    }
   }
 }
