@@ -92,11 +92,12 @@ fn Survey.plan(self) -> Plan {
     return Plan { demands: floors, is_blind: true, is_out_of_reach: false }
   }
 
+  frame = @frame(@strata)
   var aims = List<Aim>(), lacks_spread = false
   for measure in 0..@measures.size {
     estimate = @estimate_at(measure)
     if @typical_variance(measure) is some(typical) {
-      aims.push(@aim(@measures[measure].goal, estimate, @samples(@strata, measure, typical)))
+      aims.push(frame.aim(@measures[measure].goal, estimate, @samples(@strata, measure, typical)))
     } else if not estimate.meets_goal() {
       lacks_spread = true
     }
@@ -108,13 +109,20 @@ fn Survey.plan(self) -> Plan {
   }
 
   Plan {
-    demands: @raised_to_meet(aims, floors),
+    demands: frame.raised_to_meet(aims, floors),
     is_blind: lacks_spread or aims.any(aim => aim.kind is :step),
     is_out_of_reach: aims.any(aim => aim.kind is :fallback),
   }
 }
 
-fn Survey.aim(self, goal: Goal, estimate: Estimate, take samples: List<Sample>) -> Aim {
+// The groups that some goals cover, which are planned as if they were the whole population.
+type Frame { strata: List<Stratum>, confidence: F64 }
+
+fn Survey.frame(self, take strata: List<Stratum>) -> Frame {
+  Frame { strata, confidence: @confidence }
+}
+
+fn Frame.aim(self, goal: Goal, estimate: Estimate, take samples: List<Sample>) -> Aim {
   best = @bar_after(samples, i => @strata[i].left()).margin()
   settled = near_enough * best
   margin = if best <= estimate.goal_margin { estimate.goal_margin } else { settled }
@@ -130,7 +138,7 @@ fn Survey.aim(self, goal: Goal, estimate: Estimate, take samples: List<Sample>) 
 }
 
 // Raises the floors along the cheapest mix of answers, until every aim is expected to be met.
-fn Survey.raised_to_meet(self, aims: [Aim], floors: [Demand]) -> List<Demand> {
+fn Frame.raised_to_meet(self, aims: [Aim], floors: [Demand]) -> List<Demand> {
   require floors.size == @strata.size
 
   claim result.size == @strata.size
@@ -154,7 +162,7 @@ fn Survey.raised_to_meet(self, aims: [Aim], floors: [Demand]) -> List<Demand> {
 // The samples with the variances that they should end with, given what today's would call for. A
 // group's answers go as the root of its variance, and a stand-in as one over the answers. So where
 // today's calls for k times as many answers, the two agree at k^(2/3) times.
-fn Survey.faded(self, samples: [Sample], today: [Demand]) -> List<Sample> {
+fn Frame.faded(self, samples: [Sample], today: [Demand]) -> List<Sample> {
   List.filled_by(samples.size, i => {
     sample = samples[i]
     growth = @strata[i].answers_after(today[i].most) / sample.answers
@@ -163,7 +171,7 @@ fn Survey.faded(self, samples: [Sample], today: [Demand]) -> List<Sample> {
 }
 
 // Raises the floors along the cheaper of two mixes for these needs, one for each aim.
-fn Survey.raised_cheaply(
+fn Frame.raised_cheaply(
   self,
   rooms: [Room],
   aims: [Aim],
@@ -186,7 +194,7 @@ fn Survey.raised_cheaply(
 }
 
 // The mix in which each group has the most answers that any one aim would give it by itself.
-fn Survey.overlaid_paces(
+fn Frame.overlaid_paces(
   self,
   rooms: [Room],
   aims: [Aim],
@@ -204,7 +212,7 @@ fn Survey.overlaid_paces(
 }
 
 // Raises the floors at these paces, until every aim is expected to be met.
-fn Survey.raised_along(self, paces: [F64], aims: [Aim], floors: [Demand]) -> List<Demand> {
+fn Frame.raised_along(self, paces: [F64], aims: [Aim], floors: [Demand]) -> List<Demand> {
   require floors.size == @strata.size
 
   claim result.size == @strata.size
@@ -218,11 +226,11 @@ fn Survey.raised_along(self, paces: [F64], aims: [Aim], floors: [Demand]) -> Lis
 }
 
 // Demands that go on at these paces until nobody is left.
-fn Survey.open_demands(self, paces: [F64]) -> List<Demand> {
+fn Frame.open_demands(self, paces: [F64]) -> List<Demand> {
   List.filled_by(@strata.size, i => demand(@strata[i], @strata[i].left(), paces[i]))
 }
 
-fn Survey.level_to_meet(self, aims: [Aim], open: [Demand], floors: [Demand]) -> F64 {
+fn Frame.level_to_meet(self, aims: [Aim], open: [Demand], floors: [Demand]) -> F64 {
   search.first_where(level => aims.all(aim => {
     @bar_after(aim.samples, i => max(floors[i].most, open[i].requests_at(level))).margin()
       <= aim.margin
@@ -238,7 +246,7 @@ fn cost_of(demands: [Demand], rooms: [Room]) -> F64 {
 
 // The error bar that's expected after each group has had this many more requests, by when any
 // stand-in will have faded.
-fn Survey.bar_after(self, samples: [Sample], requests: fn(Size) -> Count) -> ErrorBar {
+fn Frame.bar_after(self, samples: [Sample], requests: fn(Size) -> Count) -> ErrorBar {
   expected =
     List.filled_by(samples.size, i => samples[i].grown_to(@strata[i].answers_after(requests(i))))
 
@@ -256,7 +264,7 @@ fn room(member: Stratum, floor: Count) -> Room {
 // A few answers can make a group look steadier than it is, and then it wouldn't get the answers
 // that would show otherwise. So for steering, a low variance is mixed with one answer's worth of
 // the average spread. The samples are the ones to steer by: the aim's own, or those once faded.
-fn Survey.need(self, aim: Aim, samples: [Sample], rooms: [Room]) -> Need {
+fn Frame.need(self, aim: Aim, samples: [Sample], rooms: [Room]) -> Need {
   average = average_spread(samples, rooms)
   loads = List.filled_by(@strata.size, i => {
     sample = samples[i]
