@@ -164,6 +164,10 @@ fn Survey.typical_variance(self, measure: Size) -> F64? {
   if typical > 0.0 { typical } else { none }
 }
 
+fn Survey.typical_variances(self) -> List<F64?> {
+  List.filled_by(@measures.size, measure => @typical_variance(measure))
+}
+
 // A group whose few answers happen to agree mustn't look certain, or it would never be asked again.
 // So it borrows the typical variance, and less of it as more answers agree. The guess fades in the
 // same way, and counts even if the answers differ, since they may differ by next to nothing.

@@ -8,7 +8,7 @@ const near_enough = 1.1
 // Where a survey stands. A remaining cost includes the next wave, and is in the unit of the
 // reports.
 pub type Outlook =
-  // Every goal is met, and every group has its minimum or has nobody left.
+  // Every goal is met, the segments' too, and every group has its minimum or has nobody left.
   | done
   | on_track(remaining_cost: F64)
   // Too little is known to say what the goals will cost, so this is just for the next step.
@@ -17,6 +17,7 @@ pub type Outlook =
   // meeting the other goals, and getting that margin within a tenth of the best that's possible.
   | out_of_reach(remaining_cost: F64)
   // Everyone in this group has been asked and nobody answered, so there can be no overall estimate.
+  // Waves go on toward the goals of the segments that it isn't in.
   | no_estimate(group: Text)
 
 Outlook is Shown {
@@ -53,28 +54,40 @@ pub fn Survey.outlook(self) -> Outlook {
   plan = @plan()
   var cost = 0.0
   for i, each in @strata { cost += F64(plan.demands[i].most) * each.cost_per_request() }
-  if plan.is_out_of_reach or @strata.all(each => each.left() == 0) { return :out_of_reach(cost) }
+  if plan.is_out_of_reach { return :out_of_reach(cost) }
   if plan.is_blind { :too_early(cost) } else { :on_track(cost) }
 }
 
 fn Survey.is_done(self) -> Bool {
   if @strata.any(each => each.answers == 0 or each.shortfall() > 0) { return false }
-  for measure in 0..@measures.size {
-    if not @estimate_at(measure).meets_goal() { return false }
+  typicals = @typical_variances()
+  @scopes().all(scope => @unmet_measures(scope, typicals).is_empty())
+}
+
+// The measures whose goals the scope's error bars miss. There are none while it has no estimate.
+fn Survey.unmet_measures(self, scope: Scope, typicals: [F64?]) -> List<Size> {
+  var unmet = List<Size>()
+  strata = @strata_at(scope.groups)
+  if strata.any(each => each.answers == 0) { return unmet }
+  for measure, wanted in scope.goals {
+    goal = wanted else continue
+    if not @figure(strata, measure, typicals[measure]).against(goal).meets_goal() {
+      unmet.push(measure)
+    }
   }
 
-  true
+  unmet
 }
 
 type Plan {
   // One for each group, which includes what it needs for its minimum.
   demands: List<Demand>,
-  // Whether some measure has no spread or no goal to steer by, so that this is just the next step.
+  // Whether some goal has no spread or no margin to steer by, so that this is just the next step.
   is_blind: Bool,
   is_out_of_reach: Bool,
 }
 
-// What a plan has to do for one measure.
+// What a plan has to do for one goal.
 type Aim { samples: List<Sample>, margin: F64, kind: AimKind }
 
 // The margin is the goal's own, a step toward a goal that isn't known yet, or what's settled for.
@@ -83,43 +96,44 @@ type AimKind = goal | step | fallback
 fn Survey.plan(self) -> Plan {
   claim result.demands.size == @strata.size
   claim every i, each in @strata { result.demands[i].most <= each.left() }
-  claim if @strata.any(each => each.answers == 0) {
+  claim if @strata.any(each => each.answers == 0 and each.left() > 0) {
     every i, each in @strata { result.demands[i].most == each.padded_shortfall() }
   }
 
   var floors = @strata.map(each => demand(each, each.padded_shortfall(), @weight(each)))
-  if @strata.any(each => each.answers == 0) {
+  if @strata.any(each => each.answers == 0 and each.left() > 0) {
     return Plan { demands: floors, is_blind: true, is_out_of_reach: false }
   }
 
-  frame = @frame(@strata)
-  var aims = List<Aim>(), lacks_spread = false
-  for measure in 0..@measures.size {
-    estimate = @estimate_at(measure)
-    if @typical_variance(measure) is some(typical) {
-      aims.push(frame.aim(@measures[measure].goal, estimate, @samples(@strata, measure, typical)))
-    } else if not estimate.meets_goal() {
-      lacks_spread = true
+  typicals = @typical_variances()
+  have_minimums = @strata.all(each => each.shortfall() == 0)
+  var aims = Map<List<Size>, List<Aim>>(), is_blind = false, is_out_of_reach = false
+  for scope in @scopes() {
+    frame = @frame(scope.groups)
+    for measure, wanted in scope.goals {
+      goal = wanted else continue
+      standing = @standing(frame, measure, goal, typicals[measure])
+      if standing.state is :too_early { is_blind = true }
+      if standing.state is :out_of_reach { is_out_of_reach = true }
+      if standing.aim is some(aim) {
+        aims.get_or_insert(scope.groups, []).push(aim)
+      } else if standing.state is :too_early and have_minimums {
+        // With no spread to steer by, all that can be done is to look further, by doubling.
+        for at in scope.groups {
+          floors[at].most = min(@strata[at].asked(), @strata[at].left())
+        }
+      }
     }
   }
 
-  // With no spread to steer by, all that can be done is to look further, by doubling.
-  if lacks_spread and @strata.all(each => each.shortfall() == 0) {
-    floors = @strata.map(each => demand(each, min(each.asked(), each.left()), @weight(each)))
-  }
-
-  Plan {
-    demands: frame.raised_to_meet(aims, floors),
-    is_blind: lacks_spread or aims.any(aim => aim.kind is :step),
-    is_out_of_reach: aims.any(aim => aim.kind is :fallback),
-  }
+  Plan { demands: @raised_for(aims, floors), is_blind, is_out_of_reach }
 }
 
 // The groups that some goals cover, which are planned as if they were the whole population.
 type Frame { strata: List<Stratum>, confidence: F64 }
 
-fn Survey.frame(self, take strata: List<Stratum>) -> Frame {
-  Frame { strata, confidence: @confidence }
+fn Survey.frame(self, groups: [Size]) -> Frame {
+  Frame { strata: @strata_at(groups), confidence: @confidence }
 }
 
 fn Frame.aim(self, goal: Goal, estimate: Estimate, take samples: List<Sample>) -> Aim {
@@ -137,15 +151,17 @@ fn Frame.aim(self, goal: Goal, estimate: Estimate, take samples: List<Sample>) -
   Aim { samples, margin, kind: if best <= estimate.goal_margin { :goal } else { :fallback } }
 }
 
+// The aims that the floors aren't expected to meet.
+fn Frame.unmet(self, aims: [Aim], floors: [Demand]) -> List<Aim> {
+  aims.filter(aim => @bar_after(aim.samples, i => floors[i].most).margin() > aim.margin)
+}
+
 // Raises the floors along the cheapest mix of answers, until every aim is expected to be met.
-fn Frame.raised_to_meet(self, aims: [Aim], floors: [Demand]) -> List<Demand> {
+fn Frame.raised_to_meet(self, unmet: [Aim], floors: [Demand]) -> List<Demand> {
   require floors.size == @strata.size
 
   claim result.size == @strata.size
   claim every i, each in @strata { result[i].most <= max(each.left(), floors[i].most) }
-
-  unmet = aims.filter(aim => @bar_after(aim.samples, i => floors[i].most).margin() > aim.margin)
-  if unmet.is_empty() { return copy floors }
 
   rooms = List.filled_by(@strata.size, i => room(@strata[i], floors[i].most))
   today = @raised_cheaply(rooms, unmet, unmet.map(aim => @need(aim, aim.samples, rooms)), floors)

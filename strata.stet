@@ -3,7 +3,7 @@
 
 pub module
 
-part estimates, segments, steering, waves
+part estimates, goals, overlaps, segments, steering, waves
 
 import ./allocation/balance { Need, Room }
 import ./allocation/cart { Cart, Demand }

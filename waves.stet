@@ -73,11 +73,12 @@ pub fn Survey.next_wave(self, budget: Int) -> Wave fails NegativeBudget {
       == any i, each in @strata { result.requests[i].count < owed(each) }
   }
 
-  // Nor does anyone get more than a minimum that's padded for nonresponse, until every group has an
-  // answer and its own padding.
+  // Nor does anyone get more than a minimum that's padded for nonresponse, until every group has
+  // its own padding, and an answer or nobody left.
   claim if succeeds {
     every i, each in @strata {
-      if each.answers == 0 or result.requests[i].count < each.padded_shortfall() {
+      if (each.answers == 0 and each.left() > 0)
+          or result.requests[i].count < each.padded_shortfall() {
         every j, other in @strata { result.requests[j].count <= other.padded_shortfall() }
       }
     }
@@ -129,8 +130,9 @@ fn Survey.fill_in_turn(self, edit cart: Cart) -> Funding {
   :complete
 }
 
-// Limits each group that has a stand-in for an unmet goal, so that a wave doesn't stake much on a
-// spread that nobody has seen. Its padded minimum is in the cart by now, and stays there.
+// Limits each group that has a stand-in for an unmet goal that covers it, so that a wave doesn't
+// stake much on a spread that nobody has seen. Its padded minimum is in the cart by now, and stays
+// there.
 fn Survey.held_back(self, needed: [Demand]) -> List<Demand> {
   require needed.size == @strata.size
 
@@ -146,16 +148,19 @@ fn Survey.held_back(self, needed: [Demand]) -> List<Demand> {
   }
 
   var allowed = copy needed
-  if @strata.any(each => each.answers == 0) { return allowed }
-  for measure in 0..@measures.size {
-    typical = @typical_variance(measure) else continue
-    if @estimate_at(measure).meets_goal() { continue }
-    for i, sample in @samples(@strata, measure, typical) {
-      if not sample.has_stand_in() { continue }
+  typicals = @typical_variances()
+  for scope in @scopes() {
+    strata = @strata_at(scope.groups)
+    for measure in @unmet_measures(scope, typicals) {
+      typical = typicals[measure] else continue
+      for i, sample in @samples(strata, measure, typical) {
+        if not sample.has_stand_in() { continue }
 
-      // A limit that's too large for an Int is more than any group has left.
-      limit = @strata[i].asked().checked_mul(3) else continue
-      allowed[i].most = min(allowed[i].most, limit)
+        // A limit that's too large for an Int is more than any group has left.
+        limit = strata[i].asked().checked_mul(3) else continue
+        at = scope.groups[i]
+        allowed[at].most = min(allowed[at].most, limit)
+      }
     }
   }
 

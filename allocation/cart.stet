@@ -13,6 +13,11 @@ pub fn Demand.requests_at(self, level: F64) -> Count {
   ((level * @pace - @answers) / @response_rate).round().to_int_clamped(0, @most)
 }
 
+// The greater of two demands for the same group.
+pub fn Demand.overlaid(self, other: Demand) -> Demand {
+  Demand { ..self, pace: max(@pace, other.pace), most: max(@most, other.most) }
+}
+
 pub data Line { price: Positive, count: Count }
 
 // A wave that's being put together, with one line for each group.

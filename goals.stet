@@ -1,0 +1,42 @@
+// Where each goal stands, whether it's an overall one or a segment's.
+part of strata
+
+type GoalState = no_estimate | met | out_of_reach | too_early | on_track
+
+// The whole population, and then each segment that has a goal, in the order that they were added.
+fn Survey.scopes(self) -> List<Scope> {
+  var scopes: List<Scope> = [
+    Scope {
+      groups: List.filled_by(@strata.size, at => at),
+      goals: @measures.map(measure => some(measure.goal)),
+    },
+  ]
+
+  for _, scope in @segments {
+    if scope.goals.any(goal => goal is not none) { scopes.push(scope) }
+  }
+
+  scopes
+}
+
+// There's no aim without an estimate, or without a spread to steer by.
+type Standing { state: GoalState, aim: Aim? = none }
+
+// Where a goal would stand if it were the only one, and the frame's groups the only groups.
+fn Survey.standing(self, frame: Frame, measure: Size, goal: Goal, typical: F64?) -> Standing {
+  if frame.strata.any(each => each.answers == 0) { return Standing { state: :no_estimate } }
+
+  estimate = @figure(frame.strata, measure, typical).against(goal)
+  aim = typical.map(
+    variance => frame.aim(goal, estimate, @samples(frame.strata, measure, variance))
+  )
+  state: GoalState = match aim?.kind {
+    _ if estimate.meets_goal() => :met
+    some(:goal) => :on_track
+    some(:step) => :too_early
+    some(:fallback) => :out_of_reach
+    none => if frame.strata.all(each => each.left() == 0) { :out_of_reach } else { :too_early }
+  }
+
+  Standing { state, aim }
+}

@@ -1,0 +1,120 @@
+// Waves and outlooks for a survey whose segments have goals.
+import strata { Group, Measure, Segment, Survey }
+import ./helpers { counts, report, spread_of }
+import ./utility { customers, halves, north, south, with_goal }
+
+const plenty = 1_000_000
+
+fn is_about(found: Int, expected: Int) -> Bool { (found - expected).abs() * 50 <= expected }
+
+test "a segment's goal reopens a survey that was done, and asks only its own groups" {
+  var survey = customers()
+  survey.add_segment(with_goal("South", south, :relative(0.05)))
+  wave = survey.next_wave(plenty)
+  expect counts(survey, plenty) is [0, 0, homes, stores] and homes + stores is 73 | 74
+  expect wave.funding == :complete and survey.outlook() == :on_track(F64(wave.cost))
+}
+
+test "goals that share no group each get what they would alone" {
+  var survey = customers()
+  survey.add_segment(with_goal("North", north, :absolute(1.0)))
+  survey.add_segment(with_goal("South homes", ["south homes"], :absolute(8.0)))
+  expect counts(survey, plenty) is [homes, stores, 7 | 8, 0] and is_about(homes + stores, 1014)
+}
+
+test "a short budget takes goals that share no group forward together" {
+  var survey = customers()
+  survey.add_segment(with_goal("North homes", ["north homes"], :absolute(1.0)))
+  survey.add_segment(with_goal("South homes", ["south homes"], :absolute(3.0)))
+
+  // They need 388 and 149 answers in all, and this is the money to reach half of each.
+  expect counts(survey, plenty) == [368, 0, 129, 0]
+  expect counts(survey, 228) is [173..=175, 0, 52..=54, 0]
+}
+
+test "a stand-in holds a group back for its segment's goal" {
+  var survey = customers(south_shops: [700.0; 20])
+  survey.add_segment(with_goal("Few", ["south shops"], :absolute(1.0)))
+  expect counts(survey, plenty) == [0, 0, 0, 60] and survey.next_wave(plenty).funding == :partial
+  expect survey.outlook() == :on_track(109.0)
+}
+
+test "a stand-in doesn't hold a group back for a goal that doesn't cover it" {
+  groups = ["a", "b"].map(name => Group { name, size: 100_000 })
+  var survey =
+    Survey.new(groups, ["gas", "kwh"].map(name => Measure { name, goal: :absolute(50.0) }))
+  survey.report("a", spread_of(10.0, 10).map(value => [value, 5.0].map(x => x)), cost: 10)
+  survey.report("b", spread_of(10.0, 10).map(value => List.filled(2, value)), cost: 10)
+
+  // Only a's kwh has a stand-in, and the goal for kwh that isn't met is b's.
+  var gas = with_goal("A", ["a"], :absolute(1.0))
+  gas.goals[0].measure = "gas"
+  survey.add_segment(gas)
+  survey.add_segment(with_goal("B", ["b"], :absolute(1.0)))
+  expect counts(survey, plenty) == [376, 376] and survey.next_wave(plenty).funding == :complete
+}
+
+test "a segment's goal that's out of reach doesn't stop another's" {
+  var survey = customers(nonresponses: 180)
+  survey.add_segment(with_goal("South", south, :absolute(9.0)))
+  survey.add_segment(with_goal("North", north, :absolute(5.0)))
+  expect counts(survey, plenty) is [homes, stores, 0, 0] and homes + stores is 26 | 27
+  expect survey.outlook() == :out_of_reach(F64(survey.next_wave(plenty).cost))
+}
+
+test "waves go on toward the goals that don't cover a group that's used up with no answer" {
+  var survey = customers(south_shops: [], nonresponses: 200)
+  expect survey.next_wave(plenty).is_empty()
+  survey.add_segment(with_goal("South", south, :absolute(9.0)))
+  expect survey.next_wave(plenty).is_empty()
+  survey.add_segment(with_goal("Rest", north + ["south homes"], :absolute(3.0)))
+  expect is_about(counts(survey, plenty).sum(), 116)
+  expect survey.outlook() == :no_estimate("south shops")
+}
+
+test "while a group with members left has no answer, a segment's goal waits too" {
+  var survey = customers(south_shops: [], nonresponses: 199)
+  survey.add_segment(with_goal("Rest", north + ["south homes"], :absolute(3.0)))
+  expect counts(survey, plenty) == [0, 0, 0, 1] and survey.outlook() == :too_early(1.0)
+}
+
+// Three groups of 1,000, in which c is used up with no answer.
+fn with_lost_group(a: [F64], b: [F64]) -> Survey {
+  groups = ["a", "b", "c"].map(name => Group { name, size: 1000 })
+  var survey = Survey.new(groups, [Measure { name: "kwh", goal: :absolute(0.001) }])
+  report(edit survey, "a", a)
+  report(edit survey, "b", b)
+  report(edit survey, "c", [], nonresponses: 1000)
+  survey
+}
+
+test "with no spread to steer by, only the groups of a goal with an estimate are doubled" {
+  var survey = with_lost_group([5.0; 12], [5.0; 10])
+  survey.add_segment(with_goal("B and C", ["b", "c"], :absolute(1.0)))
+  survey.add_segment(with_goal("A", ["a"], :absolute(1.0)))
+  expect counts(survey, plenty) == [12, 0, 0]
+}
+
+test "a segment's relative goal is too early while its own bar spans zero" {
+  var survey = customers(south_shops: halves(-200.0, 200.0))
+  survey.add_segment(with_goal("Few", ["south shops"], :relative(0.1)))
+  expect counts(survey, plenty) == [0, 0, 0, 15] and survey.outlook() == :too_early(15.0)
+}
+
+test "a segment of every group is steered just as the overall goal is" {
+  margin = each(0.5, 3.0, 6.0)
+  values = each(halves(500.0, 900.0), List.filled(20, 700.0))
+  overall = customers(margin, values)
+  var survey = customers(each(margin, 10.0), values)
+  survey.add_segment(with_goal("All", south + north, :absolute(margin)))
+  expect survey.outlook() == overall.outlook()
+  for budget in [50, plenty] { expect survey.next_wave(budget) == overall.next_wave(budget) }
+}
+
+test "a segment with no goals changes no wave or outlook" {
+  before = customers(3.0, each(halves(500.0, 900.0), List.filled(20, 700.0), List<F64>()))
+  var survey = copy before
+  survey.add_segment(Segment { name: "South", groups: south })
+  expect survey.outlook() == before.outlook()
+  for budget in [50, plenty] { expect survey.next_wave(budget) == before.next_wave(budget) }
+}
