@@ -33,6 +33,8 @@ SegmentError is Shown {
 
 // Some of a survey's groups, and the goals that cover just those.
 type Scope {
+  // This is none for the whole population.
+  segment: Text?,
   // Their positions in the survey, in rising order.
   groups: List<Size>,
   // One for each measure.
@@ -46,7 +48,12 @@ pub fn Survey.add_segment(edit self, segment: Segment) fails SegmentError {
   claim identical(self, Survey { ..old self, segments: @segments })
 
   if @segments.has(segment.name) { fail :repeated_name(segment.name) }
-  scope = Scope { groups: @positions_of(segment.groups), goals: @goals_by_measure(segment.goals) }
+  scope = Scope {
+    segment: segment.name,
+    groups: @positions_of(segment.groups),
+    goals: @goals_by_measure(segment.goals),
+  }
+
   @segments[segment.name] = scope
 }
 
