@@ -1,10 +1,13 @@
 // Plans for goals that cover different sets of groups, which may overlap.
 part of strata
 
+// A set of groups, and its aims that the floors aren't expected to meet.
+type Cover { groups: List<Size>, frame: Frame, aims: List<Aim> }
+
 // Raises the floors until every aim is expected to be met. The aims are keyed by the groups that
 // they cover.
 fn Survey.raised_for(self, aims: Map<List<Size>, List<Aim>>, floors: [Demand]) -> List<Demand> {
-  var raised = copy floors, is_raised = List.filled(floors.size, false)
+  var apart = copy floors, covers = List<Cover>(), cover_counts = List.filled(floors.size, 0)
   for groups, own_aims in aims {
     frame = @frame(groups)
     own_floors = groups.map(at => floors[at])
@@ -12,10 +15,81 @@ fn Survey.raised_for(self, aims: Map<List<Size>, List<Aim>>, floors: [Demand]) -
     if unmet.is_empty() { continue }
     for i, alone in frame.raised_to_meet(unmet, own_floors) {
       at = groups[i]
-      raised[at] = if is_raised[at] { raised[at].overlaid(alone) } else { alone }
-      is_raised[at] = true
+      apart[at] = if cover_counts[at] == 0 { alone } else { apart[at].overlaid(alone) }
+      cover_counts[at] += 1
+    }
+
+    covers.push(Cover { groups, frame, aims: unmet })
+  }
+
+  // A cover that shares no group keeps the plan that it has alone.
+  covers.retain(cover => cover.groups.any(at => cover_counts[at] > 1))
+  if covers.is_empty() { return apart }
+
+  // Small covers go first, so that large ones can count on what those gain by rounding up.
+  covers.sort_by(cover => cover.groups.size)
+  rooms = List.filled_by(@strata.size, at => room(@strata[at], floors[at].most))
+  together = @raised_together(covers, rooms, floors, apart)
+
+  // Whole requests can make the joint plan the dearer one, where a few of them cost a lot.
+  is_cheaper = cost_of(apart, rooms) <= cost_of(together, rooms)
+  if is_cheaper and covers.all(cover => cover.is_met_by(apart)) { apart } else { together }
+}
+
+fn Cover.is_met_by(self, demands: [Demand]) -> Bool {
+  @frame.unmet(@aims, @groups.map(at => demands[at])).is_empty()
+}
+
+// Plans the covers' groups again, with each answer counting for every aim that covers its group.
+// The plans that were made apart say how far a stand-in will fade, and who should go first.
+fn Survey.raised_together(
+  self,
+  covers: [Cover],
+  rooms: [Room],
+  floors: [Demand],
+  apart: [Demand],
+) -> List<Demand> {
+  var needs = List<joint.Need>(), places = List<(Size, Size)>()
+  for at, cover in covers {
+    own_rooms = cover.groups.map(group => rooms[group])
+    own_plan = cover.groups.map(group => apart[group])
+    for index, aim in cover.aims {
+      loads = cautious_loads(cover.frame.faded(aim.samples, own_plan), own_rooms)
+      needs.push(joint.Need(cover.groups, loads))
+      places.push((at, index))
     }
   }
 
-  raised
+  var mix = joint.Mix.balanced(rooms.map(each => each.cost), needs, (need, answers) => {
+    (at, index) = places[need]
+    covers[at].meets(index, (i, group) => answers[i].clamp(rooms[group].fewest, rooms[group].most))
+  })
+
+  mix.top_up(needs, (need, answers) => {
+    (at, index) = places[need]
+    covers[at].meets(index, (i, group) => {
+      @strata[group].answers_after(requests_for(@strata[group], answers[i], floors[group]))
+    })
+  })
+
+  var together = copy apart
+  for cover in covers {
+    for at in cover.groups {
+      together[at].most = requests_for(@strata[at], mix.answers(at), floors[at])
+    }
+  }
+
+  together
+}
+
+// Whether one of the aims is expected to be met, given each group's answers by its positions in the
+// cover and in the survey.
+fn Cover.meets(self, index: Size, answers: fn(Size, Size) -> F64) -> Bool {
+  aim = @aims[index]
+  @frame.bar_with(aim.samples, i => answers(i, @groups[i])).margin() <= aim.margin
+}
+
+// The whole number of requests that comes nearest to this many answers in all.
+fn requests_for(member: Stratum, answers: F64, floor: Demand) -> Count {
+  max(demand(member, member.left()).requests_at(answers), floor.most)
 }

@@ -263,9 +263,12 @@ fn cost_of(demands: [Demand], rooms: [Room]) -> F64 {
 // The error bar that's expected after each group has had this many more requests, by when any
 // stand-in will have faded.
 fn Frame.bar_after(self, samples: [Sample], requests: fn(Size) -> Count) -> ErrorBar {
-  expected =
-    List.filled_by(samples.size, i => samples[i].grown_to(@strata[i].answers_after(requests(i))))
+  @bar_with(samples, i => @strata[i].answers_after(requests(i)))
+}
 
+// The same, once each group has this many answers in all.
+fn Frame.bar_with(self, samples: [Sample], answers: fn(Size) -> F64) -> ErrorBar {
+  expected = List.filled_by(samples.size, i => samples[i].grown_to(answers(i)))
   stratified.error_bar(expected, @confidence)
 }
 
@@ -277,20 +280,22 @@ fn room(member: Stratum, floor: Count) -> Room {
   }
 }
 
+// The samples are the ones to steer by: the aim's own, or those once faded.
+fn Frame.need(self, aim: Aim, samples: [Sample], rooms: [Room]) -> Need {
+  best = @bar_after(aim.samples, i => @strata[i].left())
+  slack = (aim.margin / best.multiplier).powi(2) - best.standard_error.powi(2)
+  Need { loads: cautious_loads(samples, rooms), slack: max(slack, 0.0) }
+}
+
 // A few answers can make a group look steadier than it is, and then it wouldn't get the answers
 // that would show otherwise. So for steering, a low variance is mixed with one answer's worth of
-// the average spread. The samples are the ones to steer by: the aim's own, or those once faded.
-fn Frame.need(self, aim: Aim, samples: [Sample], rooms: [Room]) -> Need {
+// the average spread.
+fn cautious_loads(samples: [Sample], rooms: [Room]) -> List<F64> {
   average = average_spread(samples, rooms)
-  loads = List.filled_by(@strata.size, i => {
-    sample = samples[i]
+  samples.map(sample => {
     cautious = sample.variance + max(average * average - sample.variance, 0.0) / sample.answers
     sample.weight * sample.weight * cautious
   })
-
-  best = @bar_after(aim.samples, i => @strata[i].left())
-  slack = (aim.margin / best.multiplier).powi(2) - best.standard_error.powi(2)
-  Need { loads, slack: max(slack, 0.0) }
 }
 
 // Averaged this way, caution about n answers adds at most 1 / √n to what the goal costs. An average

@@ -7,6 +7,7 @@ part estimates, goals, overlaps, segments, steering, waves
 
 import ./allocation/balance { Need, Room }
 import ./allocation/cart { Cart, Demand }
+import ./allocation/joint
 import ./allocation/search
 import ./stats/stratified { ErrorBar, Sample }
 import ./stratum { Count, Positive, Stratum }

@@ -1,7 +1,7 @@
 // Waves and outlooks for a survey whose segments have goals.
 import strata { Group, Measure, Segment, Survey }
 import ./helpers { counts, report, spread_of }
-import ./utility { customers, halves, north, south, with_goal }
+import ./utility { customers, halves, north, shops, south, with_goal }
 
 const plenty = 1_000_000
 
@@ -20,6 +20,28 @@ test "goals that share no group each get what they would alone" {
   survey.add_segment(with_goal("North", north, :absolute(1.0)))
   survey.add_segment(with_goal("South homes", ["south homes"], :absolute(8.0)))
   expect counts(survey, plenty) is [homes, stores, 7 | 8, 0] and is_about(homes + stores, 1014)
+}
+
+test "goals that overlap are planned together" {
+  var survey = customers(3.0)
+  survey.add_segment(with_goal("South", south, :absolute(5.0)))
+  survey.add_segment(with_goal("Shops", shops, :absolute(12.0)))
+  wave = survey.next_wave(plenty)
+  expect wave.cost <= 370 and wave.funding == :complete
+
+  // A survey in which the wave has come back with just the spreads that were seen before.
+  groups = survey.groups().map(group => Group { name: group.name, size: group.left + 20 })
+  var after = Survey.new(groups, [Measure { name: "kwh", goal: :absolute(3.0) }])
+  for i, group in survey.groups() {
+    count = 20 + wave.requests[i].count
+    spread = group.spreads[0] else panic("every group has twenty answers")
+    step = spread * (F64(count - 1) / F64(count - count % 2)).sqrt()
+    report(edit after, group.name, halves(-step, step, count / 2) + List.filled(count % 2, 0.0))
+  }
+
+  after.add_segment(with_goal("South", south, :absolute(5.0)))
+  after.add_segment(with_goal("Shops", shops, :absolute(12.0)))
+  expect after.outlook() == :done
 }
 
 test "a short budget takes goals that share no group forward together" {
