@@ -1,5 +1,5 @@
 // The rules, tried from outside on odd surveys. Nothing here knows how a wave is planned.
-import strata { Group, Measure, Survey }
+import strata { Goal, Group, Measure, Segment, SegmentGoal, Survey }
 
 table Magnitude | value: F64 {
   zero          | 0.0
@@ -67,6 +67,24 @@ fn check_wave(survey: Survey, groups: [Group], budget: Int) {
   }
 }
 
+fn survey_of(groups: [Group], goal: Magnitude, guess: Magnitude) -> Survey {
+  width = max(goal.value, 1e-320)
+  Survey.new(groups, [
+    Measure { name: "x", goal: :absolute(width), spread_guess: guess.value },
+    Measure { name: "y", goal: :relative(width) },
+  ])
+}
+
+fn Reply.send(self, edit survey: Survey, groups: [Group]) {
+  at = Int(@group) % groups.size
+  left = survey.groups()[at].left
+  answers = @values.first_items(left)
+    .map(((x, y)) => { [x, y].map(value => F64(value) / 128.0 * @unit.value) })
+
+  nonresponses = min(Int(@nonresponses), left - answers.size)
+  survey.report(groups[at].name, answers, nonresponses, Int(@cost) * @cost_scale.factor)
+}
+
 test "the rules hold after any reports" (
   sketches: Sketches,
   replies: Replies,
@@ -76,21 +94,97 @@ test "the rules hold after any reports" (
 ) {
   set_time_limit(120s)
   groups = List.filled_by(sketches.size, i => group_of(sketches[i], i))
-  width = max(goal.value, 1e-320)
-  var survey = Survey.new(groups, [
-    Measure { name: "x", goal: :absolute(width), spread_guess: guess.value },
-    Measure { name: "y", goal: :relative(width) },
-  ])
-
+  var survey = survey_of(groups, goal, guess)
   for reply in replies {
-    at = Int(reply.group) % groups.size
-    left = survey.groups()[at].left
-    answers = reply.values.first_items(left)
-      .map(((x, y)) => { [x, y].map(value => F64(value) / 128.0 * reply.unit.value) })
-
-    nonresponses = min(Int(reply.nonresponses), left - answers.size)
-    survey.report(groups[at].name, answers, nonresponses, Int(reply.cost) * reply.cost_scale.factor)
+    reply.send(edit survey, groups)
     check_wave(survey, groups, Int(budget))
     check_wave(survey, groups, Int.max_value())
+  }
+}
+
+data SegmentSketch { covers: [Bool; 4], widths: [Magnitude?; 2], is_relative: Bool }
+
+type SegmentSketches = List<SegmentSketch> where 1 <= it.size <= 3
+
+fn segment_of(sketch: SegmentSketch, name: Str, groups: [Group]) -> Segment {
+  var goals = List<SegmentGoal>()
+  for at, measure in ["x", "y"] {
+    width = max(sketch.widths[at]?.value else continue, 1e-320)
+    goal = if sketch.is_relative { Goal.relative(width) } else { Goal.absolute(width) }
+    goals.push(SegmentGoal { measure, goal })
+  }
+
+  chosen = List.filled_by(groups.size, i => i).filter(i => sketch.covers[i])
+  Segment { name, groups: chosen.map(i => groups[i].name), goals }
+}
+
+fn check_goals(survey: Survey, groups: [Group], segments: [Segment]) {
+  wave = survey.next_wave(Int.max_value())
+  outlook = survey.outlook()
+  for segment in segments {
+    for each in segment.goals {
+      if outlook is not :done { continue }
+      estimate = survey.segment_estimate(segment.name, each.measure)
+      expect estimate.goal_margin is some(widest) and estimate.margin <= widest
+    }
+  }
+
+  // Once the minimums are met, a group is only asked for the sake of an unmet goal that covers it.
+  summaries = survey.groups()
+  for i, summary in summaries {
+    if summary.answers < groups[i].minimum and summary.left > 0 { return }
+  }
+
+  unmet = survey.goals().filter(goal => goal.state is :on_track | :too_early | :out_of_reach)
+  for request in wave.requests.filter(each => each.count > 0) {
+    expect unmet.any(goal => match goal.segment {
+      some(name) => segments.any(each => each.name == name and each.groups.has(request.group))
+      none => true
+    })
+  }
+
+  // And a goal that can still be met is never left with nothing to ask for.
+  if unmet.any(goal => goal.state is not :out_of_reach) {
+    expect not wave.is_empty() or wave.funding != :complete
+  }
+
+  if outlook is :no_estimate(_) { return }
+  expect (outlook is :done) == unmet.is_empty()
+  expect (outlook is :out_of_reach(_)) == unmet.any(goal => goal.state is :out_of_reach)
+}
+
+test "the rules hold with any segments" (
+  sketches: Sketches,
+  segment_sketches: SegmentSketches,
+  pilots: [Reply; 4],
+  replies: Replies,
+  goal: Magnitude,
+  guess: Magnitude,
+  budget: u16,
+) {
+  set_time_limit(120s)
+  groups = List.filled_by(sketches.size, i => group_of(sketches[i], i))
+  var survey = survey_of(groups, goal, guess), segments = List<Segment>()
+  for i in 0..groups.size {
+    Reply { ..pilots[i], group: u8(i) }.send(edit survey, groups)
+  }
+
+  for at, sketch in segment_sketches {
+    segment = segment_of(sketch, "s{at}", groups)
+    if segment.groups.is_empty() { continue }
+    before = copy survey
+    survey.add_segment(segment)
+    segments.push(segment)
+    expect survey.goals().starts_with(before.goals())
+    if segment.goals.is_empty() {
+      expect survey.next_wave(Int(budget)) == before.next_wave(Int(budget))
+      expect survey.outlook() == before.outlook()
+    }
+  }
+
+  for reply in replies {
+    reply.send(edit survey, groups)
+    check_wave(survey, groups, Int(budget))
+    check_goals(survey, groups, segments)
   }
 }
