@@ -44,12 +44,46 @@ demo/main.stet is a longer example, with two measures. Run it with `stet run dem
 | `next_wave(budget)` | Returns a whole number of requests for each group, their cost, and whether that's all that the survey needs. It changes nothing, so report one wave before you plan the next. |
 | `report(group, answers, nonresponses, cost)` | Records what came back. It can also bring in a pilot study, or replay an earlier run's reports. |
 | `estimate(measure)` | Returns the weighted `mean`, its `margin` and its `standard_error`. It fails until every group has an answer. |
+| `add_segment(segment)` | Adds a named set of groups, with or without goals of its own. See Segments, below. |
+| `segment_estimate(segment, measure)` | Returns the same for a segment, with a `goal_margin` if it has a goal. It fails until each of the segment's own groups has an answer. |
+| `goals()` | Lists every goal, with its segment, measure, estimate and state: `:no_estimate`, `:met`, `:out_of_reach`, `:too_early` or `:on_track`. |
 | `outlook()` | Returns `:done`, or `:on_track` with the expected remaining cost, or else `:too_early`, `:out_of_reach` or `:no_estimate`. |
 | `groups()` | Returns each group's weight, counts, response rate, cost per answer, means and spreads. |
 
 A `Group` may also have a `minimum` number of answers (10 unless you say), a `cost_guess`, a
 `response_guess` and a `max_cost`. A `Measure`'s goal is `:absolute(2.0)` or `:relative(0.05)`. Give
 a yes or no as 1 or 0, with `spread_guess: 0.5`.
+
+## Segments
+A segment is a named set of groups that you publish figures for, such as a region or a kind of
+customer. Segments may overlap, and you can add one at any time.
+
+```stet
+import survey/strata { Segment, SegmentGoal }
+
+survey.add_segment(Segment {
+  name: "South",
+  groups: ["south homes", "south shops"],
+  goals: [SegmentGoal { measure: "kwh", goal: :relative(0.05) }],  // Leave this out for no goals.
+})
+
+south = survey.segment_estimate("South", "kwh")
+Console.print("South: {south.mean.to_fixed(1)} ± {south.margin.to_fixed(1)}")
+for goal in survey.goals() {
+  Console.print("{goal.segment else "overall"}, {goal.measure}: {goal.state.name}")
+}
+```
+
+- **It's estimated as if its groups were the whole population,** and a relative goal is a fraction of
+  its own mean. But a group that borrows a variance still borrows from the whole survey.
+- **Its goals count just as the overall ones do,** in waves, the remaining cost and the outlook. So a
+  survey that was done may stop being done. When the outlook is bad, `goals()` says which goal is why.
+- **A goal only brings requests to the groups that it covers.** Goals that overlap are planned
+  together, since one answer counts for them all.
+- **A group that's used up with no answer** leaves no estimate overall or in its segments, and the
+  outlook stays `:no_estimate`. Waves go on toward the other segments' goals, so run them until one
+  is empty.
+- **Each bar has its own confidence.** Of twenty 95% bars, expect about one to miss.
 
 ## Using it well
 - **Costs** are whole numbers in a unit of yours. Prices are rounded up, so choose a small one, such
@@ -62,9 +96,9 @@ a yes or no as 1 or 0, with `spread_guess: 0.5`.
   with no members, since it's taken as the bill for everyone before it.
 - **Several modest waves beat one large one,** since each is planned from what the others found.
   A budget of about a quarter of the whole cost did well in the simulations below.
-- **A wave holds back on a spread that nobody has seen.** While a goal is unmet and a group's bar goes
-  by a borrowed or guessed variance, a wave asks it for at most three times as many as so far, or for
-  its minimum. So a wave can be `:partial` with budget to spare. Report it, and plan another.
+- **A wave holds back on a spread that nobody has seen.** While a group goes by a borrowed or guessed
+  variance for an unmet goal that covers it, a wave asks it for at most three times as many as so far,
+  or for its minimum. So a wave can be `:partial` with budget to spare. Report it, and plan another.
 - **For a simulation** that can draw without end, give very large sizes in the groups' proportions.
 - **A `spread_guess` is a floor** under every group's spread, which fades after ten answers. So too
   high a guess costs more, since even a steady group is asked until the guess has faded.
@@ -75,7 +109,8 @@ a yes or no as 1 or 0, with `spread_guess: 0.5`.
   read the next section.
 
 Planning a wave for 1,000 groups and 10 measures takes some tens of milliseconds, and about twice as
-long while any group goes by a borrowed or guessed variance.
+long while any group goes by a borrowed or guessed variance. With 70 segments that cross, and an unmet
+goal for every measure in each, it takes about a second. bench/main.stet times both.
 
 ## How far to trust an error bar
 **If much of the total comes from a few members, the bars can be far too narrow, and `:done` can come
@@ -123,6 +158,33 @@ that surveys stopped too soon. study/main.stet prints the table, and you can put
 - **Long tail** is lognormal with a sigma of 2, where the top 2% of a group hold about half of its
   total. A high `minimum` isn't enough. If you can tell beforehand who the largest members are, make
   them a group of their own, with its size as its `minimum`.
+
+### A segment's bar
+A segment's bar rests on fewer answers, so the same warning holds for it. Each row here is for the
+bar of the segment that it names, over 2,000 surveys. The cost is the whole survey's, and the ideal is
+the cheapest way to meet all of its goals together.
+
+| Values | Overall goal; segment | Budget of a wave | `minimum` | Segment's bar held the truth | Bar was too low | Cost ÷ ideal |
+|-|-|-|-|-|-|-|
+| Poll | ±0.03; smallest with no goal | 400 | 10, `spread_guess: 0.5` | 96% | 2% | 1.01 |
+| Poll | ±0.03; smallest ±0.08 | 400 | 10, `spread_guess: 0.5` | 94% | 2% | 1.02 |
+| Crossed | ±3; South ±5 | 100 | 10 | 95% | 2% | 1.02 |
+| Crossed | ±3; Shops ±12 | 100 | 10 | 95% | 3% | 1.02 |
+| Crossed | ±3; South ±5 | no limit | 10 | 96% | 2% | 1.11 |
+| Village, bell-shaped | ±5; village ±5 | 100 | 10 | 94% | 3% | 1.14 |
+| Village, bell-shaped | ±5; village ±10 | 100 | 10 | 94% | 3% | 1.20 |
+| Village, rare yes | ±0.05; village ±0.05 | 100 | 10 | 88% | 12% | 1.18 |
+| Village, rare yes | ±0.05; village ±0.05 | 100 | 10, `spread_guess: 0.5` | 98% | 2% | 1.25 |
+| Village, long tail | ±100; village ±30 | 100 | 10 | 50% | 50% | 0.48 |
+
+- **Poll** is a yes or no in eight regions, of 400,000 members down to 15,000. In its second row, every
+  region has a goal of ±0.08.
+- **Crossed** is two regions by two kinds, of 8,000, 1,000, 800 and 200 bell-shaped members. Each row
+  has both South's goal and Shops', which share the smallest group.
+- **Village** is a segment of one small group, of 200 members, beside a group of 20,000 that's like it.
+  These surveys take only some tens of answers a group, so they cost more over the ideal. The rare yes
+  is 5% of members, and needs its `spread_guess`. The long tail is as above, and its bar can't be
+  trusted, so give such a group its size as its `minimum`.
 
 ## What's proved
 For every call that returns:

@@ -1,8 +1,11 @@
-// Prints the README's table of how often 95% error bars hold the truth, and what surveys cost. Each
-// survey draws without replacement from a made-up population, and runs until it's done.
+// Prints the README's tables of how often 95% error bars hold the truth, and what surveys cost.
+// Each survey draws without replacement from a made-up population, and runs until it's done.
+// With the argument `segments`, it prints the table for those.
+part segments
+
 import cores
 import random { Rng }
-import strata { Goal, Group, Measure, Survey }
+import strata { Goal, Group, Measure, Segment, SegmentGoal, Survey }
 
 // With this many, a share that's measured is within about two points of the true one.
 const populations = 20
@@ -24,6 +27,8 @@ data Trial {
   budget: Int,
   minimum: Int = 10,
   spread_guess: F64 = 0.0,
+  // With any segments, the trial's row is about the first one's bar.
+  areas: List<Area> = [],
 }
 
 fn trials() -> List<Trial> {
@@ -107,6 +112,7 @@ fn Trial.finished_survey(self, edit members: [List<F64>], edit rng: Rng) -> Surv
     List.filled_by(@parts.size, i => Group { name: "{i}", size: @parts[i].size, minimum: @minimum })
   measure = Measure { name: "value", goal: @goal, spread_guess: @spread_guess }
   var survey = Survey.new(groups, [measure]), asked = List.filled(@parts.size, 0)
+  for area in @areas { survey.add_segment(area.segment()) }
   loop {
     wave = survey.next_wave(@budget)
     if wave.is_empty() { break }
@@ -127,25 +133,50 @@ fn Trial.finished_survey(self, edit members: [List<F64>], edit rng: Rng) -> Surv
   survey
 }
 
-// What the margin would cost someone who knew every spread, cost and response rate beforehand, by
-// Cochran's formula for the optimal allocation.
-fn Trial.ideal_cost(self, members: [List<F64>], truth: F64) -> F64 {
-  margin = match @goal {
+fn variance_of(values: [F64]) -> F64 {
+  mean = values.sum() / F64(values.size)
+  values.sum(value => (value - mean).powi(2)) / F64(values.size - 1)
+}
+
+fn allowed_variance(goal: Goal, truth: F64) -> F64 {
+  margin = match goal {
     :absolute(amount) => amount
     :relative(fraction) => fraction * truth
   }
 
+  (margin / 1.96).powi(2)
+}
+
+fn goal_text(goal: Goal) -> Text {
+  match goal {
+    :absolute(amount) => "±{amount}"
+    :relative(fraction) => "±{100.0 * fraction}%"
+  }
+}
+
+// What the margin would cost someone who knew every spread, cost and response rate beforehand, by
+// Cochran's formula for the optimal allocation.
+fn Trial.ideal_cost(self, members: [List<F64>], truth: F64) -> F64 {
   population = F64(@parts.sum(part => part.size))
-  var effort = 0.0, allowed = (margin / 1.96).powi(2)
+  var effort = 0.0, allowed = allowed_variance(@goal, truth)
   for i, part in @parts {
-    mean = members[i].sum() / F64(part.size)
-    variance = members[i].sum(value => (value - mean).powi(2)) / F64(part.size - 1)
+    variance = variance_of(members[i])
     weight = F64(part.size) / population
     effort += weight * (variance * F64(part.cost) / part.response_rate).sqrt()
     allowed += weight * variance / population
   }
 
   effort * effort / allowed
+}
+
+fn Trial.shown_bar(self, survey: Survey) -> (F64, F64) {
+  if @areas.first() is some(area) {
+    own = survey.segment_estimate(area.name, "value")
+    return (own.mean, own.margin)
+  }
+
+  overall = survey.estimate("value")
+  (overall.mean, overall.margin)
 }
 
 fn Trial.row(self) -> Text {
@@ -156,13 +187,14 @@ fn Trial.row(self) -> Text {
       members.push(List.filled_by(part.size, _ => draw(edit rng, part.shape)))
     }
 
-    truth = members.sum(values => values.sum()) / F64(@parts.sum(part => part.size))
-    ideal = @ideal_cost(members, truth)
+    shown = @areas.first() else @whole()
+    truth = shown.truth(members)
+    ideal = if @areas.is_empty() { @ideal_cost(members, truth) } else { @joint_ideal_cost(members) }
     for _ in 0..surveys_of_each {
       survey = @finished_survey(edit members, edit rng)
-      estimate = survey.estimate("value")
-      if (estimate.mean - truth).abs() <= estimate.margin { held += 1.0 }
-      if estimate.mean + estimate.margin < truth { too_low += 1.0 }
+      (mean, margin) = @shown_bar(survey)
+      if (mean - truth).abs() <= margin { held += 1.0 }
+      if mean + margin < truth { too_low += 1.0 }
       cost_ratios += F64(survey.groups().sum(group => group.spent)) / ideal
     }
   }
@@ -170,10 +202,7 @@ fn Trial.row(self) -> Text {
   runs = F64(populations * surveys_of_each)
   cells: List<Text> = [
     @name,
-    match @goal {
-      :absolute(amount) => "±{amount}"
-      :relative(fraction) => "±{100.0 * fraction}%"
-    },
+    goal_text(@goal) + if @areas.first() is some(area) { "; {area.text()}" } else { "" },
     if @budget == Int.max_value() { "no limit" } else { "{@budget}" },
     if @spread_guess > 0.0 { "{@minimum}, `spread_guess: {@spread_guess}`" } else { "{@minimum}" },
     "{(100.0 * held / runs).to_fixed(0)}%",
@@ -185,5 +214,6 @@ fn Trial.row(self) -> Text {
 }
 
 fn main() {
-  for row in cores.map(trials(), trial => trial.row()) { Console.print(row) }
+  chosen = if Env.args() is ["segments"] { segment_trials() } else { trials() }
+  for row in cores.map(chosen, trial => trial.row()) { Console.print(row) }
 }
