@@ -61,6 +61,12 @@ spec fn mean_by_size(strata: [Stratum], population: F64, measure: Int) -> F64 {
     + F64(last.group.size) / population * mean
 }
 
+// No survey has more members than an Int holds.
+spec fn members_of(strata: [Stratum]) -> F64 {
+  total = strata.sum(each => each.group.size)
+  if 0 <= total <= Int.max_value() { F64(total) } else { F64.nan() }
+}
+
 spec fn widest_margin(goal: Goal, mean: F64) -> F64 {
   match goal {
     :absolute(amount) => amount
@@ -106,7 +112,7 @@ fn Figure.against(self, goal: Goal) -> Estimate {
 // Estimates a measure as if these groups, which all have an answer, were the whole population. The
 // typical variance is the whole survey's, so that a group has the same variance in every bar.
 fn Survey.figure(self, strata: [Stratum], measure: Size, typical: F64?) -> Figure {
-  claim identical(result.mean, mean_by_size(strata, F64(population_of(strata)), measure))
+  claim identical(result.mean, mean_by_size(strata, members_of(strata), measure))
   claim if strata.all(each => each.answers < 1 << 53) {
     (result.standard_error == 0.0) == is_census(strata)
   }
@@ -131,7 +137,7 @@ fn Survey.figure(self, strata: [Stratum], measure: Size, typical: F64?) -> Figur
 fn population_of(strata: [Stratum]) -> Int { strata.sum(each => each.group.size) }
 
 fn weighted_mean(strata: [Stratum], measure: Size) -> F64 {
-  claim identical(result, mean_by_size(strata, F64(population_of(strata)), measure))
+  claim identical(result, mean_by_size(strata, members_of(strata), measure))
 
   population = F64(population_of(strata))
   var mean = 0.0
@@ -146,6 +152,9 @@ fn weighted_mean(strata: [Stratum], measure: Size) -> F64 {
 // guess if that's larger. It's none if there's neither. A group whose answers all agree is left
 // out, or its 0 would water down the very variance that it has to borrow.
 fn Survey.typical_variance(self, measure: Size) -> F64? {
+  require measure < @measures.size
+
+  claim never panics
   claim if @is_in_the_dark(measure) { result is none }
 
   var total = 0.0, weights = 0.0
@@ -165,6 +174,9 @@ fn Survey.typical_variance(self, measure: Size) -> F64? {
 }
 
 fn Survey.typical_variances(self) -> List<F64?> {
+  claim result.size == @measures.size
+  claim every measure, typical in result { identical(typical, @typical_variance(measure)) }
+
   List.filled_by(@measures.size, measure => @typical_variance(measure))
 }
 
@@ -173,7 +185,7 @@ fn Survey.typical_variances(self) -> List<F64?> {
 // same way, and counts even if the answers differ, since they may differ by next to nothing.
 fn Survey.samples(self, strata: [Stratum], measure: Size, typical: F64) -> List<Sample> {
   claim result.size == strata.size and every i, each in strata {
-    identical(result[i].weight, F64(each.group.size) / F64(population_of(strata)))
+    identical(result[i].weight, F64(each.group.size) / members_of(strata))
       and result[i].size == F64(each.group.size)
       and result[i].answers == F64(each.answers)
   }

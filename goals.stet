@@ -42,20 +42,18 @@ pub fn Survey.goals(self) -> List<GoalSummary> {
 }
 
 // The whole population, and then each segment that has a goal, in the order that they were added.
-fn Survey.scopes(self) -> List<Scope> {
-  var scopes: List<Scope> = [
-    Scope {
-      segment: none,
-      groups: List.filled_by(@strata.size, at => at),
-      goals: @measures.map(measure => some(measure.goal)),
-    },
-  ]
+fn Survey.scopes(self) -> List<Scope> { [@whole()] + @segments_with_goals.values() }
 
-  for _, scope in @segments {
-    if scope.goals.any(goal => goal is not none) { scopes.push(scope) }
+fn Survey.whole(self) -> Scope {
+  claim is_everyone(result.groups, @strata.size)
+  claim result.goals.size == @measures.size
+  claim every at, measure in @measures { identical(result.goals[at], some(measure.goal)) }
+
+  Scope {
+    segment: none,
+    groups: List.filled_by(@strata.size, at => at),
+    goals: @measures.map(measure => some(measure.goal)),
   }
-
-  scopes
 }
 
 // There's no aim without an estimate, or without a spread to steer by.
@@ -63,6 +61,10 @@ type Standing { state: GoalState, estimate: Estimate? = none, aim: Aim? = none }
 
 // Where a goal would stand if it were the only one, and the frame's groups the only groups.
 fn Survey.standing(self, frame: Frame, measure: Size, goal: Goal, typical: F64?) -> Standing {
+  claim if frame.strata.any(each => each.answers == 0) {
+    result.state is :no_estimate and result.aim is none
+  }
+
   if frame.strata.any(each => each.answers == 0) { return Standing { state: :no_estimate } }
 
   estimate = @figure(frame.strata, measure, typical).against(goal)

@@ -7,8 +7,20 @@ type Cover { groups: List<Size>, frame: Frame, aims: List<Aim> }
 // Raises the floors until every aim is expected to be met. The aims are keyed by the groups that
 // they cover.
 fn Survey.raised_for(self, aims: Map<List<Size>, List<Aim>>, floors: [Demand]) -> List<Demand> {
+  require floors.size == @strata.size
+
+  claim result.size == @strata.size
+  claim every i, each in @strata { result[i].most <= max(each.left(), floors[i].most) }
+
+  // No aim raises a group that it doesn't cover.
+  claim every i, floor in floors {
+    result[i].most == floor.most or any groups, _ in aims { groups.has(i) }
+  }
+
   var apart = copy floors, covers = List<Cover>(), cover_counts = List.filled(floors.size, 0)
   for groups, own_aims in aims {
+    invariant every cover in covers { aims.has(cover.groups) }
+
     frame = @frame(groups)
     own_floors = groups.map(at => floors[at])
     unmet = frame.unmet(own_aims, own_floors)
@@ -28,8 +40,15 @@ fn Survey.raised_for(self, aims: Map<List<Size>, List<Aim>>, floors: [Demand]) -
 
   // Small covers go first, so that large ones can count on what those gain by rounding up.
   covers.sort_by(cover => cover.groups.size)
+  prove every cover in covers { aims.has(cover.groups) }
   rooms = List.filled_by(@strata.size, at => room(@strata[at], floors[at].most))
   together = @raised_together(covers, rooms, floors, apart)
+
+  prove every cover in covers {
+    every at in cover.groups {
+      any groups, _ in aims { groups.has(at) }
+    }
+  }
 
   // Whole requests can make the joint plan the dearer one, where a few of them cost a lot.
   is_cheaper = cost_of(apart, rooms) <= cost_of(together, rooms)
@@ -49,6 +68,15 @@ fn Survey.raised_together(
   floors: [Demand],
   apart: [Demand],
 ) -> List<Demand> {
+  require floors.size == apart.size == @strata.size
+
+  claim result.size == @strata.size
+  claim every i, each in @strata {
+    result[i].most == apart[i].most
+      or (result[i].most <= max(each.left(), floors[i].most)
+        and any cover in covers { cover.groups.has(i) })
+  }
+
   var needs = List<joint.Need>(), places = List<(Size, Size)>()
   for at, cover in covers {
     own_rooms = cover.groups.map(group => rooms[group])

@@ -45,16 +45,33 @@ type Scope {
 // being done.
 pub fn Survey.add_segment(edit self, segment: Segment) fails SegmentError {
   claim if fails { identical(self, old self) }
-  claim identical(self, Survey { ..old self, segments: @segments })
+  claim differ_only_in_segments(old self, self)
+  claim if segment.goals.is_empty() { identical(@segments_with_goals, old @segments_with_goals) }
 
-  if @segments.has(segment.name) { fail :repeated_name(segment.name) }
+  if @segment(segment.name) is not none { fail :repeated_name(segment.name) }
   scope = Scope {
     segment: segment.name,
     groups: @positions_of(segment.groups),
     goals: @goals_by_measure(segment.goals),
   }
 
-  @segments[segment.name] = scope
+  if segment.goals.is_empty() {
+    @segments_without_goals[segment.name] = scope
+  } else {
+    @segments_with_goals[segment.name] = scope
+  }
+}
+
+fn Survey.segment(self, name: Str) -> read Scope? {
+  @segments_with_goals.get(name) else @segments_without_goals.get(name)
+}
+
+spec fn differ_only_in_segments(before: Survey, after: Survey) -> Bool {
+  identical(after.strata, before.strata)
+    and identical(after.positions, before.positions)
+    and after.population == before.population
+    and identical(after.measures, before.measures)
+    and identical(after.confidence, before.confidence)
 }
 
 fn Survey.positions_of(self, groups: [Text]) -> List<Size> fails SegmentError {
@@ -83,7 +100,23 @@ fn Survey.goals_by_measure(self, goals: [SegmentGoal]) -> List<Goal?> fails Segm
 }
 
 // Copies of the groups at these positions.
-fn Survey.strata_at(self, groups: [Size]) -> List<Stratum> { groups.map(at => @strata[at]) }
+fn Survey.strata_at(self, groups: [Size]) -> List<Stratum> {
+  claim result.size == groups.size
+    and every i, at in groups { at < @strata.size and identical(result[i], @strata[at]) }
+
+  claim if is_everyone(groups, @strata.size) { identical(result, @strata) }
+
+  groups.map(at => @strata[at])
+}
+
+spec fn is_everyone(groups: [Size], count: Int) -> Bool {
+  groups.size == count and every i, at in groups { at == i }
+}
+
+// This is for a scope in which every group has an answer.
+fn Survey.figure_in(self, scope: Scope, measure: Size) -> Figure {
+  @figure(@strata_at(scope.groups), measure, @typical_variance(measure))
+}
 
 pub data SegmentEstimate {
   mean: F64,
@@ -103,20 +136,38 @@ UnknownSegment is Shown {
 // Estimates a measure's average over a segment. Only the segment's own groups need an answer.
 pub fn Survey.segment_estimate(self, segment: Str, measure: Str) -> SegmentEstimate
     fails UnknownSegment | EstimateError {
-  scope = @segments.get(segment) else fail UnknownSegment { name: segment }
+  scope = @segment(segment) else fail UnknownSegment { name: segment }
   index = @measures.find_where(each => each.name == measure)
     else fail EstimateError.unknown_measure(measure)
 
-  strata = @strata_at(scope.groups)
-  if strata.first_where(each => each.answers == 0) is some(silent) {
-    fail EstimateError.no_answers(silent.group.name)
+  if scope.groups.first_where(at => @strata[at].answers == 0) is some(silent) {
+    fail EstimateError.no_answers(@strata[silent].group.name)
   }
 
-  figure = @figure(strata, index, @typical_variance(index))
+  figure = @figure_in(scope, index)
   SegmentEstimate {
     mean: figure.mean,
     margin: figure.margin,
     standard_error: figure.standard_error,
     goal_margin: scope.goals[index].map(goal => figure.against(goal).goal_margin),
+  }
+}
+
+// With what `add_segment` claims, this shows that adding a segment changes no other estimate.
+pub proof fn segments_change_no_estimate(
+  before: Survey,
+  after: Survey,
+  segment: Str,
+  measure: Str,
+) {
+  require differ_only_in_segments(before, after)
+
+  claim if before.estimate(measure) returns first {
+    after.estimate(measure) returns second and identical(first, second)
+  }
+
+  claim if identical(after.segment(segment), before.segment(segment))
+      and before.segment_estimate(segment, measure) returns first {
+    if after.segment_estimate(segment, measure) returns second { identical(first, second) }
   }
 }

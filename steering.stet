@@ -38,6 +38,15 @@ pub fn Survey.outlook(self) -> Outlook {
     == ((every each in @strata { each.answers > 0 and owed(each) == 0 })
       and every measure in 0..@measures.size {
         @estimate_at(measure).margin <= @estimate_at(measure).goal_margin
+      }
+      and every _, scope in @segments_with_goals {
+        every measure, wanted in scope.goals {
+          if wanted is some(goal) {
+            typical = @typical_variances()[measure]
+            estimate = @figure(@strata_at(scope.groups), measure, typical).against(goal)
+            estimate.margin <= estimate.goal_margin
+          }
+        }
       })
 
   // It's never done while nothing is known of some measure's spread.
@@ -60,23 +69,35 @@ pub fn Survey.outlook(self) -> Outlook {
 
 fn Survey.is_done(self) -> Bool {
   if @strata.any(each => each.answers == 0 or each.shortfall() > 0) { return false }
+  for measure in 0..@measures.size {
+    if not @estimate_at(measure).meets_goal() { return false }
+  }
+
   typicals = @typical_variances()
-  @scopes().all(scope => @unmet_measures(scope, typicals).is_empty())
+  for _, scope in @segments_with_goals {
+    if not @meets_goals(scope, typicals) { return false }
+  }
+
+  true
 }
 
-// The measures whose goals the scope's error bars miss. There are none while it has no estimate.
-fn Survey.unmet_measures(self, scope: Scope, typicals: [F64?]) -> List<Size> {
-  var unmet = List<Size>()
-  strata = @strata_at(scope.groups)
-  if strata.any(each => each.answers == 0) { return unmet }
-  for measure, wanted in scope.goals {
-    goal = wanted else continue
-    if not @figure(strata, measure, typicals[measure]).against(goal).meets_goal() {
-      unmet.push(measure)
+// This is for a scope in which every group has an answer.
+fn Survey.meets_goals(self, scope: Scope, typicals: [F64?]) -> Bool {
+  require typicals.size == scope.goals.size
+
+  claim result == every measure, wanted in scope.goals {
+    if wanted is some(goal) {
+      @figure(@strata_at(scope.groups), measure, typicals[measure]).against(goal).meets_goal()
     }
   }
 
-  unmet
+  strata = @strata_at(scope.groups)
+  for measure, wanted in scope.goals {
+    goal = wanted else continue
+    if not @figure(strata, measure, typicals[measure]).against(goal).meets_goal() { return false }
+  }
+
+  true
 }
 
 type Plan {
@@ -100,6 +121,10 @@ fn Survey.plan(self) -> Plan {
     every i, each in @strata { result.demands[i].most == each.padded_shortfall() }
   }
 
+  claim every i, each in @strata {
+    @has_goal_with_estimate(i) or result.demands[i].most == each.padded_shortfall()
+  }
+
   var floors = @strata.map(each => demand(each, each.padded_shortfall(), @weight(each)))
   if @strata.any(each => each.answers == 0 and each.left() > 0) {
     return Plan { demands: floors, is_blind: true, is_out_of_reach: false }
@@ -109,8 +134,16 @@ fn Survey.plan(self) -> Plan {
   have_minimums = @strata.all(each => each.shortfall() == 0)
   var aims = Map<List<Size>, List<Aim>>(), is_blind = false, is_out_of_reach = false
   for scope in @scopes() {
+    invariant @leaves_the_rest_alone(aims, floors)
+
     frame = @frame(scope.groups)
+    prove if frame.strata.all(each => each.answers > 0) {
+      every at in scope.groups { @has_goal_with_estimate(at) }
+    }
+
     for measure, wanted in scope.goals {
+      invariant @leaves_the_rest_alone(aims, floors)
+
       goal = wanted else continue
       standing = @standing(frame, measure, goal, typicals[measure])
       if standing.state is :too_early { is_blind = true }
@@ -127,6 +160,21 @@ fn Survey.plan(self) -> Plan {
   }
 
   Plan { demands: @raised_for(aims, floors), is_blind, is_out_of_reach }
+}
+
+// A group that no goal with an estimate covers has no aim, and is still at its padded minimum.
+spec fn Survey.leaves_the_rest_alone(
+  self,
+  aims: Map<List<Size>, List<Aim>>,
+  floors: [Demand],
+) -> Bool {
+  floors.size == @strata.size
+    and every groups, _ in aims {
+      every at in groups { @has_goal_with_estimate(at) }
+    }
+    and every i, each in @strata {
+      @has_goal_with_estimate(i) or floors[i].most == each.padded_shortfall()
+    }
 }
 
 // The groups that some goals cover, which are planned as if they were the whole population.

@@ -72,14 +72,18 @@ pub type Survey {
   population: Positive,
   measures: List<Measure>,
   confidence: F64,
-  // By name, in the order that they were added.
-  segments: Map<Text, Scope>,
+  // By name, in the order that they were added. They're kept apart so that planning never reads
+  // those without goals, which therefore can't change a wave.
+  segments_with_goals: Map<Text, Scope>,
+  segments_without_goals: Map<Text, Scope>,
 }
   claim @population == @strata.sum(each => each.group.size)
   claim every name, at in @positions { at < @strata.size and @strata[at].group.name == name }
   claim every at, each in @strata { @positions.get(each.group.name) == at }
   claim are_valid_measures(@measures)
   claim every each in @strata { each.moments.size == @measures.size }
+  claim every _, scope in @segments_with_goals { scope.goals.size == @measures.size }
+  claim every _, scope in @segments_without_goals { scope.goals.all(goal => goal is none) }
 
 // Starts a survey. Its goals and error bars are all at the given confidence.
 pub fn Survey.new(groups: [Group], measures: [Measure], confidence: F64 = 0.95) -> Survey
@@ -111,7 +115,15 @@ pub fn Survey.new(groups: [Group], measures: [Measure], confidence: F64 = 0.95) 
     strata.push(Stratum.new(group, measures.size))
   }
 
-  Survey { strata, positions, population, measures: copy measures, confidence, segments: Map() }
+  Survey {
+    strata,
+    positions,
+    population,
+    measures: copy measures,
+    confidence,
+    segments_with_goals: Map(),
+    segments_without_goals: Map(),
+  }
 }
 
 spec fn are_valid_groups(groups: [Group]) -> Bool {

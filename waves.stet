@@ -84,12 +84,40 @@ pub fn Survey.next_wave(self, budget: Int) -> Wave fails NegativeBudget {
     }
   }
 
-  // A spread that nobody has seen brings at most three times as many as have been asked.
+  // Nor is any extra asked for the sake of a goal that has no estimate, or doesn't cover the group.
   claim if succeeds {
     every i, each in @strata {
+      @has_goal_with_estimate(i) or result.requests[i].count <= each.padded_shortfall()
+    }
+  }
+
+  // A spread that nobody has seen brings at most three times as many as have been asked, whether
+  // the unmet goal is an overall one or a segment's.
+  claim if succeeds and @strata.all(each => each.answers > 0) {
+    every i, each in @strata {
       every measure in 0..@measures.size {
-        if @has_stand_in(each, measure) and not @estimate_at(measure).meets_goal() {
+        if @has_stand_in(each, measure)
+            and @estimate_at(measure) returns estimate
+            and not estimate.meets_goal() {
           result.requests[i].count <= max(3 * each.asked(), each.padded_shortfall())
+        }
+      }
+    }
+  }
+
+  claim if succeeds {
+    every _, scope in @segments_with_goals {
+      if @strata_at(scope.groups) returns strata and strata.all(each => each.answers > 0) {
+        every measure, wanted in scope.goals {
+          every i, each in strata {
+            if wanted is some(goal)
+                and @has_stand_in(each, measure)
+                and @figure(strata, measure, @typical_variance(measure)) returns figure
+                and not figure.against(goal).meets_goal() {
+              result.requests[scope.groups[i]].count
+                <= max(3 * each.asked(), each.padded_shortfall())
+            }
+          }
         }
       }
     }
@@ -140,8 +168,25 @@ fn Survey.held_back(self, needed: [Demand]) -> List<Demand> {
   claim if @strata.all(each => each.answers > 0) {
     every measure in 0..@measures.size {
       every i, each in @strata {
-        if @has_stand_in(each, measure) and not @estimate_at(measure).meets_goal() {
+        if @has_stand_in(each, measure)
+            and @estimate_at(measure) returns estimate
+            and not estimate.meets_goal() {
           result[i].most <= 3 * each.asked()
+        }
+      }
+    }
+  }
+
+  claim every _, scope in @segments_with_goals {
+    if @strata_at(scope.groups) returns strata and strata.all(each => each.answers > 0) {
+      every measure, wanted in scope.goals {
+        every i, each in strata {
+          if wanted is some(goal)
+              and @has_stand_in(each, measure)
+              and @figure(strata, measure, @typical_variance(measure)) returns figure
+              and not figure.against(goal).meets_goal() {
+            result[scope.groups[i]].most <= 3 * each.asked()
+          }
         }
       }
     }
@@ -149,22 +194,53 @@ fn Survey.held_back(self, needed: [Demand]) -> List<Demand> {
 
   var allowed = copy needed
   typicals = @typical_variances()
-  for scope in @scopes() {
-    strata = @strata_at(scope.groups)
-    for measure in @unmet_measures(scope, typicals) {
-      typical = typicals[measure] else continue
-      for i, sample in @samples(strata, measure, typical) {
-        if not sample.has_stand_in() { continue }
+  @hold_back(edit allowed, @whole(), @strata, typicals)
+  for _, scope in @segments_with_goals {
+    @hold_back(edit allowed, scope, @strata_at(scope.groups), typicals)
+  }
 
-        // A limit that's too large for an Int is more than any group has left.
-        limit = strata[i].asked().checked_mul(3) else continue
-        at = scope.groups[i]
-        allowed[at].most = min(allowed[at].most, limit)
+  allowed
+}
+
+// The same for one scope's goals. The strata are its groups.
+fn Survey.hold_back(
+  self,
+  edit allowed: [Demand],
+  scope: Scope,
+  strata: [Stratum],
+  typicals: [F64?],
+) {
+  require scope.groups.size == strata.size and scope.goals.size == typicals.size
+  proved require typicals.size == @measures.size
+    and every measure, typical in typicals { identical(typical, @typical_variance(measure)) }
+
+  claim every i, each in allowed { each.most <= (old allowed)[i].most }
+  claim if strata.all(each => each.answers > 0) {
+    every measure, wanted in scope.goals {
+      every i, each in strata {
+        if wanted is some(goal)
+            and @has_stand_in(each, measure)
+            and not @figure(strata, measure, typicals[measure]).against(goal).meets_goal() {
+          (allowed.get(scope.groups[i])?.most else 0) <= 3 * each.asked()
+        }
       }
     }
   }
 
-  allowed
+  if strata.any(each => each.answers == 0) { return }
+  for measure, wanted in scope.goals {
+    goal = wanted else continue
+    typical = typicals[measure] else continue
+    if @figure(strata, measure, typicals[measure]).against(goal).meets_goal() { continue }
+    for i, sample in @samples(strata, measure, typical) {
+      if not sample.has_stand_in() { continue }
+
+      // A limit that's too large for an Int is more than any group has left.
+      limit = strata[i].asked().checked_mul(3) else continue
+      at = scope.groups[i]
+      allowed[at].most = min(allowed[at].most, limit)
+    }
+  }
 }
 
 // At equal paces, the groups with the fewest answers go first.
@@ -176,6 +252,14 @@ fn demand(member: Stratum, most: Count, pace: F64 = 1.0) -> Demand {
 spec fn owed(member: Stratum) -> Int {
   left = member.group.size - member.answers - member.nonresponses
   min(max(member.group.minimum - member.answers, 0), left)
+}
+
+// Some goal covers the group, and every group that this goal covers has an answer.
+spec fn Survey.has_goal_with_estimate(self, group: Int) -> Bool {
+  (every each in @strata { each.answers > 0 }) or any _, scope in @segments_with_goals {
+    (any at in scope.groups { at == group })
+      and every at in scope.groups { (@strata.get(at)?.answers else 0) > 0 }
+  }
 }
 
 // The group's bar goes by a borrowed or guessed variance, and not by its own.
