@@ -44,7 +44,21 @@ type Scope {
 // Adds a segment, at any time. It uses every report so far, so a survey that was done may stop
 // being done.
 pub fn Survey.add_segment(edit self, segment: Segment) fails SegmentError {
+  claim succeeds
+    == ((old self).segment(segment.name) is none
+      and (old self).can_cover(segment.groups)
+      and are_valid_goals(segment.goals, @measures))
   claim if fails { identical(self, old self) }
+  claim if succeeds {
+    @segment(segment.name) is some(scope)
+      and @are_positions_of(scope.groups, segment.groups)
+      and are_goals_of(scope.goals, segment.goals, @measures)
+  }
+
+  claim every other: Text {
+    other == segment.name or identical(@segment(other), (old self).segment(other))
+  }
+
   claim differ_only_in_segments(old self, self)
   claim if segment.goals.is_empty() { identical(@segments_with_goals, old @segments_with_goals) }
 
@@ -75,9 +89,16 @@ spec fn differ_only_in_segments(before: Survey, after: Survey) -> Bool {
 }
 
 fn Survey.positions_of(self, groups: [Text]) -> List<Size> fails SegmentError {
+  claim succeeds == @can_cover(groups)
+  claim if succeeds { @are_positions_of(result, groups) }
+
   if groups.is_empty() { fail :no_groups }
   var positions = Set<Size>()
-  for name in groups {
+  for done, name in groups {
+    invariant every at in positions {
+      at < @strata.size and groups[..done].has(@strata[at].group.name)
+    }
+
     position = @positions.get(name) else fail :unknown_group(name)
     if positions.has(position) { fail :repeated_group(name) }
     positions.add(position)
@@ -86,7 +107,22 @@ fn Survey.positions_of(self, groups: [Text]) -> List<Size> fails SegmentError {
   positions.keys().sorted()
 }
 
+spec fn Survey.can_cover(self, groups: [Text]) -> Bool {
+  groups.size > 0 and every i, name in groups {
+    @positions.has(name) and every earlier in 0..i { groups[earlier] != name }
+  }
+}
+
+// Each group that's named is there, which leaves no room for another, or for one to be there twice.
+spec fn Survey.are_positions_of(self, positions: [Size], groups: [Text]) -> Bool {
+  positions.size == groups.size
+    and every name in groups { @positions.get(name) is some(at) and positions.has(at) }
+}
+
 fn Survey.goals_by_measure(self, goals: [SegmentGoal]) -> List<Goal?> fails SegmentError {
+  claim succeeds == are_valid_goals(goals, @measures)
+  claim if succeeds { are_goals_of(result, goals, @measures) }
+
   var found = List<Goal?>.filled(@measures.size, none)
   for each in goals {
     name = each.measure
@@ -97,6 +133,28 @@ fn Survey.goals_by_measure(self, goals: [SegmentGoal]) -> List<Goal?> fails Segm
   }
 
   found
+}
+
+spec fn are_valid_goals(goals: [SegmentGoal], measures: [Measure]) -> Bool {
+  every i, each in goals {
+    width = match each.goal {
+      :absolute(amount) | :relative(amount) => amount
+    }
+
+    0.0 < width < F64.infinity()
+      and (any measure in measures { measure.name == each.measure })
+      and every earlier in 0..i { goals[earlier].measure != each.measure }
+  }
+}
+
+// Each measure has the goal that was given for it, or none if none was.
+spec fn are_goals_of(kept: [Goal?], goals: [SegmentGoal], measures: [Measure]) -> Bool {
+  kept.size == measures.size and every at, measure in measures {
+    (kept[at] is none) == (every each in goals { each.measure != measure.name })
+      and every each in goals {
+        if each.measure == measure.name { identical(kept[at], some(each.goal)) }
+      }
+  }
 }
 
 // Copies of the groups at these positions.
@@ -111,11 +169,6 @@ fn Survey.strata_at(self, groups: [Size]) -> List<Stratum> {
 
 spec fn is_everyone(groups: [Size], count: Int) -> Bool {
   groups.size == count and every i, at in groups { at == i }
-}
-
-// This is for a scope in which every group has an answer.
-fn Survey.figure_in(self, scope: Scope, measure: Size) -> Figure {
-  @figure(@strata_at(scope.groups), measure, @typical_variance(measure))
 }
 
 pub data SegmentEstimate {
@@ -136,6 +189,24 @@ UnknownSegment is Shown {
 // Estimates a measure's average over a segment. Only the segment's own groups need an answer.
 pub fn Survey.segment_estimate(self, segment: Str, measure: Str) -> SegmentEstimate
     fails UnknownSegment | EstimateError {
+  spec position = @measures.find_where(each => each.name == measure)
+
+  claim succeeds
+    == (position is not none
+      and @segment(segment) is some(scope)
+      and every at in scope.groups { (@strata.get(at)?.answers else 0) > 0 })
+
+  // It's the bar that the outlook goes by, and its weights are shares of the segment's members.
+  claim if succeeds and position is some(at) and @segment(segment) is some(scope) {
+    strata = @strata_at(scope.groups)
+    identical(result.margin, @figure(strata, at, @typical_variance(at)).margin)
+      and identical(result.mean, mean_by_size(strata, members_of(strata), at))
+      and match scope.goals.get(at) else none {
+        some(goal) => identical(result.goal_margin, some(widest_margin(goal, result.mean)))
+        none => result.goal_margin is none
+      }
+  }
+
   scope = @segment(segment) else fail UnknownSegment { name: segment }
   index = @measures.find_where(each => each.name == measure)
     else fail EstimateError.unknown_measure(measure)
@@ -144,7 +215,7 @@ pub fn Survey.segment_estimate(self, segment: Str, measure: Str) -> SegmentEstim
     fail EstimateError.no_answers(@strata[silent].group.name)
   }
 
-  figure = @figure_in(scope, index)
+  figure = @figure(@strata_at(scope.groups), index, @typical_variance(index))
   SegmentEstimate {
     mean: figure.mean,
     margin: figure.margin,
