@@ -63,8 +63,8 @@ None.
   What's held back raises no other group's need. The remaining cost still counts it, and the wave's
   funding is `:partial`.
 - A group that goes by its own spread is asked for all that it needs, budget allowing.
-- A group's first answer is no evidence of a spread. While every group has just one, a bar has one
-  degree of freedom, even with a guess.
+- A group's first answer is no evidence of a spread. While each of a bar's groups has just one, it
+  has one degree of freedom, even with a guess or with a variance borrowed from outside its segment.
 - A group that looks steadier than the average is steered as if one of its answers had shown the
   average spread. Its error bar doesn't use that.
 - If no group has shown a spread and there's no guess, a margin is infinite, unless every member
@@ -78,6 +78,11 @@ None.
   to divide the margin by √2. That ends once the margin is within a tenth of the best that's possible.
 - If asking everyone isn't expected to meet a goal, waves stop once its margin is within a tenth of
   the best that's possible.
+- While a group with members left has no answer, the outlook is `:too_early` (or `:no_estimate`, if
+  another is used up), even if the list of goals has a segment's as out of reach.
+- A short budget takes the unmet goals forward together, each group toward about the same share of
+  the answers that it should end with. No goal goes first for being overall, or for being added first.
+  But a group that's only being doubled, for lack of any spread, waits for those that are steered.
 - In the list of goals, a goal has no estimate while a group that it covers has no answer. Otherwise
   it's met if its margin is within the goal, even before the minimums are. Otherwise it's what the
   outlook would be if this were the only goal and its groups the only groups.

@@ -197,13 +197,23 @@ For every call that returns:
 - If a wave asks a group for fewer than it lacks for its minimum, and could have asked more of it,
   then the rest of the budget can't buy one more request there, and no group gets extra. Its funding
   is `:short_of_minimums` exactly then.
-- No group is asked for more than its minimum, padded for nonresponse, until every group has an
-  answer and its own padding. The size of the padding is only tested.
-- While a group's bar for an unmet goal goes by a borrowed or guessed variance, a wave asks it for at
-  most three times as many as it has been asked, or for its padded minimum if that's more. Only a lack
-  of money keeps a group from its padded minimum. That no more is held back is only tested.
+- No group is asked for more than its minimum, padded for nonresponse, until every group has its own
+  padding, and an answer or nobody left. Even then, it only is if a goal that has an estimate covers
+  it. The size of the padding is only tested, and so is that this goal has to be an unmet one.
+- While a group goes by a borrowed or guessed variance for an unmet goal that covers it and has an
+  estimate, a wave asks it for at most three times as many as it has been asked, or for its padded
+  minimum if that's more. Only a lack of money keeps a group from its padded minimum. That no more is
+  held back is only tested.
 - The overall mean is the sum of the groups' means, each weighted by its size over the population's.
   `groups()` shows those weights, and no report changes a size.
+- A segment's mean is the sum of its groups' means, each weighted by its size over the segment's. Its
+  estimate fails exactly for an unknown name, or while one of its own groups has no answer.
+- A segment is refused exactly when it repeats a segment's name, has no groups, names an unknown group
+  or measure, names either twice, or has a goal that isn't finite and above 0. A refusal changes
+  nothing. Otherwise the segment has the groups and goals that you gave.
+- Adding a segment changes no overall estimate, and no other segment's. One with no goals leaves the
+  groups, the measures and every goal as they were. That it then changes no wave or outlook is only
+  tested.
 - A setup is refused exactly when it has no groups or no measures, repeats a name, or has a number
   out of range. Otherwise the survey has the groups, measures and confidence that you gave, and
   keeps them.
@@ -213,26 +223,31 @@ For every call that returns:
   names, and changes no other group. Every value goes once into its measure's running mean and spread,
   by Welford's method. How little that method loses to rounding is only tested.
 - The outlook is `:done` exactly when every group has an answer, every group has its minimum or has
-  nobody left, and every margin is within its own measure's goal.
+  nobody left, and every margin that has a goal, overall or in a segment, is within it.
 - The variance that a bar uses for a group with n answers is never below `spread_guess`² ×
   min(1, 10 / n), whatever those answers are. Turning those variances into a margin is only tested.
-- A standard error is 0 exactly when every member of every group has answered, in groups of up to
-  2^53 - 1 answers. Until they all have, a measure with no `spread_guess` and no spread in any group
-  has an infinite margin, and the outlook isn't `:done`. Beyond that, the size of a margin is only
-  tested, and no proof says that a bar holds the truth.
+- An overall standard error is 0 exactly when every member of every group has answered, in groups of
+  up to 2^53 - 1 answers. Until they all have, a measure with no `spread_guess` and no spread in any
+  group has an infinite overall margin, and the outlook isn't `:done`. Beyond that, the size of a
+  margin is only tested, and no proof says that a bar holds the truth.
 
 ## What's only tested
-- Means, spreads and error bars, against a plain version that keeps every answer, and against
-  textbook formulas and tables. That includes that answers which all agree show no spread.
-- Response rates, costs per answer, the remaining cost, the outlooks other than `:done`, and which
-  error a refusal gives.
+- Means, spreads and error bars, overall and in segments, against a plain version that keeps every
+  answer, and against textbook formulas and tables. That includes that answers which all agree show
+  no spread.
+- Response rates, costs per answer, the remaining cost, the outlooks other than `:done`, the list of
+  goals, and which error a refusal gives.
 - That a wave asks for any extra at all, and, unless it holds back, for just enough to meet every goal
   at the survey's confidence. Also that plans expect a borrowed or guessed variance to fade, and
   whether a wave is `:partial` or `:complete`.
-- That the extra requests go where they help most, against Cochran's formula. The table above has
+- That the extra requests go where they help most, against Cochran's formula. The first table has
   what whole surveys with one measure cost, and test/readme_figures.sh checks its figures. Several
   measures are balanced only approximately, and their order can change a survey's cost by a few
   percent. With ten answers a group, two measures are tested to cost no more than giving each group
   the most that either would by itself.
+- That goals whose groups overlap are all met by one plan. With ten answers a group, it's tested to
+  cost no more than planning each goal alone, and with 400, to be within 2% of the least that's
+  possible. Also that a goal which shares no group gets what it would alone. The second table's
+  figures are checked by slow/segment_figures.sh, which you run by hand.
 - That extreme sizes, costs and values cause no panic. Indexes and sums that aren't proved safe are
   checked at run time.
