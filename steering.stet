@@ -135,6 +135,7 @@ fn Survey.plan(self) -> Plan {
   var aims = Map<List<Size>, List<Aim>>(), is_blind = false, is_out_of_reach = false
   for scope in @scopes() {
     invariant @leaves_the_rest_alone(aims, floors)
+    invariant every i, each in @strata { floors[i].most <= each.left() }
 
     frame = @frame(scope.groups)
     prove if frame.strata.all(each => each.answers > 0) {
@@ -143,6 +144,7 @@ fn Survey.plan(self) -> Plan {
 
     for measure, wanted in scope.goals {
       invariant @leaves_the_rest_alone(aims, floors)
+      invariant every i, each in @strata { floors[i].most <= each.left() }
 
       goal = wanted else continue
       standing = @standing(frame, measure, goal, typicals[measure])
