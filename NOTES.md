@@ -1,7 +1,10 @@
 # Notes
 
 ## Open questions about the spec
-None.
+- Should a wave limit that keeps a group from its minimum hold up the other groups' extra? The money
+  that a limit frees is to be spent as any other budget is, but every group has to get its minimum
+  before any gets extra. For now rule 3 wins, so that money is left unspent, even if the limit only
+  cuts the padding for nonresponse. A limit of 1 with a minimum of 10 holds up extra for nine waves.
 
 ## Rules that must always hold
 1. A wave never costs more than its budget, at the prices known when it's planned. That holds for the
@@ -14,16 +17,19 @@ None.
 7. Until I've paid for something in a group, its price is never below my `cost_guess`.
 8. No answers, however close together, take a group's variance below what my guess allows for that
    many.
-9. Holding back never keeps a group from its minimum.
+9. Holding back for a stand-in never keeps a group from its minimum.
 10. A group's weight in a segment is its share of the segment's members, however much it's sampled.
 11. Adding a segment changes no other estimate, and one with no goals changes no wave or outlook. An
     addition that's refused changes nothing.
+12. No wave asks a group for more than its wave limit, even for its minimum.
+13. A survey with no wave limits gets the waves that it did before there were any.
 
 ## Other rules
 - Bars needn't hold their confidence for every rare event or long tail, so long as README.md gives
   the figures. Rule 6 is about the bar that's reported.
-- A minimum counts answers over the whole survey. So a group that hardly answers, or costs more than
-  a whole budget, holds up every other group's extra until it has its minimum or has nobody left.
+- A minimum counts answers over the whole survey. So a group that hardly answers, costs more than
+  a whole budget, or has too low a wave limit, holds up every other group's extra until it has its
+  minimum or has nobody left.
 - An overall goal *covers* every group, and a segment's goal covers that segment's groups. Waves, the
   remaining cost and the outlook treat both alike.
 - A group that's used up with no answer means no estimate, overall and in its segments, and the
@@ -38,7 +44,7 @@ None.
 - A member is asked once. A nonresponse uses them up, and can't become an answer later.
 - An answer has a value for every measure. A value beyond ±1e100 is refused, as its square could
   overflow a sum.
-- Sizes, minimums, cost guesses and maximum costs are at least 1, and so is every price.
+- Sizes, minimums, wave limits, cost guesses and maximum costs are at least 1, and so is every price.
 - A budget goes first to the bare minimums, then to padding them for nonresponse, and then to the
   goals. Short of the minimums, each request goes to the group that's expected to have the fewest
   answers, and a tie goes to the earlier group.
@@ -62,7 +68,14 @@ None.
   times as many as it has been asked in all, or for its minimum padded for nonresponse if that's more.
   What's held back raises no other group's need. The remaining cost still counts it, and the wave's
   funding is `:partial`.
-- A group that goes by its own spread is asked for all that it needs, budget allowing.
+- A group that goes by its own spread is asked for all that it needs, budget and wave limit allowing.
+- A group's *wave limit* starts afresh with each wave, and is on what's asked, not on what's reported.
+  Where a stand-in also holds the group back, the lower of the two applies.
+- Money that a wave limit frees is spent as any other budget is, but raises no other group's need. A
+  limit that cuts nothing off changes nothing, and none changes an estimate, a price, the outlook,
+  the remaining cost or the list of goals.
+- A wave that a limit cuts short is `:partial`. If the limit cuts into a bare minimum, the wave is
+  `:short_of_minimums`, and the other groups get just their bare minimums, with no padding.
 - A group's first answer is no evidence of a spread. While each of a bar's groups has just one, it
   has one degree of freedom, even with a guess or with a variance borrowed from outside its segment.
 - A group that looks steadier than the average is steered as if one of its answers had shown the
@@ -73,7 +86,7 @@ None.
   variance would round to 0. Measure tiny amounts in a smaller unit.
 - While a goal's margin is infinite, the outlook is `:too_early`, unless another goal is out of reach or
   nobody is left in its groups. Once all the minimums are met, each wave asks every group that its goal
-  covers for as many again, budget allowing.
+  covers for as many again, budget and wave limit allowing.
 - It's also `:too_early` while an unmet relative goal's error bar spans zero, and each wave then aims
   to divide the margin by √2. That ends once the margin is within a tenth of the best that's possible.
 - If asking everyone isn't expected to meet a goal, waves stop once its margin is within a tenth of
