@@ -42,6 +42,7 @@ pub type SetupError =
   | bad_minimum(Text)
   | bad_cost(Text)
   | bad_response_guess(Text)
+  | bad_wave_limit(Text)
   | bad_goal(Text)
   | bad_spread_guess(Text)
   | bad_confidence
@@ -57,6 +58,7 @@ SetupError is Shown {
       :bad_minimum(name) => "the minimum of {name} must be at least 1"
       :bad_cost(name) => "the cost_guess and max_cost of {name} must be at least 1"
       :bad_response_guess(name) => "the response_guess of {name} must be above 0 and at most 1"
+      :bad_wave_limit(name) => "the wave_limit of {name} must be at least 1"
       :bad_goal(name) => "the goal of {name} must be finite and above 0"
       :bad_spread_guess(name) => "the spread_guess of {name} must be between 0 and 1e100"
       :bad_confidence => "the confidence must be above 0 and below 1"
@@ -135,6 +137,7 @@ spec fn are_valid_groups(groups: [Group]) -> Bool {
         and group.cost_guess >= 1
         and (group.max_cost else 1) >= 1
         and 0.0 < group.response_guess <= 1.0
+        and (group.wave_limit else 1) >= 1
         and every earlier in 0..i { groups[earlier].name != group.name }
     }
 }
@@ -159,6 +162,7 @@ fn check_group(group: Group) fails SetupError {
   if group.cost_guess < 1 { fail :bad_cost(group.name) }
   if group.max_cost is some(cost) and cost < 1 { fail :bad_cost(group.name) }
   if not (0.0 < group.response_guess <= 1.0) { fail :bad_response_guess(group.name) }
+  if group.wave_limit is some(limit) and limit < 1 { fail :bad_wave_limit(group.name) }
 }
 
 fn check_measures(measures: [Measure]) fails SetupError {

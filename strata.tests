@@ -23,6 +23,7 @@ test "a group's counts and costs must be at least 1" {
   expect Survey.new([Group { ..town(), minimum: bad }], [income()]) fails :bad_minimum("town")
   expect Survey.new([Group { ..town(), cost_guess: bad }], [income()]) fails :bad_cost("town")
   expect Survey.new([Group { ..town(), max_cost: bad }], [income()]) fails :bad_cost("town")
+  expect Survey.new([Group { ..town(), wave_limit: bad }], [income()]) fails :bad_wave_limit("town")
 }
 
 test "rates, goals and confidence must be in range" {

@@ -18,6 +18,8 @@ pub data Group {
   max_cost: Int? = none,
   // The share of requests that get an answer. It counts for as much as one real request.
   response_guess: F64 = 1.0,
+  // The most requests that it can take in one wave. A report may be larger.
+  wave_limit: Int? = none,
 }
 
 pub type Stratum {

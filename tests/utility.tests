@@ -1,4 +1,5 @@
-// A survey of a utility's customers, in two regions by two kinds, for the tests of segments.
+// A survey of a utility's customers, in two regions by two kinds, for the tests of segments and
+// wave limits.
 import strata { Goal, Group, Measure, Segment, SegmentGoal, Survey }
 import ./helpers { report }
 
@@ -11,17 +12,19 @@ pub fn halves(low: F64, high: F64, count: Size = 10) -> List<F64> {
   List.filled(count, low) + List.filled(count, high)
 }
 
-// Every member who's reported costs 1. The south's shops are the ones that tests vary.
+// Every member who's reported costs 1. The shops are the ones that tests vary.
 pub fn customers(
   margin: F64 = 10.0,
   south_shops: [F64] = halves(500.0, 900.0),
   nonresponses: Int = 0,
+  north_shops_limit: Int? = none,
+  south_shops_limit: Int? = none,
 ) -> Survey {
   groups = [
     Group { name: "north homes", size: 8000 },
-    Group { name: "north shops", size: 1000 },
+    Group { name: "north shops", size: 1000, wave_limit: north_shops_limit },
     Group { name: "south homes", size: 800 },
-    Group { name: "south shops", size: 200 },
+    Group { name: "south shops", size: 200, wave_limit: south_shops_limit },
   ]
 
   var survey = Survey.new(groups, [Measure { name: "kwh", goal: :absolute(margin) }])
