@@ -32,11 +32,12 @@ pub type Stratum {
   // One for each measure.
   pub readonly moments: List<Moments>,
 }
+  claim (@group.wave_limit else @group.size) >= 1
   claim @free_start <= @answers + @nonresponses <= @group.size
   claim if @spent == 0 { @free_start == @answers + @nonresponses }
 
 pub fn Stratum.new(take group: Group, measures: Size) -> Stratum {
-  require group.size >= 1
+  require group.size >= 1 and (group.wave_limit else 1) >= 1
 
   moments = List.filled(measures, Moments.new())
   Stratum { group, answers: 0, nonresponses: 0, spent: 0, free_start: 0, moments }
@@ -101,6 +102,9 @@ pub fn Stratum.price(self) -> Positive {
   expected = if @paid_for() == 0 { @group.cost_guess } else { @spent.ceil_div(@paid_for()) }
   max(max(expected, 1), @group.max_cost else 1)
 }
+
+// The most that one wave may ask of the group. With no limit, that's all of it.
+pub fn Stratum.wave_limit(self) -> Positive { @group.wave_limit else @group.size }
 
 // The requests that would bring the group to its minimum if they were all answered.
 pub fn Stratum.shortfall(self) -> Count {

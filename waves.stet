@@ -9,8 +9,9 @@ pub data Request {
   price: Int,
 }
 
-// How much of what the survey needs a wave asks for. It's also :partial if some is held back until
-// a group has shown its own spread.
+// How much of what the survey needs a wave asks for. It can fall short for lack of money, or
+// because of a group's wave limit. It's also :partial if some is held back until a group has shown
+// its own spread.
 pub type Funding = short_of_minimums | partial | complete
 
 pub data Wave {
@@ -133,7 +134,8 @@ pub fn Survey.next_wave(self, budget: Int) -> Wave fails NegativeBudget {
   }
 
   if budget < 0 { fail NegativeBudget {} }
-  var cart = Cart.new(@strata.map(each => each.price()), budget)
+  var cart =
+    Cart.new(@strata.map(each => each.price()), @strata.map(each => each.wave_limit()), budget)
   funding = @fill_in_turn(edit cart)
   requests = List.filled_by(@strata.size, i => {
     Request { group: @strata[i].group.name, count: cart.lines[i].count, price: cart.lines[i].price }
@@ -142,7 +144,8 @@ pub fn Survey.next_wave(self, budget: Int) -> Wave fails NegativeBudget {
   Wave { requests, cost: budget - cart.unspent, funding }
 }
 
-// Each need is only funded once those before it are met in full.
+// Each need is only funded once those before it are met in full. So a wave limit that keeps a group
+// from its minimum holds up everyone's extra, just as a lack of money does.
 fn Survey.fill_in_turn(self, edit cart: Cart) -> Funding {
   if not cart.fill(@strata.map(each => demand(each, each.shortfall()))) {
     return :short_of_minimums

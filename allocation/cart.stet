@@ -18,7 +18,11 @@ pub fn Demand.overlaid(self, other: Demand) -> Demand {
   Demand { ..self, pace: max(@pace, other.pace), most: max(@most, other.most) }
 }
 
-pub data Line { price: Positive, count: Count }
+// A group's requests, which stop at its limit however many it wants.
+pub data Line { price: Positive, limit: Positive, count: Count }
+
+// How many more it takes to reach this many requests, or the limit if that's lower.
+fn Line.lacks(self, wanted: Count) -> Count { max(min(wanted, @limit) - @count, 0) }
 
 // A wave that's being put together, with one line for each group.
 pub type Cart {
@@ -27,21 +31,30 @@ pub type Cart {
   pub readonly unspent: Count,
 }
   claim @lines.sum(line => line.price * line.count) + @unspent == @budget
+  claim every line in @lines { line.count <= line.limit }
 
-pub fn Cart.new(prices: [Positive], budget: Count) -> Cart {
+pub fn Cart.new(prices: [Positive], limits: [Positive], budget: Count) -> Cart {
+  require limits.size == prices.size
+
   claim result.budget == budget and result.lines.size == prices.size
-  claim every i, line in result.lines { line.price == prices[i] and line.count == 0 }
+  claim every i, line in result.lines {
+    line.price == prices[i] and line.limit == limits[i] and line.count == 0
+  }
 
-  Cart { lines: prices.map(price => Line { price, count: 0 }), budget, unspent: budget }
+  lines = List.filled_by(prices.size, i => Line { price: prices[i], limit: limits[i], count: 0 })
+  Cart { lines, budget, unspent: budget }
 }
 
-// Raises each group's requests toward the most that it wants, as evenly by level as the money
-// allows. Returns whether they all got there.
+// Raises each group's requests toward the most that it wants, as evenly by level as the money and
+// the limits allow. Returns whether they all got there.
 pub fn Cart.fill(edit self, demands: [Demand]) -> Bool {
   require demands.size == @lines.size
 
   claim grew_within(old self, self, demands)
-  claim every i, line in @lines { line.count >= demands[i].most or line.price > @unspent }
+  claim every i, line in @lines {
+    line.count >= min(demands[i].most, line.limit) or line.price > @unspent
+  }
+
   claim result == every i, line in @lines { line.count >= demands[i].most }
 
   // Each round ends with one more group that the rest of the money is too little for.
@@ -66,7 +79,7 @@ fn Cart.can_afford(self, demands: [Demand], level: F64) -> Bool {
   var money = @unspent
   for i, line in @lines {
     if line.price > @unspent { continue }
-    more = max(demands[i].requests_at(level) - line.count, 0)
+    more = line.lacks(demands[i].requests_at(level))
     if more > money / line.price { return false }
     money -= more * line.price
   }
@@ -81,13 +94,15 @@ fn Cart.buy(edit self, demands: [Demand], level: F64?) {
 
   claim grew_within(old self, self, demands)
   claim if level is none {
-    every i, line in @lines { line.count >= demands[i].most or line.price > @unspent }
+    every i, line in @lines {
+      line.count >= min(demands[i].most, line.limit) or line.price > @unspent
+    }
   }
 
   for i, demand in demands {
     wanted = if level is some(height) { demand.requests_at(height) } else { demand.most }
     line = @lines[i]
-    more = min(max(wanted - line.count, 0), @unspent / line.price)
+    more = min(line.lacks(wanted), @unspent / line.price)
     @lines[i] = Line { ..line, count: line.count + more }
     @unspent -= more * line.price
   }
@@ -100,6 +115,7 @@ pub spec fn grew_within(before: Cart, after: Cart, demands: [Demand]) -> Bool {
     and after.lines.size == before.lines.size == demands.size
     and every i, line in before.lines {
       after.lines[i].price == line.price
+        and after.lines[i].limit == line.limit
         and line.count <= after.lines[i].count <= max(line.count, demands[i].most)
     }
 }
