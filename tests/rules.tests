@@ -188,3 +188,72 @@ test "the rules hold with any segments" (
     check_goals(survey, groups, segments)
   }
 }
+
+// The two surveys differ only in that the first has these groups' wave limits.
+fn check_limits(survey: Survey, free: Survey, groups: [Group], budget: Int) {
+  wave = survey.next_wave(budget)
+  uncut = free.next_wave(budget)
+  limits = groups.map(group => group.wave_limit else Int.max_value())
+  var is_cut = false
+  for i, request in wave.requests {
+    expect request.count <= limits[i] and request.price == uncut.requests[i].price
+    if uncut.requests[i].count > limits[i] { is_cut = true }
+  }
+
+  if is_cut { expect wave.funding != :complete } else { expect wave == uncut }
+
+  // With no limits, this is what each group would be asked, unless even this budget runs out.
+  needed = free.next_wave(Int.max_value())
+  if needed.requests.any(request => request.price > Int.max_value() - needed.cost) { return }
+  for i, request in wave.requests { expect request.count <= needed.requests[i].count }
+
+  // Unless some minimum is in doubt, money is only left over if nobody has a use for it.
+  for i, summary in survey.groups() {
+    if summary.answers < groups[i].minimum and summary.left > 0 { return }
+  }
+
+  for i, request in wave.requests {
+    expect request.count == min(needed.requests[i].count, limits[i])
+      or request.price > budget - wave.cost
+  }
+}
+
+// Half of the limits are low enough to cut into a minimum.
+fn limit_of(drawn: u8) -> Int {
+  if drawn % 2 == 0 { Int(drawn) / 2 % 8 + 1 } else { Int(drawn) }
+}
+
+test "wave limits cut only what's over them, and change nothing but waves" (
+  sketches: Sketches,
+  limits: [u8?; 4],
+  segment_sketch: SegmentSketch,
+  pilots: [Reply; 4],
+  replies: Replies,
+  goal: Magnitude,
+  guess: Magnitude,
+  budget: u16,
+) {
+  set_time_limit(120s)
+  free_groups = List.filled_by(sketches.size, i => group_of(sketches[i], i))
+  groups = List.filled_by(sketches.size, i => {
+    Group { ..free_groups[i], wave_limit: limits[i].map(drawn => limit_of(drawn)) }
+  })
+
+  var survey = survey_of(groups, goal, guess), free = survey_of(free_groups, goal, guess)
+  segment = segment_of(segment_sketch, "s", groups)
+  if not segment.groups.is_empty() {
+    survey.add_segment(segment)
+    free.add_segment(segment)
+  }
+
+  for reply in List.filled_by(groups.size, i => Reply { ..pilots[i], group: u8(i) }) + replies {
+    reply.send(edit survey, groups)
+    reply.send(edit free, groups)
+    expect survey.groups() == free.groups() and survey.goals() == free.goals()
+    expect survey.outlook() == free.outlook()
+    for each_budget in [Int(budget), Int.max_value()] {
+      check_wave(survey, groups, each_budget)
+      check_limits(survey, free, groups, each_budget)
+    }
+  }
+}
