@@ -58,11 +58,19 @@ pub fn Survey.next_wave(self, budget: Int) -> Wave fails NegativeBudget {
     }
   }
 
-  // If any group goes without its minimum, that's for lack of money, and nobody gets extra.
+  claim if succeeds {
+    every i, each in @strata {
+      if each.group.wave_limit is some(limit) { result.requests[i].count <= limit }
+    }
+  }
+
+  // If any group goes without its minimum, that's for lack of money or because of its own wave
+  // limit, and nobody gets extra.
   claim if succeeds {
     every i, each in @strata {
       if result.requests[i].count < owed(each) {
-        result.requests[i].price > budget - result.cost
+        (result.requests[i].price > budget - result.cost
+            or each.group.wave_limit == result.requests[i].count)
           and result.funding is :short_of_minimums
           and every j, other in @strata { result.requests[j].count <= owed(other) }
       }
@@ -124,12 +132,25 @@ pub fn Survey.next_wave(self, budget: Int) -> Wave fails NegativeBudget {
     }
   }
 
-  // Only a lack of money keeps a group from its padded minimum.
+  // Only a lack of money, a bare minimum that's unmet or its own wave limit keeps a group from its
+  // padded minimum. Such a wave never passes for complete.
   claim if succeeds {
     every i, each in @strata {
       if result.requests[i].count < each.padded_shortfall() {
-        result.funding is :short_of_minimums or result.requests[i].price > budget - result.cost
+        result.funding is not :complete
+          and (result.funding is :short_of_minimums
+            or result.requests[i].price > budget - result.cost
+            or each.group.wave_limit == result.requests[i].count)
       }
+    }
+  }
+
+  // Whatever cuts one group short, no other is asked beyond the plan to make up for it, and the
+  // wave isn't complete.
+  claim if succeeds and @plan() returns plan {
+    every i, each in @strata {
+      result.requests[i].count <= max(plan.demands[i].most, each.padded_shortfall())
+        and if result.requests[i].count < plan.demands[i].most { result.funding is not :complete }
     }
   }
 
