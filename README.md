@@ -51,8 +51,25 @@ demo/main.stet is a longer example, with two measures. Run it with `stet run dem
 | `groups()` | Returns each group's weight, counts, response rate, cost per answer, means and spreads. |
 
 A `Group` may also have a `minimum` number of answers (10 unless you say), a `cost_guess`, a
-`response_guess` and a `max_cost`. A `Measure`'s goal is `:absolute(2.0)` or `:relative(0.05)`. Give
-a yes or no as 1 or 0, with `spread_guess: 0.5`.
+`response_guess`, a `max_cost` and a `wave_limit`. A `Measure`'s goal is `:absolute(2.0)` or
+`:relative(0.05)`. Give a yes or no as 1 or 0, with `spread_guess: 0.5`.
+
+## Wave limits
+If a group can take only so many requests in one wave, give it a `wave_limit` of at least 1 when you
+set up the survey. A group has none unless you say.
+
+```stet
+shops = Group { name: "shops", size: 1000, wave_limit: 40 }
+```
+
+- **No wave asks the group for more,** and the limit starts afresh with each wave. A report may be
+  larger, such as a pilot study's.
+- **What it cuts off waits for a later wave,** so the wave isn't `:complete`. The money that it frees
+  goes to what the other groups need, but none is asked to make up for it.
+- **Minimums still come first.** While a limit keeps a group from its minimum, the wave is
+  `:short_of_minimums`, and no group gets extra, whatever the budget. Nor does any while a limit cuts
+  the requests that a minimum needs to allow for nonresponse, though that wave is `:partial`.
+- **It changes only waves,** and no estimate, price, outlook, remaining cost or goal's state.
 
 ## Segments
 A segment is a named set of groups that you publish figures for, such as a region or a kind of
@@ -99,6 +116,7 @@ for goal in survey.goals() {
 - **A wave holds back on a spread that nobody has seen.** While a group goes by a borrowed or guessed
   variance for an unmet goal that covers it, a wave asks it for at most three times as many as so far,
   or for its minimum. So a wave can be `:partial` with budget to spare. Report it, and plan another.
+  If the group's `wave_limit` is lower, that applies.
 - **For a simulation** that can draw without end, give very large sizes in the groups' proportions.
 - **A `spread_guess` is a floor** under every group's spread, which fades after ten answers. So too
   high a guess costs more, since even a steady group is asked until the guess has faded.
@@ -193,17 +211,21 @@ For every call that returns:
   until it has paid for a member. The average leaves out the members who were reported before the
   group's first cost, unless that cost came with no members. If every group has a `max_cost` and keeps
   to it, the real bill is within the budget too.
-- A wave never asks a group for more members than it has left.
+- A wave never asks a group for more members than it has left, or for more than its `wave_limit`.
+- No group is asked for more than the survey's plan has for it, or its padded minimum if that's more.
+  A wave that asks any group for less than either isn't `:complete`. That the plan takes no account
+  of wave limits is only tested.
 - If a wave asks a group for fewer than it lacks for its minimum, and could have asked more of it,
-  then the rest of the budget can't buy one more request there, and no group gets extra. Its funding
-  is `:short_of_minimums` exactly then.
+  then the group is at its `wave_limit` or the rest of the budget can't buy one more request there,
+  and no group gets extra. Its funding is `:short_of_minimums` exactly then.
 - No group is asked for more than its minimum, padded for nonresponse, until every group has its own
   padding, and an answer or nobody left. Even then, it only is if a goal that has an estimate covers
   it. The size of the padding is only tested, and so is that this goal has to be an unmet one.
 - While a group goes by a borrowed or guessed variance for an unmet goal that covers it and has an
   estimate, a wave asks it for at most three times as many as it has been asked, or for its padded
-  minimum if that's more. Only a lack of money keeps a group from its padded minimum. That no more is
-  held back is only tested.
+  minimum if that's more. Only a lack of money, its own `wave_limit`, or a limit that keeps another
+  group from its bare minimum, keeps a group from its padded minimum. That no more is held back is
+  only tested.
 - The overall mean is the sum of the groups' means, each weighted by its size over the population's.
   `groups()` shows those weights, and no report changes a size.
 - A segment's mean is the sum of its groups' means, each weighted by its size over the segment's. Its
@@ -237,9 +259,11 @@ For every call that returns:
   no spread.
 - Response rates, costs per answer, the remaining cost, the outlooks other than `:done`, the list of
   goals, and which error a refusal gives.
-- That a wave asks for any extra at all, and, unless it holds back, for just enough to meet every goal
-  at the survey's confidence. Also that plans expect a borrowed or guessed variance to fade, and
-  whether a wave is `:partial` or `:complete`.
+- That a wave asks for any extra at all, and, unless it holds back or meets a limit, for just enough
+  to meet every goal at the survey's confidence. Also that plans expect a borrowed or guessed variance
+  to fade, and that a wave which asks for all that's needed is `:complete`.
+- That a wave limit changes nothing but waves, that one which cuts nothing off changes nothing at all,
+  and that the money it frees is spent. These are tested against the same survey with no limits.
 - That the extra requests go where they help most, against Cochran's formula. The first table has
   what whole surveys with one measure cost, and test/readme_figures.sh checks its figures. Several
   measures are balanced only approximately, and their order can change a survey's cost by a few
