@@ -205,53 +205,63 @@ the cheapest way to meet all of its goals together.
   trusted, so give such a group its size as its `minimum`.
 
 ## What's proved
-For every call that returns:
-- A wave's requests, at their prices, add up to no more than its budget. A price is the lowest whole
-  number, from 1 up, that covers the group's `max_cost` and its average cost, or its `cost_guess`
-  until it has paid for a member. The average leaves out the members who were reported before the
-  group's first cost, unless that cost came with no members. If every group has a `max_cost` and keeps
-  to it, the real bill is within the budget too.
+These hold for every call that returns. They limit what a wave may ask, and say when a survey is done.
+**No proof says that a bar holds the truth, that a `:complete` wave will meet the goals, or that a goal
+which is `:out_of_reach` can't be met.** REVIEWS.md has cases where the last two are false.
+
+**Waves.** A group's *padded minimum* is the requests that it needs to reach its minimum, allowing for
+nonresponse. Its *planned need* is what the package expects the goals to take from it. The sizes of
+both are only tested.
+- A wave's requests, at their prices, add up to no more than its budget. If every group has a
+  `max_cost` and keeps to it, so does the real bill.
+- A group's price is its average cost, rounded up, or its `cost_guess` until it has paid for a member.
+  It's raised to the group's `max_cost`, and is at least 1. The average leaves out the members who
+  were reported before the group's first cost, unless that cost came with no members.
 - A wave never asks a group for more members than it has left, or for more than its `wave_limit`.
-- No group is asked for more than the survey's plan has for it, or its padded minimum if that's more.
-  A wave that asks any group for less than either isn't `:complete`. That the plan takes no account
-  of wave limits is only tested.
-- If a wave asks a group for fewer than it lacks for its minimum, and could have asked more of it,
-  then the group is at its `wave_limit` or the rest of the budget can't buy one more request there,
-  and no group gets extra. Its funding is `:short_of_minimums` exactly then.
-- No group is asked for more than its minimum, padded for nonresponse, until every group has its own
-  padding, and an answer or nobody left. Even then, it only is if a goal that has an estimate covers
-  it. The size of the padding is only tested, and so is that this goal has to be an unmet one.
+- Minimums come first. A wave is `:short_of_minimums` exactly when it asks some group for fewer than
+  the answers that it lacks for its minimum, and doesn't ask everyone left there. That group is then at
+  its `wave_limit`, or the rest of the budget can't buy it one more request. And no group is asked for
+  more than it lacks.
+- Padding comes next. Only a lack of money, its own `wave_limit`, or a wave that's
+  `:short_of_minimums`, keeps a group from its padded minimum.
+- No group is asked for more than its padded minimum until the wave asks every group for its own, and
+  every group has an answer or nobody left. Even then, a goal that has an estimate must cover the
+  group. That this goal has to be an unmet one is only tested.
+- No group is asked for more than its planned need, or its padded minimum if that's more. A wave that
+  asks any group for less than either isn't `:complete`.
 - While a group goes by a borrowed or guessed variance for an unmet goal that covers it and has an
-  estimate, a wave asks it for at most three times as many as it has been asked, or for its padded
-  minimum if that's more. Only a lack of money, its own `wave_limit`, or a limit that keeps another
-  group from its bare minimum, keeps a group from its padded minimum. That no more is held back is
-  only tested.
+  estimate, a wave asks it for at most three times as many as so far, or for its padded minimum if
+  that's more. That no more is held back is only tested.
+
+**Estimates.** The size of a margin is only tested, apart from what's said here.
 - The overall mean is the sum of the groups' means, each weighted by its size over the population's.
   `groups()` shows those weights, and no report changes a size.
 - A segment's mean is the sum of its groups' means, each weighted by its size over the segment's. Its
   estimate fails exactly for an unknown name, or while one of its own groups has no answer.
-- A segment is refused exactly when it repeats a segment's name, has no groups, names an unknown group
-  or measure, names either twice, or has a goal that isn't finite and above 0. A refusal changes
-  nothing. Otherwise the segment has the groups and goals that you gave.
-- Adding a segment changes no overall estimate, and no other segment's. One with no goals leaves the
-  groups, the measures and every goal as they were. That it then changes no wave or outlook is only
-  tested.
+- The outlook is `:done` exactly when every group has an answer, every group has its minimum or has
+  nobody left, and every margin that has a goal, overall or in a segment, is within it.
+- A group with n answers never counts as having a variance below `spread_guess`² × min(1, 10 / n),
+  whatever those answers are.
+- An overall standard error is 0 exactly when every member of every group has answered, in groups of
+  up to 2^53 - 1 answers.
+- Until they all have, a measure with no `spread_guess` and no spread in any group has an infinite
+  overall margin, and the outlook isn't `:done`. But even a rounding error counts as a spread.
+
+**Setups, reports and segments.** A report or a segment that's refused changes nothing.
 - A setup is refused exactly when it has no groups or no measures, repeats a name, or has a number
   out of range. Otherwise the survey has the groups, measures and confidence that you gave, and
   keeps them.
-- A report is refused exactly when it names no group, has more members than are left, lacks or adds a
-  value, or has a number out of range. A refused report changes nothing.
+- A report is refused exactly when its group is unknown, it has more members than are left, an answer
+  doesn't have one value for each measure, or a number is out of range.
 - An accepted report adds its answers, nonresponses and cost to the counts of the group that it
   names, and changes no other group. Every value goes once into its measure's running mean and spread,
   by Welford's method. How little that method loses to rounding is only tested.
-- The outlook is `:done` exactly when every group has an answer, every group has its minimum or has
-  nobody left, and every margin that has a goal, overall or in a segment, is within it.
-- The variance that a bar uses for a group with n answers is never below `spread_guess`² ×
-  min(1, 10 / n), whatever those answers are. Turning those variances into a margin is only tested.
-- An overall standard error is 0 exactly when every member of every group has answered, in groups of
-  up to 2^53 - 1 answers. Until they all have, a measure with no `spread_guess` and no spread in any
-  group has an infinite overall margin, and the outlook isn't `:done`. Beyond that, the size of a
-  margin is only tested, and no proof says that a bar holds the truth.
+- A segment is refused exactly when it repeats a segment's name, has no groups, names an unknown group
+  or measure, names either twice, or has a goal that isn't finite and above 0. Otherwise it has the
+  groups and goals that you gave.
+- Adding a segment changes no overall estimate, and no other segment's. One with no goals leaves the
+  groups, the measures and every goal as they were. That it then changes no wave or outlook is only
+  tested.
 
 ## What's only tested
 - Means, spreads and error bars, overall and in segments, against a plain version that keeps every
@@ -262,8 +272,9 @@ For every call that returns:
 - That a wave asks for any extra at all, and, unless it holds back or meets a limit, for just enough
   to meet every goal at the survey's confidence. Also that plans expect a borrowed or guessed variance
   to fade, and that a wave which asks for all that's needed is `:complete`.
-- That a wave limit changes nothing but waves, that one which cuts nothing off changes nothing at all,
-  and that the money it frees is spent. These are tested against the same survey with no limits.
+- That a wave limit changes nothing but waves, that it raises no group's planned need, that one which
+  cuts nothing off changes nothing at all, and that the money it frees is spent once every group has
+  its minimum. These are tested against the same survey with no limits.
 - That the extra requests go where they help most, against Cochran's formula. The first table has
   what whole surveys with one measure cost, and test/readme_figures.sh checks its figures. Several
   measures are balanced only approximately, and their order can change a survey's cost by a few
