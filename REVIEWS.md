@@ -77,3 +77,86 @@ These follow the notes, or fall in a gap that they name, but could hurt a user.
 - **A late bill lets a wave spend many times its budget.** A group with `cost_guess: 50` reports 2
   answers at a cost of 100, and then 98 at 0, to be billed later. With a goal of ±0.5 and half 20s and
   half 40s, a budget of 1,000 then asks for 510, which would really cost 25,500.
+
+## 2027-01-09, second review, of 81cd75b
+The code is the same as above, so those findings stand and aren't repeated. I called the package from
+a separate program, and tried:
+- 10,400 random surveys that were on track with at least 200 to spend, with their groups, measures and
+  segments in reverse order, a goal loosened or dropped, or half of the budget. Order changed no
+  wave's cost by as much as 1%.
+- 8,100 such surveys with guesses, answers that all agree or sizes up to 1e15. None cost more than its
+  goals did one at a time.
+- 3,000 whole surveys (31,000 waves) with relative goals, yes-or-no and rating answers, units from
+  1e-140 to 1e90, and confidences from 1e-6 to 1 - 1e-15. None panicked, stalled or gave a NaN.
+- groups that have answered in full, 1,000 groups that tie, and groups that never answer
+- 1,000 measures, and 50,000 groups at mixed prices on a short budget. Each wave took under a second.
+- a release of a program that imports the package, with the README's segment example and bad reports
+
+The cases have the same defaults as above.
+
+### Bugs, worst first
+**6. A group that has answered in full can make a wave cost four times what the goal needs.**
+- Input: the goal is ±1. Homes (90,000 members) has reported five 25s and five 35s, and shops (9,950)
+  five 250s and five 550s. Plants (50, `minimum: 50`) has reported twenty-five 100,000s and twenty-five
+  300,000s, at a cost of 5,000. README.md recommends such a group for the largest members.
+- Right: about 540, 1,005 and 0. Plants adds nothing to the error and has nobody left, so it has no
+  bearing on where more samples shrink the error most. Report 540 and 1,006 more like the first, and
+  the survey is `:done`. If plants' values are 199,000 and 201,000, the estimate and its bar are just
+  the same, and the wave is 539, 1,005 and 0.
+- Got: 5,898, 871 and 0, and `:on_track(6769)`. If plants' bill was 50, it's 1,212, 919 and 0. A budget
+  of 400 gives 355 and 45, which leaves about ±4.1, where 138 and 262 leave ±1.9.
+- Over 200 whole surveys with bell-shaped homes and shops, they cost 6,100 on average, against 1,553
+  with the steadier plants. With a budget of 400 a wave, it was 1,794 against 1,344.
+- NOTES.md does steer a steady group toward the average spread, but tests/thrift.tests allows that
+  caution only a third more, and SPEC.md has waves go where they shrink the error most.
+
+**7. A short budget skips one segment's goal when another has a small group to ask in full.**
+- Input: the overall goal is ±100. Groups a (9,800 members) and c (10,000) have each reported five 20s
+  and five 40s. Group b (200) has reported five 2,000s and five 8,000s. A segment of a and b has a goal
+  of ±1, and so has a segment of c alone. The full wave is 386, 190 and 402. The budget is 200.
+- Right: about 80, 36 and 84. NOTES.md has a short budget take the goals forward together, each group
+  toward about the same share of the answers that it should end with.
+- Got: 51, 146 and 3, which takes b to 78% of its answers and c to 3%. A budget of 100 gives 24, 76
+  and 0, and one of 400 gives 179, 190 and 31.
+- It looks like bug 2, but needs no nonresponse and no group with fewer than ten answers.
+
+**8. When many groups tie, a wave asks them all, though a sixth of them would do.**
+- Input: the goal is ±0.205. There are 1,000 groups of 1,000,000 members, and each has reported five
+  20s and five 40s. The margin is ±0.2066.
+- Right: about 173 requests. README.md says that a wave asks for just enough, and NOTES.md that it
+  never asks for more than the goals are expected to need. With sizes of 1,000,000, 1,000,001 and so
+  on, the wave is 173. With the equal sizes, a 20 and a 40 from each of 90 groups make it `:done`.
+- Got: a wave of 1,000, and `:on_track(1000)`.
+- With `minimum: 2`, one 20 and one 40 each and a goal of ±0.61, it's 1,000 against 101, so the whole
+  survey costs 43% more. Random answers tie too. With ten each of a yes in 20%, `spread_guess: 0.5`
+  and a goal of ±0.0096, it was 1,000 against 349.
+
+**9. A goal brings extra requests to a group that it doesn't cover.**
+- Input: the overall goal is ±100. Groups a, b and c have 100,000 members each, and have each reported
+  five 20s and five 40s. A segment of a and b has a goal of ±1, and so has a segment of b and c. The
+  wave is 173, 249 and 173. Then add a segment of a alone, with a goal of ±0.3.
+- Right: no more than 173 from c. NOTES.md and README.md both say that a goal only brings requests to
+  the groups that it covers.
+- Got: 4,521, 205 and 205. That's a little cheaper than leaving b and c as they were, so it may be
+  those sentences that have to change.
+
+### For the owner to decide
+These follow the notes, or fall in a gap that they name, but could hurt a user.
+- **Two people can end a survey of a million.** One group has 1,000,000 members and ten answers, and
+  another has 2, who both don't respond. There's never an overall estimate, waves are empty and
+  `:complete`, and a late answer from one of the two is refused.
+- **A group that never answers is asked in full, while the others wait.** The goal is ±1, and two groups
+  have 100,000 members each. One has five 20s and five 40s, and the other can't be reached. Five waves
+  ask it for 10, 110, 1,210, 13,310 and 85,360, and the first for none. All five are `:complete`, and
+  the outlook is only `:too_early` until the money's spent.
+- **With one answer a group, the remaining cost is far too low, even if the guess is right.** Twenty
+  groups of 100,000 have each reported one 30, with `spread_guess: 10` and a goal of ±0.1. The outlook
+  is `:on_track(2760)`, as the guess is expected to fade. After five 20s and five 40s from each, it's
+  `:on_track(37480)`.
+- **A group that has answered in full still lends its spread.** In bug 6's survey, let homes answer
+  only 0. It's asked for 33,909 more before the survey is done, against 1,248 if plants' values are
+  199,900 and 200,100.
+- **A setup fee can stop every wave.** The goal is ±1, and two groups have 1,000 members each. One has
+  five 20s and five 40s. The other reports a cost of 1,000 with no members, and then one answer at 5.
+  Its price is then 1,005, so a budget of 500 asks nobody, and the README's loop ends with the outlook
+  still `:on_track`.
