@@ -84,7 +84,7 @@ spec fn Survey.is_in_the_dark(self, measure: Int) -> Bool {
     and not is_census(@strata)
     and @measures[measure].spread_guess == 0.0
     and every each in @strata {
-      each.moments.get(measure) is some(moments) and moments.has_no_spread()
+      each.moments.get(measure) is some(moments) and moments.do_agree()
     }
 }
 
@@ -194,6 +194,14 @@ fn Survey.samples(self, strata: [Stratum], measure: Size, typical: F64) -> List<
   claim every sample in result {
     guess = @measures[measure].spread_guess
     not sample.variance < guess * guess * min(10.0 / sample.answers, 1.0)
+  }
+
+  // Answers that agree are never taken for a spread, so their group has to borrow one.
+  claim every i, each in strata {
+    if each.moments[measure].do_agree() {
+      result[i].own_variance == 0.0
+        and not result[i].variance < typical * min(10.0 / result[i].answers, 1.0)
+    }
   }
 
   guess = @measures[measure].spread_guess

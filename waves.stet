@@ -292,7 +292,7 @@ spec fn Survey.has_stand_in(self, member: Stratum, measure: Size) -> Bool {
   guess = @measures.get(measure)?.spread_guess else return false
   own = moments.variance() else 0.0
   @typical_variance(measure) is not none
-    and (own == 0.0 or own < guess * guess * min(10.0 / F64(member.answers), 1.0))
+    and (moments.do_agree() or own < guess * guess * min(10.0 / F64(member.answers), 1.0))
 }
 
 // Each group has its request, at the lowest price that covers it. A higher one would let a wave

@@ -28,7 +28,10 @@ pub spec fn Moments.is_empty(self) -> Bool {
   @count == 0.0 and @mean == 0.0 and @squared_deviations == 0.0
 }
 
-pub spec fn Moments.has_no_spread(self) -> Bool { @squared_deviations == 0.0 }
+// The numbers are equal, or their spread is at most 1e-14 of the size of their mean.
+pub spec fn Moments.do_agree(self) -> Bool {
+  @squared_deviations == 0.0 or (@variance() else 0.0).sqrt() <= 1e-14 * @mean.abs()
+}
 
 // These moments once they've taken in one measure's value from each answer, once and in order.
 pub spec fn Moments.with_answers(self, answers: [List<F64>], measure: Int) -> Moments {

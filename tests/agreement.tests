@@ -40,3 +40,48 @@ test "a census with a rounding error is done" {
   survey = answered(rounded, size: 10)
   expect survey.estimate("score").margin == 0.0 and survey.outlook() == :done
 }
+
+test "answers agree up to a spread of 1e-14 of their mean, whatever its size or sign" {
+  mean = each(1.0, -1.0, 3e-90, -7e90)
+  for (spread, do_agree) in [(0.9e-14, true), (1.1e-14, false)] {
+    survey = answered([-1.0, 0.0, 1.0].map(side => mean + side * spread * mean))
+    expect (survey.estimate("score").margin == F64.infinity()) == do_agree
+  }
+}
+
+type Power = Int where -90 <= it <= 90
+type Slip = Int where -9 <= it <= 9
+
+// A group's answers are its value, each off by some parts in 1e16 or, if it varies, in 100.
+data Sketch { value: i8, slips: List<Slip>, varies: Bool, unasked: u8 }
+
+type Sketches = List<Sketch> where 1 <= it.size <= 4
+
+fn sketched(sketches: [Sketch], unit: F64, spread_guess: F64, error: F64) -> Survey {
+  groups = List.filled_by(sketches.size, i => {
+    Group { name: "g{i}", size: 1 + sketches[i].slips.size + 100 * Int(sketches[i].unasked) }
+  })
+
+  var survey = Survey.new(groups, [Measure { name: "score", goal: :absolute(unit), spread_guess }])
+  for i, sketch in sketches {
+    step = if sketch.varies { 0.01 } else { error }
+    value = F64(sketch.value) * unit
+    report(edit survey, "g{i}", [value] + sketch.slips.map(by => value * (1.0 + F64(by) * step)))
+  }
+
+  survey
+}
+
+test "rounding errors change no margin, wave or outlook" (
+  sketches: Sketches,
+  power: Power,
+  has_guess: Bool,
+) {
+  unit = (10.0).powi(power)
+  guess = if has_guess { 5.0 * unit } else { 0.0 }
+  exact = sketched(sketches, unit, guess, error: 0.0)
+  survey = sketched(sketches, unit, guess, error: 1e-16)
+  expect survey.estimate("score").margin == exact.estimate("score").margin
+  expect survey.next_wave(plenty) == exact.next_wave(plenty)
+  expect survey.outlook() == exact.outlook()
+}

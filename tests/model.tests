@@ -7,7 +7,14 @@ type Few = Int where 0 <= it <= 3
 type Values = List<[Few; 2]> where 1 <= it.size <= 14
 
 data Sketch { values: Values, unasked: Few, nonresponses: Few }
-data MeasureSketch { width: Few, is_relative: Bool, guess: Few, varies: Bool }
+data MeasureSketch { width: Few, is_relative: Bool, guess: Few, variation: Variation }
+
+// How far apart a measure's values are.
+table Variation | step: F64 {
+  flat          | 0.0
+  rounding      | 1e-15
+  real          | 1.0
+}
 
 type Sketches = List<Sketch> where 1 <= it.size <= 4
 
@@ -16,7 +23,9 @@ data Column { size: F64, values: List<F64> }
 
 fn mean_of(values: [F64]) -> F64 { values.sum() / F64(values.size) }
 
-fn do_agree(values: [F64]) -> Bool { values.all(value => value == values[0]) }
+fn do_agree(values: [F64]) -> Bool {
+  values.size == 1 or variance_of(values).sqrt() <= 1e-14 * mean_of(values).abs()
+}
 
 fn variance_of(values: [F64]) -> F64 {
   values.sum(value => (value - mean_of(values)).powi(2)) / F64(values.size - 1)
@@ -99,7 +108,7 @@ test "each measure's estimate agrees with a plain version, overall and in a segm
   var survey = Survey.new(groups, measures, confidence), columns = List.filled(2, List<Column>())
   for i, sketch in sketches {
     answers = sketch.values.map(values => List.filled_by(2, m => {
-      F64(1 + i + if measure_sketches[m].varies { values[m] } else { 0 })
+      F64(1 + i) + F64(values[m]) * measure_sketches[m].variation.step
     }))
 
     survey.report(groups[i].name, answers, sketch.nonresponses, cost: 1)
