@@ -22,7 +22,7 @@
 11. Adding a segment changes no other estimate, and one with no goals changes no wave or outlook. An
     addition that's refused changes nothing.
 12. No wave asks a group for more than its wave limit, even for its minimum.
-13. A survey with no wave limits gets the waves that it did before there were any.
+13. Answers that agree never count as a spread in an error bar.
 
 ## Other rules
 - Bars needn't hold their confidence for every rare event or long tail, so long as README.md gives
@@ -57,6 +57,8 @@
 - A group's cost per request is its `cost_guess` until it has spent something and a member has been
   reported. Then it's the spending over the members since the free start, later free reports included.
   Prices, cost per answer, steering and the remaining cost all go by it.
+- A group's answers *agree* if their spread is at most 1e-14 of the size of their mean, and otherwise
+  they *differ*. Answers that agree count just as equal ones do, except in `groups()`.
 - A group with one answer, or whose answers all agree, borrows the typical variance of the groups
   whose answers differ, or the measure's guess if that's larger. It borrows less after ten answers.
 - Whether or not its n answers differ, a group's variance in the bar is never below

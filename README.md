@@ -122,6 +122,10 @@ for goal in survey.goals() {
   high a guess costs more, since even a steady group is asked until the guess has faded.
 - **A group whose answers all agree keeps being asked,** until a rare exception in it could hardly
   matter. If you know that a group is constant, leave it out and add its share yourself.
+- **A rounding error isn't a spread.** Answers agree if their spread is at most 1e-14 of the size of
+  their mean, as 0.3 and 0.1 + 0.2 do, though `groups()` still shows it. A larger error, or one around
+  zero, still counts as a spread, and can end a survey too soon. Round such values, or give a
+  `spread_guess`.
 - **The error bars assume** that those who answer are like those in their group who don't, and that
   a group's answers so far show its real spread. For rare events and long tails they often don't, so
   read the next section.
@@ -244,8 +248,9 @@ both are only tested.
   whatever those answers are.
 - An overall standard error is 0 exactly when every member of every group has answered, in groups of
   up to 2^53 - 1 answers.
-- Until they all have, a measure with no `spread_guess` and no spread in any group has an infinite
-  overall margin, and the outlook isn't `:done`. But even a rounding error counts as a spread.
+- Until they all have, a measure with no `spread_guess`, and whose answers agree within every group,
+  has an infinite overall margin, and the outlook isn't `:done`.
+- A group whose answers agree counts as having no spread of its own, and borrows one.
 
 **Setups, reports and segments.** A report or a segment that's refused changes nothing.
 - A setup is refused exactly when it has no groups or no measures, repeats a name, or has a number
@@ -265,8 +270,8 @@ both are only tested.
 
 ## What's only tested
 - Means, spreads and error bars, overall and in segments, against a plain version that keeps every
-  answer, and against textbook formulas and tables. That includes that answers which all agree show
-  no spread.
+  answer, and against textbook formulas and tables. That includes the size of what's borrowed, and that
+  rounding errors change no margin, wave or outlook.
 - Response rates, costs per answer, the remaining cost, the outlooks other than `:done`, the list of
   goals, and which error a refusal gives.
 - That a wave asks for any extra at all, and, unless it holds back or meets a limit, for just enough

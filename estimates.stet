@@ -148,7 +148,7 @@ fn weighted_mean(strata: [Stratum], measure: Size) -> F64 {
   mean
 }
 
-// The variance that's usual within the groups that have had two different values, or the user's
+// The variance that's usual within the groups whose answers don't all agree, or the user's
 // guess if that's larger. It's none if there's neither. A group whose answers all agree is left
 // out, or its 0 would water down the very variance that it has to borrow.
 fn Survey.typical_variance(self, measure: Size) -> F64? {
@@ -161,7 +161,7 @@ fn Survey.typical_variance(self, measure: Size) -> F64? {
   for each in @strata {
     invariant if @is_in_the_dark(measure) { total == 0.0 or total.is_nan() }
 
-    variance = each.moments[measure].variance() else continue
+    variance = each.moments[measure].real_variance()
     if variance == 0.0 { continue }
     total += @weight(each) * variance
     weights += @weight(each)
@@ -209,7 +209,7 @@ fn Survey.samples(self, strata: [Stratum], measure: Size, typical: F64) -> List<
   strata.map(each => {
     answers = F64(each.answers)
     fade = stratified.fade(answers)
-    own = each.moments[measure].variance() else 0.0
+    own = each.moments[measure].real_variance()
     variance = max(if own > 0.0 { own } else { typical * fade }, guess * guess * fade)
 
     Sample {

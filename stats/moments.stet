@@ -1,6 +1,9 @@
 // The mean and variance of a stream of numbers, by Welford's method. A plain sum of squares would
 // lose a small spread around a large mean.
 
+// A spread of up to this share of the mean is taken for a rounding error.
+const rounding_error = 1e-14
+
 pub type Moments { count: F64, pub readonly mean: F64, squared_deviations: F64 }
 
 pub fn Moments.new() -> Moments { Moments { count: 0.0, mean: 0.0, squared_deviations: 0.0 } }
@@ -22,6 +25,12 @@ pub fn Moments.add_answers(edit self, answers: [List<F64>], measure: Size) {
 // The sample variance, which takes at least two numbers.
 pub fn Moments.variance(self) -> F64? {
   if @count < 2.0 { none } else { @squared_deviations / (@count - 1.0) }
+}
+
+// The variance that an error bar may go by, which is 0 for one number, or for numbers that agree.
+pub fn Moments.real_variance(self) -> F64 {
+  variance = @variance() else return 0.0
+  if variance.sqrt() > rounding_error * @mean.abs() { variance } else { 0.0 }
 }
 
 pub spec fn Moments.is_empty(self) -> Bool {
