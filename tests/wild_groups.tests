@@ -1,5 +1,6 @@
 // A small, wild group that's asked in full shouldn't skew the requests to the others.
-import ./helpers { counts }
+import strata { Group, Measure, Segment, SegmentGoal, Survey }
+import ./helpers { counts, spread_of }
 import ./pilots { Pilot, margin_after, piloted }
 import ./utility { halves }
 
@@ -46,4 +47,97 @@ test "nor if the wave asks all that are left" {
   wave = counts(piloted(pilots, 1.0), plenty)
   expect wave is [homes, shops, 40] and homes + shops <= 1930
   expect margin_after(pilots, wave) <= 1.0
+}
+
+type Power = Int where 0 <= it <= 4
+
+// A large group after ten answers, with two measures. Its size, spreads and cost go by powers.
+data Sketch { size: Power, spreads: [Power; 2], cost: Power, is_in_segment: Bool }
+
+type Sketches = List<Sketch> where 2 <= it.size <= 3
+
+// The last group, of fifty members.
+data Small { answers: Size = 50, nonresponses: Int = 0, spread: F64, price: Int }
+
+// The goals are a fifth of what the margins would be if the small group had answered in full.
+fn with_small(sketches: [Sketch], small: Small, measures: Size, has_segment: Bool) -> Survey {
+  census = Small { spread: 1.0, price: 1 }
+  margins = answered(sketches, census, [1.0, 1.0]).goals().map(goal => goal.estimate?.margin)
+  goals = margins.first_items(measures).map(margin => (margin else panic("all answered")) / 5.0)
+  var survey = answered(sketches, small, goals)
+  if has_segment {
+    groups = List.filled_by(sketches.size, i => i).filter(i => sketches[i].is_in_segment)
+    survey.add_segment(Segment {
+      name: "part",
+      groups: groups.map(i => "g{i}") + ["small"],
+      goals: [SegmentGoal { measure: "m0", goal: :absolute(goals[0]) }],
+    })
+  }
+
+  survey
+}
+
+fn answered(sketches: [Sketch], small: Small, goals: [F64]) -> Survey {
+  large = List.filled_by(sketches.size, i => {
+    Group { name: "g{i}", size: 1_000_000 * (2).pow(sketches[i].size) }
+  })
+
+  var survey = Survey.new(
+    large + [Group { name: "small", size: 50 }],
+    List.filled_by(goals.size, m => Measure { name: "m{m}", goal: :absolute(goals[m]) }),
+  )
+
+  for i, sketch in sketches {
+    columns = sketch.spreads.map(spread => spread_of((3.0).powi(spread), 10))
+    answers = List.filled_by(10, turn => List.filled_by(goals.size, m => columns[m][turn]))
+    survey.report("g{i}", answers, cost: 10 * (3).pow(sketch.cost))
+  }
+
+  answers = spread_of(small.spread, small.answers).map(value => List.filled(goals.size, value))
+  bill = small.price * (small.answers + small.nonresponses)
+  survey.report("small", answers, small.nonresponses, bill)
+  survey
+}
+
+test "neither the spread nor the cost of a group that has answered in full changes a wave" (
+  sketches: Sketches,
+  spread: Power,
+  price: Power,
+  has_two_measures: Bool,
+  has_segment: Bool,
+  budget: u8,
+) {
+  set_time_limit(120s)
+  measures = if has_two_measures { 2 } else { 1 }
+  steady = with_small(sketches, Small { spread: 0.0, price: 1 }, measures, has_segment)
+  small = Small { spread: (1e20).powi(spread), price: (100).pow(price) }
+  survey = with_small(sketches, small, measures, has_segment)
+  for money in [Int(budget), plenty] { expect counts(survey, money) == counts(steady, money) }
+  expect survey.outlook() == steady.outlook()
+}
+
+test "a wild group that's about to be asked in full leaves the others as if it had been" (
+  sketches: Sketches,
+  price: Power,
+  has_segment: Bool,
+) {
+  set_time_limit(120s)
+  small = Small { spread: 1e12, price: (3).pow(price) }
+  after = counts(with_small(sketches, small, 1, has_segment), plenty)
+  wave = counts(with_small(sketches, Small { ..small, answers: 10 }, 1, has_segment), plenty)
+  expect wave.last() == 40
+  for i in 0..sketches.size { expect (wave[i] - after[i]).abs() <= 1 + after[i] / 50 }
+}
+
+test "a wild group that's used up with some nonresponse leaves the others their shares" (
+  sketches: Sketches,
+  price: Power,
+) {
+  set_time_limit(120s)
+  small = Small { answers: 48, nonresponses: 2, spread: 1e5, price: (100).pow(price) }
+  steady = Small { spread: 1.0, price: 1 }
+  wave = counts(with_small(sketches, small, 1, false), 100)
+  for i, count in counts(with_small(sketches, steady, 1, false), 100) {
+    expect (wave[i] - count).abs() <= 1
+  }
 }
