@@ -23,6 +23,8 @@
     addition that's refused changes nothing.
 12. No wave asks a group for more than its wave limit, even for its minimum.
 13. Answers that agree never count as a spread in an error bar.
+14. Unless another group borrows it, the spread of a group that has answered in full changes no wave.
+    Nor does its cost.
 
 ## Other rules
 - Bars needn't hold their confidence for every rare event or long tail, so long as README.md gives
@@ -81,7 +83,8 @@
 - A group's first answer is no evidence of a spread. While each of a bar's groups has just one, it
   has one degree of freedom, even with a guess or with a variance borrowed from outside its segment.
 - A group that looks steadier than the average is steered as if one of its answers had shown the
-  average spread. Its error bar doesn't use that.
+  average spread. Its error bar doesn't use that. The average leaves out each group that's used up,
+  or that the minimums or the goals would use up if every spread were taken as it stands.
 - If no group has shown a spread and there's no guess, a margin is infinite, unless every member
   of its groups has answered.
 - A standard error is never below about 1e-154 until every member has answered, as a smaller

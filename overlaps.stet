@@ -34,8 +34,12 @@ fn Survey.raised_for(self, aims: Map<List<Size>, List<Aim>>, floors: [Demand]) -
     covers.push(Cover { groups, frame, aims: unmet })
   }
 
-  // A cover that shares no group keeps the plan that it has alone.
-  covers.retain(cover => cover.groups.any(at => cover_counts[at] > 1))
+  // A cover keeps the plan that it has alone, unless it shares a group that could be asked for
+  // more.
+  covers.retain(cover => {
+    cover.groups.any(at => cover_counts[at] > 1 and floors[at].most < @strata[at].left())
+  })
+
   if covers.is_empty() { return apart }
 
   // Small covers go first, so that large ones can count on what those gain by rounding up.
@@ -60,7 +64,8 @@ fn Cover.is_met_by(self, demands: [Demand]) -> Bool {
 }
 
 // Plans the covers' groups again, with each answer counting for every aim that covers its group.
-// The plans that were made apart say how far a stand-in will fade, and who should go first.
+// The plans that were made apart say how far a stand-in will fade, which groups will be used up,
+// and who should go first.
 fn Survey.raised_together(
   self,
   covers: [Cover],
@@ -81,8 +86,9 @@ fn Survey.raised_together(
   for at, cover in covers {
     own_rooms = cover.groups.map(group => rooms[group])
     own_plan = cover.groups.map(group => apart[group])
+    used_up = cover.groups.map(group => apart[group].most >= @strata[group].left())
     for index, aim in cover.aims {
-      loads = cautious_loads(cover.frame.faded(aim.samples, own_plan), own_rooms)
+      loads = cautious_loads(cover.frame.faded(aim.samples, own_plan), own_rooms, used_up)
       needs.push(joint.Need(cover.groups, loads))
       places.push((at, index))
     }

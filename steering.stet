@@ -214,15 +214,28 @@ fn Frame.raised_to_meet(self, unmet: [Aim], floors: [Demand]) -> List<Demand> {
   claim every i, each in @strata { result[i].most <= max(each.left(), floors[i].most) }
 
   rooms = List.filled_by(@strata.size, i => room(@strata[i], floors[i].most))
-  today = @raised_cheaply(rooms, unmet, unmet.map(aim => @need(aim, aim.samples, rooms)), floors)
+  used_up = unmet.map(aim => @used_up_by(aim, floors))
+  today = @raised_cheaply(rooms, unmet, unmet.map(aim => aim.samples), used_up, floors)
   if not unmet.any(aim => aim.samples.any(sample => sample.has_stand_in())) { return today }
 
   // Today's variances say who should go first. But by them, a stand-in calls for answers that will
   // be worth little once it has faded, so where each group should stop is worked out again.
-  needs = unmet.map(aim => @need(aim, @faded(aim.samples, today), rooms))
-  later = @raised_cheaply(rooms, unmet, needs, floors)
+  faded = unmet.map(aim => @faded(aim.samples, today))
+  later = @raised_cheaply(rooms, unmet, faded, used_up, floors)
   if cost_of(today, rooms) <= cost_of(later, rooms) { return today }
   List.filled_by(@strata.size, i => Demand { ..today[i], most: later[i].most })
+}
+
+// Whether each group would have nobody left once this aim was met by Neyman's allocation. That's
+// without caution, which could itself use up a group that the aim has little need of.
+fn Frame.used_up_by(self, aim: Aim, floors: [Demand]) -> List<Bool> {
+  open = @open_demands(List.filled_by(@strata.size, i => {
+    sample = aim.samples[i]
+    sample.weight * sample.variance.sqrt() / @strata[i].cost_per_answer().sqrt()
+  }))
+
+  level = @level_to_meet([aim], open, floors, tolerance: 1e-3)
+  List.filled_by(@strata.size, i => max(floors[i].most, open[i].requests_at(level)) >= open[i].most)
 }
 
 // The samples with the variances that they should end with, given what today's would call for. A
@@ -236,12 +249,14 @@ fn Frame.faded(self, samples: [Sample], today: [Demand]) -> List<Sample> {
   })
 }
 
-// Raises the floors along the cheaper of two mixes for these needs, one for each aim.
+// Raises the floors along the cheaper of two mixes. Each aim has the samples to steer it by, and
+// the groups that it would use up.
 fn Frame.raised_cheaply(
   self,
   rooms: [Room],
   aims: [Aim],
-  needs: [Need],
+  samples: [List<Sample>],
+  used_up: [List<Bool>],
   floors: [Demand],
 ) -> List<Demand> {
   require floors.size == @strata.size
@@ -249,13 +264,16 @@ fn Frame.raised_cheaply(
   claim result.size == @strata.size
   claim every i, each in @strata { result[i].most <= max(each.left(), floors[i].most) }
 
+  used_up_by_any = List.filled_by(@strata.size, i => used_up.any(groups => groups[i]))
+  needs = List.filled_by(aims.size, at => @need(aims[at], samples[at], rooms, used_up_by_any))
   balanced = @raised_along(balance.paces(rooms, needs), aims, floors)
   if aims.size == 1 { return balanced }
 
   // The balance knows nothing of whole requests, or of how few answers widen a bar. So it can
   // slight a small group that one aim depends on, and then all the groups are raised to make up for
   // that.
-  overlaid = @raised_along(@overlaid_paces(rooms, aims, needs, floors), aims, floors)
+  alone = List.filled_by(aims.size, at => @need(aims[at], samples[at], rooms, used_up[at]))
+  overlaid = @raised_along(@overlaid_paces(rooms, aims, alone, floors), aims, floors)
   if cost_of(overlaid, rooms) < cost_of(balanced, rooms) { overlaid } else { balanced }
 }
 
@@ -293,14 +311,25 @@ fn Frame.raised_along(self, paces: [F64], aims: [Aim], floors: [Demand]) -> List
 
 // Demands that go on at these paces until nobody is left.
 fn Frame.open_demands(self, paces: [F64]) -> List<Demand> {
-  List.filled_by(@strata.size, i => demand(@strata[i], @strata[i].left(), paces[i]))
+  List.filled_by(@strata.size, i => {
+    demand(@strata[i], @strata[i].left(), max(paces[i], F64.smallest_normal()))
+  })
 }
 
-fn Frame.level_to_meet(self, aims: [Aim], open: [Demand], floors: [Demand]) -> F64 {
-  search.first_where(level => aims.all(aim => {
-    @bar_after(aim.samples, i => max(floors[i].most, open[i].requests_at(level))).margin()
-      <= aim.margin
-  }))
+fn Frame.level_to_meet(
+  self,
+  aims: [Aim],
+  open: [Demand],
+  floors: [Demand],
+  tolerance: F64 = 0.0,
+) -> F64 {
+  search.first_where(
+    level => aims.all(aim => {
+      @bar_after(aim.samples, i => max(floors[i].most, open[i].requests_at(level))).margin()
+        <= aim.margin
+    }),
+    tolerance,
+  )
 }
 
 fn cost_of(demands: [Demand], rooms: [Room]) -> F64 {
@@ -331,32 +360,37 @@ fn room(member: Stratum, floor: Count) -> Room {
 }
 
 // The samples are the ones to steer by: the aim's own, or those once faded.
-fn Frame.need(self, aim: Aim, samples: [Sample], rooms: [Room]) -> Need {
+fn Frame.need(self, aim: Aim, samples: [Sample], rooms: [Room], used_up: [Bool]) -> Need {
   best = @bar_after(aim.samples, i => @strata[i].left())
   slack = (aim.margin / best.multiplier).powi(2) - best.standard_error.powi(2)
-  Need { loads: cautious_loads(samples, rooms), slack: max(slack, 0.0) }
+  Need { loads: cautious_loads(samples, rooms, used_up), slack: max(slack, 0.0) }
 }
 
 // A few answers can make a group look steadier than it is, and then it wouldn't get the answers
 // that would show otherwise. So for steering, a low variance is mixed with one answer's worth of
-// the average spread.
-fn cautious_loads(samples: [Sample], rooms: [Room]) -> List<F64> {
-  average = average_spread(samples, rooms)
-  samples.map(sample => {
+// the average spread. A group with no room for more answers has nothing to be steered.
+fn cautious_loads(samples: [Sample], rooms: [Room], used_up: [Bool]) -> List<F64> {
+  average = average_spread(samples, rooms, used_up)
+  List.filled_by(samples.size, i => {
+    if rooms[i].fewest >= rooms[i].most { return 0.0 }
+    sample = samples[i]
     cautious = sample.variance + max(average * average - sample.variance, 0.0) / sample.answers
     sample.weight * sample.weight * cautious
   })
 }
 
 // Averaged this way, caution about n answers adds at most 1 / √n to what the goal costs. An average
-// of variances has no such limit, since one small, wild group can make up nearly all of it.
-fn average_spread(samples: [Sample], rooms: [Room]) -> F64 {
+// of variances has no such limit, since one small, wild group can make up nearly all of it. Nor has
+// one that counts a group that will be used up, whose cost stops short of what its spread calls
+// for.
+fn average_spread(samples: [Sample], rooms: [Room], used_up: [Bool]) -> F64 {
   var total = 0.0, weights = 0.0
   for i, sample in samples {
+    if used_up[i] { continue }
     weight = sample.weight * rooms[i].cost.sqrt()
     total += weight * sample.variance.sqrt()
     weights += weight
   }
 
-  total / weights
+  if weights > 0.0 { total / weights } else { 0.0 }
 }
