@@ -1,7 +1,8 @@
 // Groups that tie for a wave's last requests.
-import ./helpers { counts }
-import ./pilots { Pilot, piloted }
-import ./utility { halves }
+import strata { Group, Measure, Survey }
+import ./helpers { counts, spread_of }
+import ./pilots { Pilot, margin_after, piloted }
+import ./utility { halves, with_goal }
 
 const plenty = 1_000_000
 
@@ -25,4 +26,96 @@ test "so too with two answers each" {
 test "so too when they go by a guess" {
   pilot = Pilot { size: 1_000_000, values: List.filled(2, 1.0) + List.filled(8, 0.0) }
   expect counts(piloted(List.filled(1000, pilot), 0.0096, spread_guess: 0.5), plenty) == first(234)
+}
+
+test "groups tie though their answers came in different orders, on a short budget too" {
+  pilots = List.filled_by(1000, i => {
+    Pilot { size: 1_000_000, values: List.filled_by(10, turn => 0.7 * F64((turn + i) % 10)) }
+  })
+
+  survey = piloted(pilots, margin_after(pilots, first(300)) * (1.0 + 1e-9))
+  expect counts(survey, plenty) == first(300) and counts(survey, 100) == first(100)
+}
+
+test "groups with one answer each are asked only until the real bar meets the goal" {
+  pilots = List.filled(200, Pilot { size: 1_000_000, values: [30.0], minimum: 1 })
+  wave = counts(piloted(pilots, 1.5, spread_guess: 10.0), plenty)
+  asked = wave.sum()
+  expect 0 < asked < 200 and wave == first(asked, 200)
+  for count in [asked - 1, asked] {
+    var after = copy pilots
+    for i in 0..count { after[i].values.push(30.0) }
+    expect piloted(after, 1.5, spread_guess: 10.0).estimate("kwh").meets_goal() == (count == asked)
+  }
+}
+
+test "two measures that vary in different groups each take only what they need" {
+  groups = List.filled_by(200, i => Group { name: "g{i}", size: 1_000_000 })
+  measures = ["x", "y"].map(name => Measure { name, goal: :absolute(0.305) })
+  var both = Survey.new(groups, measures), alone = Survey.new(groups, measures[..1])
+  for i, group in groups {
+    columns = [i < 100, i >= 100].map(varies => spread_of(if varies { 10.0 } else { 0.1 }, 10))
+    answers = List.filled_by(10, turn => columns.map(column => column[turn]))
+    both.report(group.name, answers, cost: 10)
+    alone.report(group.name, answers.map(answer => List.filled(1, answer[0])), cost: 10)
+  }
+
+  asked = counts(alone, plenty).sum()
+  expect 0 < asked < 100 and counts(both, plenty) == first(asked, 100) + first(asked, 100)
+}
+
+type Few = Int where 1 <= it <= 3
+type Percent = Int where 1 <= it <= 30
+type Copies = Int where 2 <= it <= 12
+
+// Some like groups, and which of the overall goal and two segments' goals cover them.
+data Kind { copies: Copies, spread: Few, price: Few, is_shy: Bool, is_in: [Bool; 2] }
+
+type Kinds = List<Kind> where 1 <= it.size <= 3
+
+fn Kind.pilot(self) -> Pilot {
+  nonresponses = if @is_shy { 5 } else { 0 }
+  values = spread_of(F64(@spread), 10)
+  Pilot { size: 1_000_000, values, nonresponses, bill: @price * (10 + nonresponses) }
+}
+
+// A goal's groups, and its margin.
+data Wish { groups: List<Int>, margin: F64 }
+
+fn Wish.margin_after(self, pilots: [Pilot], requests: [Int]) -> F64 {
+  margin_after(@groups.map(i => pilots[i]), @groups.map(i => requests[i]))
+}
+
+test "like groups get their last requests in order, and no more of them than the goals need" (
+  kinds: Kinds,
+  narrowings: [Percent?; 3],
+) {
+  set_time_limit(120s)
+  kind_of = kinds.flat_map(kind => List.filled(kind.copies, kind))
+  pilots = kind_of.map(kind => kind.pilot())
+  var survey = piloted(pilots, 1000.0), wishes = List<Wish>()
+  for at, narrowing in narrowings {
+    percent = narrowing else continue
+    groups = List.filled_by(pilots.size, i => i).filter(i => at == 2 or kind_of[i].is_in[at])
+    if groups.is_empty() { continue }
+    today = Wish { groups, margin: 0.0 }.margin_after(pilots, pilots.map(_ => 0))
+    wish = Wish { groups, margin: today * (1.0 - F64(percent) / 101.0) }
+    survey.add_segment(with_goal("s{at}", groups.map(i => "g{i}"), :absolute(wish.margin)))
+    wishes.push(wish)
+  }
+
+  wave = counts(survey, plenty)
+  expect wishes.all(wish => wish.margin_after(pilots, wave) <= wish.margin)
+  var start = 0
+  for kind in kinds {
+    own = wave[start..start + kind.copies]
+    expect own.reversed().is_sorted()
+    if own.find_last_where(count => count == own[0] and count > 0) is some(last) {
+      var fewer = copy wave
+      fewer[start + last] -= 1
+      expect wishes.any(wish => wish.margin_after(pilots, fewer) > wish.margin)
+    }
+
+    start += kind.copies
+  }
 }
