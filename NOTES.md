@@ -52,6 +52,8 @@
   answers, and a tie goes to the earlier group.
 - While a group with members left has no answer, a wave asks only for minimums. A wave never asks for
   more than the goals are expected to need, so it may leave budget unspent.
+- Where groups tie, the earlier ones get the last requests, and only as many as the goals are expected
+  to need. The remaining cost counts just those. Groups that differ only by rounding tie too.
 - A group's response rate counts its guess as one request.
 - A group's *free start* is the members in its reports before the first that costs more than 0. They
   count for everything but cost. If that first cost comes in a report with no members, it's the bill

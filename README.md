@@ -151,13 +151,13 @@ more extreme population would do worse.
 | Rare yes | ±0.01 | 200 | 10, `spread_guess: 0.5` | 95% | 4% | 1.03 |
 | Rare yes | ±0.01 | no limit | 10 | 92% | 7% | 1.89 |
 | Rare yes | ±0.01 | no limit | 10, `spread_guess: 0.5` | 95% | 5% | 1.22 |
-| Mostly 0 | ±1 | 300 | 10 | 62% | 38% | 0.69 |
+| Mostly 0 | ±1 | 300 | 10 | 62% | 38% | 0.68 |
 | Mostly 0 | ±1 | 300 | 100 | 81% | 19% | 0.81 |
 | Mostly 0 | ±1 | 300 | 300 | 93% | 6% | 1.04 |
-| Mostly 0 | ±1 | 300 | 10, `spread_guess: 100` | 91% | 9% | 1.61 |
+| Mostly 0 | ±1 | 300 | 10, `spread_guess: 100` | 90% | 10% | 1.62 |
 | Mostly 0 | ±25% | 300 | 10 | 76% | 24% | 1.02 |
-| Mostly 0 | ±1 | no limit | 10 | 61% | 38% | 1.11 |
-| Mostly 0 | ±1 | no limit | 10, `spread_guess: 100` | 92% | 8% | 1.83 |
+| Mostly 0 | ±1 | no limit | 10 | 59% | 41% | 1.07 |
+| Mostly 0 | ±1 | no limit | 10, `spread_guess: 100` | 92% | 8% | 1.82 |
 | Long tail | ±40 | 300 | 10 | 38% | 62% | 0.24 |
 | Long tail | ±40 | 300 | 300 | 84% | 16% | 0.54 |
 
@@ -189,10 +189,10 @@ the cheapest way to meet all of its goals together.
 | Values | Overall goal; segment | Budget of a wave | `minimum` | Segment's bar held the truth | Bar was too low | Cost ÷ ideal |
 |-|-|-|-|-|-|-|
 | Poll | ±0.03; smallest with no goal | 400 | 10, `spread_guess: 0.5` | 96% | 2% | 1.01 |
-| Poll | ±0.03; smallest ±0.08 | 400 | 10, `spread_guess: 0.5` | 94% | 2% | 1.02 |
+| Poll | ±0.03; smallest ±0.08 | 400 | 10, `spread_guess: 0.5` | 93% | 3% | 1.02 |
 | Crossed | ±3; South ±5 | 100 | 10 | 95% | 2% | 1.02 |
-| Crossed | ±3; Shops ±12 | 100 | 10 | 94% | 3% | 1.02 |
-| Crossed | ±3; South ±5 | no limit | 10 | 94% | 3% | 1.11 |
+| Crossed | ±3; Shops ±12 | 100 | 10 | 95% | 3% | 1.02 |
+| Crossed | ±3; South ±5 | no limit | 10 | 95% | 2% | 1.11 |
 | Village, bell-shaped | ±5; village ±5 | 100 | 10 | 94% | 3% | 1.14 |
 | Village, bell-shaped | ±5; village ±10 | 100 | 10 | 94% | 3% | 1.20 |
 | Village, rare yes | ±0.05; village ±0.05 | 100 | 10 | 88% | 12% | 1.18 |
@@ -285,6 +285,7 @@ both are only tested.
   measures are balanced only approximately, and their order can change a survey's cost by a few
   percent. With ten answers a group, two measures are tested to cost no more than giving each group
   the most that either would by itself.
+- That where groups tie, the earlier ones get the last requests, and only as many as are needed.
 - That a group which has answered in full changes no wave by its cost, or by a spread that nobody
   borrows. Also that a small, wild group doesn't skew the others' shares once it's used up, or when
   it's about to be.

@@ -55,8 +55,9 @@ fn Survey.raised_for(self, aims: Map<List<Size>, List<Aim>>, floors: [Demand]) -
   }
 
   // Whole requests can make the joint plan the dearer one, where a few of them cost a lot.
-  is_cheaper = cost_of(apart, rooms) <= cost_of(together, rooms)
-  if is_cheaper and covers.all(cover => cover.is_met_by(apart)) { apart } else { together }
+  overlaid = without_spares(covers, cart.tied(apart, floors), apart)
+  is_cheaper = cost_of(overlaid, rooms) <= cost_of(together, rooms)
+  if is_cheaper and covers.all(cover => cover.is_met_by(overlaid)) { overlaid } else { together }
 }
 
 fn Cover.is_met_by(self, demands: [Demand]) -> Bool {
@@ -106,11 +107,14 @@ fn Survey.raised_together(
     })
   })
 
+  mixed = List.filled_by(@strata.size, at => {
+    demand(@strata[at], requests_for(@strata[at], mix.answers(at), floors[at]), mix.answers(at))
+  })
+
+  trimmed = without_spares(covers, cart.tied(mixed, floors), mixed)
   var together = copy apart
   for cover in covers {
-    for at in cover.groups {
-      together[at].most = requests_for(@strata[at], mix.answers(at), floors[at])
-    }
+    for at in cover.groups { together[at].most = trimmed[at].most }
   }
 
   together

@@ -266,47 +266,73 @@ fn Frame.raised_cheaply(
 
   used_up_by_any = List.filled_by(@strata.size, i => used_up.any(groups => groups[i]))
   needs = List.filled_by(aims.size, at => @need(aims[at], samples[at], rooms, used_up_by_any))
-  balanced = @raised_along(balance.paces(rooms, needs), aims, floors)
+  balanced = @raised_along(@open_demands(balance.paces(rooms, needs)), aims, floors)
   if aims.size == 1 { return balanced }
 
   // The balance knows nothing of whole requests, or of how few answers widen a bar. So it can
   // slight a small group that one aim depends on, and then all the groups are raised to make up for
   // that.
   alone = List.filled_by(aims.size, at => @need(aims[at], samples[at], rooms, used_up[at]))
-  overlaid = @raised_along(@overlaid_paces(rooms, aims, alone, floors), aims, floors)
+  overlaid = @raised_along(@overlaid(rooms, aims, alone, floors), aims, floors)
   if cost_of(overlaid, rooms) < cost_of(balanced, rooms) { overlaid } else { balanced }
 }
 
-// The mix in which each group has the most answers that any one aim would give it by itself.
-fn Frame.overlaid_paces(
+// The mix in which each group has the most answers that any one aim would give it by itself. It
+// stops there, unless those leave an aim unmet.
+fn Frame.overlaid(
   self,
   rooms: [Room],
   aims: [Aim],
   needs: [Need],
   floors: [Demand],
-) -> List<F64> {
-  var overlaid = List.filled(@strata.size, F64.smallest_normal())
+) -> List<Demand> {
+  claim @are_within_reach(result)
+
+  var paces = List.filled(@strata.size, 0.0), requests = List.filled(@strata.size, Count(0))
   for at, aim in aims {
-    paces = balance.paces(rooms, [needs[at]])
-    level = @level_to_meet([aim], @open_demands(paces), floors)
-    for i, edit pace in overlaid { pace = max(pace, level * paces[i]) }
+    open = @open_demands(balance.paces(rooms, [needs[at]]))
+    level = @level_to_meet([aim], open, floors)
+    for i, alone in @raised_to(level, open, [aim], floors) {
+      paces[i] = max(paces[i], level * alone.pace)
+      requests[i] = max(requests[i], alone.most)
+    }
   }
 
-  overlaid
+  open = @open_demands(paces)
+  stopped =
+    List.filled_by(open.size, i => Demand { ..open[i], most: min(open[i].most, requests[i]) })
+  if @unmet(aims, stopped).is_empty() { stopped } else { open }
 }
 
-// Raises the floors at these paces, until every aim is expected to be met.
-fn Frame.raised_along(self, paces: [F64], aims: [Aim], floors: [Demand]) -> List<Demand> {
-  require floors.size == @strata.size
+// There's a demand for each group, for no more members than it has left.
+spec fn Frame.are_within_reach(self, demands: [Demand]) -> Bool {
+  demands.size == @strata.size and every i, each in @strata { demands[i].most <= each.left() }
+}
 
+// Raises the floors at the open demands' paces, until every aim is expected to be met.
+fn Frame.raised_along(self, open: [Demand], aims: [Aim], floors: [Demand]) -> List<Demand> {
+  @raised_to(@level_to_meet(aims, open, floors), open, aims, floors)
+}
+
+// Raises the floors to this level, but for what the aims can spare of groups that tie.
+fn Frame.raised_to(
+  self,
+  level: F64,
+  open: [Demand],
+  aims: [Aim],
+  floors: [Demand],
+) -> List<Demand> {
   claim result.size == @strata.size
-  claim every i, each in @strata { result[i].most <= max(each.left(), floors[i].most) }
+  claim every i, each in result { each.most <= max(open[i].most, floors[i].most) }
 
-  open = @open_demands(paces)
-  level = @level_to_meet(aims, open, floors)
-  List.filled_by(@strata.size, i => {
+  raised = List.filled_by(@strata.size, i => {
     Demand { ..open[i], most: max(floors[i].most, open[i].requests_at(level)) }
   })
+
+  tied = cart.tied(raised, floors)
+  if tied.is_empty() { return raised }
+  whole = Cover { groups: List.filled_by(raised.size, i => i), frame: self, aims: copy aims }
+  without_spares([whole], tied, raised)
 }
 
 // Demands that go on at these paces until nobody is left.
@@ -321,7 +347,7 @@ fn Frame.level_to_meet(
   aims: [Aim],
   open: [Demand],
   floors: [Demand],
-  tolerance: F64 = 0.0,
+  tolerance: F64 = cart.tie_width,
 ) -> F64 {
   search.first_where(
     level => aims.all(aim => {

@@ -13,6 +13,40 @@ pub fn Demand.requests_at(self, level: F64) -> Count {
   ((level * @pace - @answers) / @response_rate).round().to_int_clamped(0, @most)
 }
 
+// Levels tie if they're this close, since rounding can part groups whose answers are the same.
+pub const tie_width = 1e-10
+
+// The level at which a group gains one request, and whether it has it, over and above its floor.
+data Step { level: F64, group: Size, is_taken: Bool }
+
+// The groups whose last request ties with another's last or next, leaving out those that are at
+// their floors. The highest level comes first, and within a level the last group.
+pub fn tied(demands: [Demand], floors: [Demand]) -> List<Size> {
+  var steps = List<Step>()
+  for group, each in demands {
+    steps.push(Step { level: each.level_for(F64(each.most) + 0.5), group, is_taken: false })
+    if each.most > floors[group].most {
+      steps.push(Step { level: each.level_for(F64(each.most) - 0.5), group, is_taken: true })
+    }
+  }
+
+  steps.sort_by(step => -step.level)
+  var found = List<Size>(), start = 0
+  for end in 1..=steps.size {
+    if end < steps.size and (1.0 + tie_width) * steps[end].level >= steps[start].level { continue }
+    if end - start > 1 {
+      taken = steps[start..end].filter(step => step.is_taken)
+      found.append(taken.map(step => step.group).sorted().reversed())
+    }
+
+    start = end
+  }
+
+  found
+}
+
+fn Demand.level_for(self, requests: F64) -> F64 { (@answers + requests * @response_rate) / @pace }
+
 // The greater of two demands for the same group.
 pub fn Demand.overlaid(self, other: Demand) -> Demand {
   Demand { ..self, pace: max(@pace, other.pace), most: max(@most, other.most) }
@@ -60,8 +94,8 @@ pub fn Cart.fill(edit self, demands: [Demand]) -> Bool {
   // Each round ends with one more group that the rest of the money is too little for.
   for _ in demands {
     if @can_afford(demands, F64.infinity()) { break }
-    too_high = search.first_where(level => not @can_afford(demands, level))
-    @buy(demands, too_high.nextafter(0.0))
+    (low, too_high) = search.bracket(level => not @can_afford(demands, level), tie_width)
+    @buy(demands, low)
     @buy(demands, too_high)
   }
 

@@ -5,6 +5,7 @@
 // goal that fell short would then raise groups that it doesn't cover. So here the caller judges
 // each goal by its real bar: `is_met(need, answers)` is given a need's position, and the answers
 // that its groups would have. Those aren't yet whole, or limited to what a group can give.
+import ./cart { tie_width }
 import ./search
 
 // The multipliers usually settle in a few sweeps. Stopping early only makes the mix a little
@@ -60,7 +61,8 @@ pub fn Mix.top_up(edit self, needs: [Need], is_met: fn(Size, [F64]) -> Bool) {
   for _ in 0..most_sweeps {
     var are_all_met = true
     for at, need in needs {
-      more = need.least_multiplier(@costs, @pulls_on(need), 0.0, answers => is_met(at, answers))
+      more =
+        need.least_multiplier(@costs, @pulls_on(need), tie_width, answers => is_met(at, answers))
       if more > 0.0 { are_all_met = false }
       @pull(need, more)
     }

@@ -5,6 +5,11 @@
 // exactly in 63 steps, at any scale. A `tolerance` saves steps, and lets the result be too high by
 // up to that share.
 pub fn first_where(holds: fn(F64) -> Bool, tolerance: F64 = 0.0) -> F64 {
+  bracket(holds, tolerance).1
+}
+
+// The same point, after one that's within the tolerance of it, and at which `holds` is false.
+pub fn bracket(holds: fn(F64) -> Bool, tolerance: F64) -> (F64, F64) {
   close_enough = max((1.0 + tolerance).bits() - (1.0).bits(), 1)
   var low: u64 = 0, high = F64.infinity().bits()
   while high - low > close_enough {
@@ -12,10 +17,27 @@ pub fn first_where(holds: fn(F64) -> Bool, tolerance: F64 = 0.0) -> F64 {
     if holds(F64.from_bits(middle)) { high = middle } else { low = middle }
   }
 
-  F64.from_bits(high)
+  (F64.from_bits(low), F64.from_bits(high))
+}
+
+// Returns the largest count up to `most` at which `holds` is true, or 0 if there's none. `holds`
+// should be true up to some count and false from there on.
+pub fn last_count_where(most: Size, holds: fn(Size) -> Bool) -> Size {
+  claim result <= most
+
+  if holds(most) { return most }
+  var low: Size = 0, high = most
+  while high - low > 1 {
+    middle = low + (high - low) / 2
+    if holds(middle) { low = middle } else { high = middle }
+  }
+
+  low
 }
 
 expect first_where(x => x >= 1e-300) == 1e-300
 expect first_where(x => x * x >= 9.0) == 3.0
 expect 3.0 <= first_where(x => x * x >= 9.0, tolerance: 0.001) <= 3.003
 expect first_where(_ => false) == F64.infinity()
+expect 2.997 <= bracket(x => x >= 3.0, 0.001).0 < 3.0
+expect [-1, 0, 7, 10, 11].map(limit => last_count_where(10, n => n <= limit)) == [0, 0, 7, 10, 10]

@@ -86,3 +86,29 @@ fn degrees_of_freedom(samples: [Sample], variance: F64) -> F64 {
 
 // This group's part in the variance that others borrow. It's never 0, so that it can be divided by.
 fn Sample.loan(self) -> F64 { max(@weight * @variance, F64.smallest_normal()) }
+
+// Satterthwaite's sums, which can follow a change to one group without going over the rest. They
+// leave out what groups with one answer borrow, so their bar can be narrower than the real one.
+pub type RunningBar { unit: F64, variance: F64, squares: F64 }
+
+// The unit should be near the margin, so that no square overflows.
+pub fn RunningBar.new(samples: [Sample], unit: F64) -> RunningBar {
+  var bar = RunningBar { unit, variance: 0.0, squares: 0.0 }
+  for sample in samples { bar = bar.plus(sample, times: 1.0) }
+  bar
+}
+
+pub fn RunningBar.swapped(self, before: Sample, after: Sample) -> RunningBar {
+  @plus(before, times: -1.0).plus(after, times: 1.0)
+}
+
+fn RunningBar.plus(self, sample: Sample, times: F64) -> RunningBar {
+  share = sample.contribution() / @unit / @unit
+  squares = @squares + times * share * share / max(sample.answers - 1.0, 1.0)
+  RunningBar { ..self, variance: @variance + times * share, squares }
+}
+
+pub fn RunningBar.error_bar(self, confidence: F64) -> ErrorBar {
+  multiplier = student.multiplier(confidence, @variance * @variance / @squares)
+  ErrorBar { standard_error: @variance.sqrt() * @unit, multiplier }
+}

@@ -87,10 +87,15 @@ fn Wish.margin_after(self, pilots: [Pilot], requests: [Int]) -> F64 {
 }
 
 test "like groups get their last requests in order, and no more of them than the goals need" (
-  kinds: Kinds,
+  drawn: Kinds,
+  are_all_alike: Bool,
   narrowings: [Percent?; 3],
 ) {
   set_time_limit(120s)
+  kinds = drawn.map(kind => {
+    if are_all_alike { Kind { ..drawn[0], copies: kind.copies, is_in: kind.is_in } } else { kind }
+  })
+
   kind_of = kinds.flat_map(kind => List.filled(kind.copies, kind))
   pilots = kind_of.map(kind => kind.pilot())
   var survey = piloted(pilots, 1000.0), wishes = List<Wish>()
@@ -106,16 +111,23 @@ test "like groups get their last requests in order, and no more of them than the
 
   wave = counts(survey, plenty)
   expect wishes.all(wish => wish.margin_after(pilots, wave) <= wish.margin)
-  var start = 0
+  var start = 0, lasts = List<Int>()
   for kind in kinds {
     own = wave[start..start + kind.copies]
     expect own.reversed().is_sorted()
-    if own.find_last_where(count => count == own[0] and count > 0) is some(last) {
-      var fewer = copy wave
-      fewer[start + last] -= 1
-      expect wishes.any(wish => wish.margin_after(pilots, fewer) > wish.margin)
-    }
-
+    if own[0] > 0 { lasts.push(start + own.count(count => count == own[0]) - 1) }
     start += kind.copies
+  }
+
+  // One request from a dear or wild kind may be worth several from another, which are then spare.
+  trials = if are_all_alike {
+    lasts.map(last => List.filled(1, last))
+  } else {
+    List.filled(1, lasts)
+  }
+
+  for dropped in trials.filter(groups => not groups.is_empty()) {
+    fewer = List.filled_by(wave.size, i => if dropped.has(i) { wave[i] - 1 } else { wave[i] })
+    expect wishes.any(wish => wish.margin_after(pilots, fewer) > wish.margin)
   }
 }
