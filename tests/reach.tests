@@ -1,5 +1,6 @@
 // Goals whose bar is narrowest well before everyone has been asked.
-import ./helpers { counts }
+import strata { Group, Measure, Survey }
+import ./helpers { counts, spread_of }
 import ./pilots { Pilot, margin_after, piloted }
 import ./utility { halves, with_goal }
 
@@ -31,4 +32,85 @@ test "a goal that's really out of reach is chased to within a tenth of the best 
   expect margin_after(town, [975, 0]).to_fixed(3) == "4.921"
   survey = piloted(town, 1.0)
   expect counts(survey, plenty) == [174, 0] and survey.outlook() == :out_of_reach(174.0)
+}
+
+test "the best margin allows for the minimums, which will be asked for anyway" {
+  survey = piloted([Pilot { ..town[0], minimum: 900 }, town[1]], 3.0)
+  expect counts(survey, plenty) == [880, 0] and survey.outlook() == :out_of_reach(880.0)
+}
+
+test "another goal takes what it needs and no more, even if that widens this one's bar" {
+  (goal, needed) = each((5.0, 29), (1.0, 287), (0.2, 889))
+  var survey = piloted(town, 3.0), alone = piloted(town, 100.0)
+  homes = with_goal("Homes", ["g0"], :absolute(goal))
+  survey.add_segment(homes)
+  alone.add_segment(homes)
+  expect counts(survey, plenty) == [max(counts(alone, plenty)[0], 29), 0]
+  expect (counts(survey, plenty)[0] - needed).abs() <= 5
+}
+
+test "so does another measure" {
+  groups = [Group { name: "homes", size: 995 }, Group { name: "plants", size: 5 }]
+  var measures = [
+    Measure { name: "kwh", goal: :absolute(3.0) },
+    Measure { name: "gas", goal: :absolute(2.0) },
+  ]
+  var survey = Survey.new(groups, measures)
+  survey.report("homes", town[0].values.map(value => List.filled(2, value)), cost: 20)
+  survey.report("plants", [[400.0, 7.0], [600.0, 8.0]], 3, cost: 5)
+  expect counts(survey, plenty) is [70..=80, 0] and survey.outlook() is :on_track(_)
+}
+
+type Few = Int where 0 <= it <= 4
+type Percent = Int where 1 <= it <= 60
+
+// A group after a few answers. Its spread and its price go by powers.
+data Sketch { pairs: Few, nonresponses: Few, left: Few, spread: Few, price: Few }
+
+type Sketches = List<Sketch> where 2 <= it.size <= 3
+
+fn Sketch.pilot(self) -> Pilot {
+  answers = 2 + 2 * (@pairs * @pairs / 3)
+  asked = answers + @nonresponses
+  Pilot {
+    size: asked + [0, 0, 3, 14, 40][@left],
+    values: spread_of((3.0).powi(@spread), answers),
+    nonresponses: @nonresponses,
+    bill: asked * (4).pow(@price),
+    minimum: 2,
+  }
+}
+
+// The narrowest margin of any wave that begins with these requests, found by trying them all.
+fn best_margin(pilots: [Pilot], requests: [Int] = []) -> F64 {
+  if requests.size == pilots.size { return margin_after(pilots, requests) }
+  left = pilots[requests.size].left()
+  margins = List.filled_by(left + 1, count => best_margin(pilots, requests + [Int(count)]))
+  margins.min() else panic("asking nobody is one choice")
+}
+
+test "a goal is out of reach only if no wave would meet it, and then waves come near the best" (
+  drawn: Sketches,
+  percent: Percent,
+) {
+  set_time_limit(120s)
+
+  // A third group is kept small, or there would be too many waves to try.
+  pilots = List.filled_by(drawn.size, i => {
+    Sketch { ..drawn[i], left: if i == 2 { drawn[i].left % 3 } else { drawn[i].left } }.pilot()
+  })
+
+  best = best_margin(pilots)
+  if best == 0.0 { return }
+
+  goal = best * (1.0 + F64(percent * percent) / 1000.0)
+  within = piloted(pilots, goal)
+  expect within.outlook() is :done | :on_track(_)
+  expect margin_after(pilots, counts(within, Int.max_value())) <= (1.0 + 1e-9) * goal
+
+  beyond = piloted(pilots, best * (1.0 - F64(percent) / 100.0))
+  wave = beyond.next_wave(Int.max_value())
+  expect beyond.outlook() == :out_of_reach(F64(wave.cost))
+  expect beyond.goals()[0].state == :out_of_reach
+  expect margin_after(pilots, wave.requests.map(request => request.count)) <= 1.101 * best
 }
