@@ -1,10 +1,9 @@
 # Notes
 
 ## Open questions about the spec
-- Should a wave limit that keeps a group from its minimum hold up the other groups' extra? The money
-  that a limit frees is to be spent as any other budget is, but every group has to get its minimum
-  before any gets extra. For now rule 3 wins, so that money is left unspent, even if the limit only
-  cuts the padding for nonresponse. A limit of 1 with a minimum of 10 holds up extra for nine waves.
+- Which goal should give way when the answers that one needs would widen another's bar past its goal?
+  For now the one that needs more gets them, even if it's out of reach itself, and even where a dearer
+  mix might have met both. Each is on track by itself, so the other only shows as out of reach later.
 
 ## Rules that must always hold
 1. A wave never costs more than its budget, at the prices known when it's planned. That holds for the
@@ -25,13 +24,14 @@
 13. Answers that agree never count as a spread in an error bar.
 14. Unless another group borrows it, the spread of a group that has answered in full changes no wave.
     Nor does its cost.
+15. A goal is never out of reach just because asking everyone would miss it.
 
 ## Other rules
 - Bars needn't hold their confidence for every rare event or long tail, so long as README.md gives
   the figures. Rule 6 is about the bar that's reported.
 - A minimum counts answers over the whole survey. So a group that hardly answers, costs more than
   a whole budget, or has too low a wave limit, holds up every other group's extra until it has its
-  minimum or has nobody left.
+  minimum or has nobody left. So does a limit that only cuts the padding for nonresponse.
 - An overall goal *covers* every group, and a segment's goal covers that segment's groups. Waves, the
   remaining cost and the outlook treat both alike.
 - A group that's used up with no answer means no estimate, overall and in its segments, and the
@@ -96,8 +96,9 @@
   covers for as many again, budget and wave limit allowing.
 - It's also `:too_early` while an unmet relative goal's error bar spans zero, and each wave then aims
   to divide the margin by √2. That ends once the margin is within a tenth of the best that's possible.
-- If asking everyone isn't expected to meet a goal, waves stop once its margin is within a tenth of
-  the best that's possible.
+- The *best margin that's possible* is the narrowest that further requests are expected to give, found
+  as nearly as is practical. Those include the padded minimums, and needn't be everyone. A goal is out
+  of reach if that would miss it, and then gets waves until its margin is within a tenth of that best.
 - While a group with members left has no answer, the outlook is `:too_early` (or `:no_estimate`, if
   another is used up), even if the list of goals has a segment's as out of reach.
 - A short budget takes the unmet goals forward together, each group toward about the same share of

@@ -126,6 +126,11 @@ for goal in survey.goals() {
   their mean, as 0.3 and 0.1 + 0.2 do, though `groups()` still shows it. A larger error, or one around
   zero, still counts as a spread, and can end a survey too soon. Round such values, or give a
   `spread_guess`.
+- **More answers can widen a bar.** If a group is used up with few answers, then the more the others
+  give, the more of the error rests on those few. So waves stop at the goal, and a goal is only
+  `:out_of_reach` if the narrowest bar that further requests are expected to give would miss it. Waves
+  then go on until it's within a tenth of that. A large minimum, or the answers that another goal
+  needs, can still widen a bar past its goal for good.
 - **The error bars assume** that those who answer are like those in their group who don't, and that
   a group's answers so far show its real spread. For rare events and long tails they often don't, so
   read the next section.
@@ -285,6 +290,9 @@ both are only tested.
   measures are balanced only approximately, and their order can change a survey's cost by a few
   percent. With ten answers a group, two measures are tested to cost no more than giving each group
   the most that either would by itself.
+- That a goal is out of reach only if no wave would meet it, and that its wave then comes within a
+  tenth of the best margin. On small surveys, the best is tested to be within 0.5% of what trying
+  every wave finds. It can be further off where groups have just one answer.
 - That where groups tie, the earlier ones get the last requests, and only as many as are needed.
 - That a group which has answered in full changes no wave by its cost, or by a spread that nobody
   borrows. Also that a small, wild group doesn't skew the others' shares once it's used up, or when

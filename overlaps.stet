@@ -4,8 +4,8 @@ part of strata
 // A set of groups, and its aims that the floors aren't expected to meet.
 type Cover { groups: List<Size>, frame: Frame, aims: List<Aim> }
 
-// Raises the floors until every aim is expected to be met. The aims are keyed by the groups that
-// they cover.
+// Raises the floors until every aim is expected to be met, or has been taken past its turn. The
+// aims are keyed by the groups that they cover.
 fn Survey.raised_for(self, aims: Map<List<Size>, List<Aim>>, floors: [Demand]) -> List<Demand> {
   require floors.size == @strata.size
 
@@ -97,12 +97,12 @@ fn Survey.raised_together(
 
   var mix = joint.Mix.balanced(rooms.map(each => each.cost), needs, (need, answers) => {
     (at, index) = places[need]
-    covers[at].meets(index, (i, group) => answers[i].clamp(rooms[group].fewest, rooms[group].most))
+    covers[at].stops(index, (i, group) => answers[i].clamp(rooms[group].fewest, rooms[group].most))
   })
 
   mix.top_up(needs, (need, answers) => {
     (at, index) = places[need]
-    covers[at].meets(index, (i, group) => {
+    covers[at].stops(index, (i, group) => {
       @strata[group].answers_after(requests_for(@strata[group], answers[i], floors[group]))
     })
   })
@@ -120,11 +120,11 @@ fn Survey.raised_together(
   together
 }
 
-// Whether one of the aims is expected to be met, given each group's answers by its positions in the
-// cover and in the survey.
-fn Cover.meets(self, index: Size, answers: fn(Size, Size) -> F64) -> Bool {
+// Whether one of the aims would stop, given each group's answers by its positions in the cover and
+// in the survey.
+fn Cover.stops(self, index: Size, answers: fn(Size, Size) -> F64) -> Bool {
   aim = @aims[index]
-  @frame.bar_with(aim.samples, i => answers(i, @groups[i])).margin() <= aim.margin
+  aim.stops_at(@frame.bar_with(aim.samples, i => answers(i, @groups[i])))
 }
 
 // The whole number of requests that comes nearest to this many answers in all.

@@ -1,8 +1,8 @@
 // Works out all the requests that the goals are expected to need, whatever the budget.
 part of strata
 
-// If even asking everyone isn't expected to meet a goal, the survey settles for this many times the
-// margin that it would give. Chasing the last of it would use up the whole population.
+// If no requests are expected to meet a goal, the survey settles for this many times the best
+// margin that's possible. Chasing the last of it could use up the whole population.
 const near_enough = 1.1
 
 // Where a survey stands. A remaining cost includes the next wave, and is in the unit of the
@@ -13,7 +13,7 @@ pub type Outlook =
   | on_track(remaining_cost: F64)
   // Too little is known to say what the goals will cost, so this is just for the next step.
   | too_early(cost_of_next_step: F64)
-  // So many don't respond that asking everyone isn't expected to meet a goal. The cost is for
+  // So many don't respond that no further requests are expected to meet a goal. The cost is for
   // meeting the other goals, and getting that margin within a tenth of the best that's possible.
   | out_of_reach(remaining_cost: F64)
   // Everyone in this group has been asked and nobody answered, so there can be no overall estimate.
@@ -109,7 +109,19 @@ type Plan {
 }
 
 // What a plan has to do for one goal.
-type Aim { samples: List<Sample>, margin: F64, kind: AimKind }
+type Aim {
+  samples: List<Sample>,
+  margin: F64,
+  kind: AimKind,
+  // If asking everyone would miss the margin, this is where the bar is narrowest.
+  turn: Forecast?,
+}
+
+// Whether the aim has no use for more answers, as it's met or they've taken it past its turn.
+// Unlike being met, that stays true as more are added, so it can be searched for.
+fn Aim.stops_at(self, bar: ErrorBar) -> Bool {
+  bar.margin() <= @margin or (@turn is some(turn) and bar.standard_error < turn.bar.standard_error)
+}
 
 // The margin is the goal's own, a step toward a goal that isn't known yet, or what's settled for.
 type AimKind = goal | step | fallback
@@ -161,7 +173,7 @@ fn Survey.plan(self) -> Plan {
     }
   }
 
-  Plan { demands: @raised_for(aims, floors), is_blind, is_out_of_reach }
+  Plan { demands: @raised_within_turns(aims, floors), is_blind, is_out_of_reach }
 }
 
 // A group that no goal with an estimate covers has no aim, and is still at its padded minimum.
@@ -187,18 +199,27 @@ fn Survey.frame(self, groups: [Size]) -> Frame {
 }
 
 fn Frame.aim(self, goal: Goal, estimate: Estimate, take samples: List<Sample>) -> Aim {
-  best = @bar_after(samples, i => @strata[i].left()).margin()
+  // Where asking everyone meets the goal with a tenth to spare, a better margin changes nothing.
+  everyone = @forecast(samples, @strata.map(each => each.left()))
+  is_ample = near_enough * everyone.bar.margin() <= estimate.goal_margin
+  best = if is_ample { everyone } else { @best(samples) }
+  (margin, kind) = target(goal, estimate, best.bar.margin())
+  Aim { samples, margin, kind, turn: if everyone.bar.margin() > margin { best } else { none } }
+}
+
+// The margin to aim for, given the best that's possible.
+fn target(goal: Goal, estimate: Estimate, best: F64) -> (F64, AimKind) {
   settled = near_enough * best
   margin = if best <= estimate.goal_margin { estimate.goal_margin } else { settled }
-  if estimate.meets_goal() { return Aim { samples, margin, kind: :goal } }
+  if estimate.meets_goal() { return (margin, :goal) }
 
   // While an error bar spans zero, a fraction of the mean could be anything down to nothing. So the
   // next step is to halve the squared margin, for as long as the bar can still shrink.
   if goal is :relative(_) and estimate.margin >= estimate.mean.abs() and estimate.margin > settled {
-    return Aim { samples, margin: max(estimate.margin / (2.0).sqrt(), margin), kind: :step }
+    return (max(estimate.margin / (2.0).sqrt(), margin), :step)
   }
 
-  Aim { samples, margin, kind: if best <= estimate.goal_margin { :goal } else { :fallback } }
+  (margin, if best <= estimate.goal_margin { :goal } else { :fallback })
 }
 
 // The aims that the floors aren't expected to meet.
@@ -229,13 +250,17 @@ fn Frame.raised_to_meet(self, unmet: [Aim], floors: [Demand]) -> List<Demand> {
 // Whether each group would have nobody left once this aim was met by Neyman's allocation. That's
 // without caution, which could itself use up a group that the aim has little need of.
 fn Frame.used_up_by(self, aim: Aim, floors: [Demand]) -> List<Bool> {
-  open = @open_demands(List.filled_by(@strata.size, i => {
+  open = @plain_demands(aim)
+  level = @level_to_meet([aim], open, floors, tolerance: 1e-3)
+  List.filled_by(@strata.size, i => max(floors[i].most, open[i].requests_at(level)) >= open[i].most)
+}
+
+// Open demands at the paces of Neyman's allocation, with no caution.
+fn Frame.plain_demands(self, aim: Aim) -> List<Demand> {
+  @open_demands(List.filled_by(@strata.size, i => {
     sample = aim.samples[i]
     sample.weight * sample.variance.sqrt() / @strata[i].cost_per_answer().sqrt()
   }))
-
-  level = @level_to_meet([aim], open, floors, tolerance: 1e-3)
-  List.filled_by(@strata.size, i => max(floors[i].most, open[i].requests_at(level)) >= open[i].most)
 }
 
 // The samples with the variances that they should end with, given what today's would call for. A
@@ -351,8 +376,7 @@ fn Frame.level_to_meet(
 ) -> F64 {
   search.first_where(
     level => aims.all(aim => {
-      @bar_after(aim.samples, i => max(floors[i].most, open[i].requests_at(level))).margin()
-        <= aim.margin
+      aim.stops_at(@bar_after(aim.samples, i => max(floors[i].most, open[i].requests_at(level))))
     }),
     tolerance,
   )
@@ -371,7 +395,12 @@ fn Frame.bar_after(self, samples: [Sample], requests: fn(Size) -> Count) -> Erro
   @bar_with(samples, i => @strata[i].answers_after(requests(i)))
 }
 
-// The same, once each group has this many answers in all.
+// What one group's sample is expected to be after this many more requests.
+fn Frame.expected(self, samples: [Sample], position: Size, requests: Count) -> Sample {
+  samples[position].grown_to(@strata[position].answers_after(requests))
+}
+
+// The error bar that's expected once each group has this many answers in all.
 fn Frame.bar_with(self, samples: [Sample], answers: fn(Size) -> F64) -> ErrorBar {
   expected = List.filled_by(samples.size, i => samples[i].grown_to(answers(i)))
   stratified.error_bar(expected, @confidence)
@@ -387,8 +416,9 @@ fn room(member: Stratum, floor: Count) -> Room {
 
 // The samples are the ones to steer by: the aim's own, or those once faded.
 fn Frame.need(self, aim: Aim, samples: [Sample], rooms: [Room], used_up: [Bool]) -> Need {
-  best = @bar_after(aim.samples, i => @strata[i].left())
-  slack = (aim.margin / best.multiplier).powi(2) - best.standard_error.powi(2)
+  everyone = @bar_after(aim.samples, i => @strata[i].left())
+  multiplier = aim.turn?.bar.multiplier else everyone.multiplier
+  slack = (aim.margin / multiplier).powi(2) - everyone.standard_error.powi(2)
   Need { loads: cautious_loads(samples, rooms, used_up), slack: max(slack, 0.0) }
 }
 

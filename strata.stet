@@ -3,13 +3,14 @@
 
 pub module
 
-part estimates, goals, overlaps, segments, steering, ties, waves
+part estimates, goals, overlaps, reach, segments, steering, ties, waves
 
 import ./allocation/balance { Need, Room }
 import ./allocation/cart { Cart, Demand }
 import ./allocation/joint
 import ./allocation/search
 import ./stats/stratified { ErrorBar, RunningBar, Sample }
+import ./stats/student
 import ./stratum { Count, Positive, Stratum }
 
 pub type Group = stratum.Group

@@ -9,9 +9,9 @@ fn without_spares(covers: [Cover], tied: [Size], demands: [Demand]) -> List<Dema
 
   // Running bars can be too narrow, so the real ones have the last word.
   spares = spares_among(covers, tied, demands)
-  count = search.last_count_where(spares.size, count => {
+  count = search.last_count_where(0, spares.size, count => {
     fewer = one_fewer(demands, spares[..count])
-    covers.all(cover => cover.is_met_by(fewer))
+    covers.all(cover => cover.stops_with(fewer))
   })
 
   one_fewer(demands, spares[..count])
@@ -43,7 +43,7 @@ fn spares_among(covers: [Cover], tied: [Size], demands: [Demand]) -> List<Size> 
       covers[seat.cover].with_one_fewer(bars[seat.cover], seat.position, demands[group].most)
     })
 
-    if not List.filled_by(own.size, i => i).all(i => covers[own[i].cover].is_met_at(after[i])) {
+    if not List.filled_by(own.size, i => i).all(i => covers[own[i].cover].stops_at(after[i])) {
       continue
     }
 
@@ -57,7 +57,8 @@ fn spares_among(covers: [Cover], tied: [Size], demands: [Demand]) -> List<Size> 
 // One for each aim.
 fn Cover.running_bars(self, demands: [Demand]) -> List<RunningBar> {
   @aims.map(aim => {
-    expected = List.filled_by(@groups.size, i => @frame.expected(aim, i, demands[@groups[i]].most))
+    expected =
+      List.filled_by(@groups.size, i => @frame.expected(aim.samples, i, demands[@groups[i]].most))
     RunningBar.new(expected, unit: aim.margin)
   })
 }
@@ -70,19 +71,19 @@ fn Cover.with_one_fewer(
   requests: Count,
 ) -> List<RunningBar> {
   List.filled_by(@aims.size, at => {
-    before = @frame.expected(@aims[at], position, requests)
-    bars[at].swapped(before, @frame.expected(@aims[at], position, requests - 1))
+    before = @frame.expected(@aims[at].samples, position, requests)
+    bars[at].swapped(before, @frame.expected(@aims[at].samples, position, requests - 1))
   })
 }
 
-fn Cover.is_met_at(self, bars: [RunningBar]) -> Bool {
+fn Cover.stops_with(self, demands: [Demand]) -> Bool {
+  @aims.all(aim => aim.stops_at(@frame.bar_after(aim.samples, i => demands[@groups[i]].most)))
+}
+
+fn Cover.stops_at(self, bars: [RunningBar]) -> Bool {
   for at, aim in @aims {
-    if not (bars[at].error_bar(@frame.confidence).margin() <= aim.margin) { return false }
+    if not aim.stops_at(bars[at].error_bar(@frame.confidence)) { return false }
   }
 
   true
-}
-
-fn Frame.expected(self, aim: Aim, position: Size, requests: Count) -> Sample {
-  aim.samples[position].grown_to(@strata[position].answers_after(requests))
 }

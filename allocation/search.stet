@@ -1,3 +1,5 @@
+import ../stratum { Count }
+
 // Returns the smallest float above zero at which `holds` is true, or infinity if there's none.
 // `holds` should be false up to some point and true from there on.
 //
@@ -20,13 +22,21 @@ pub fn bracket(holds: fn(F64) -> Bool, tolerance: F64) -> (F64, F64) {
   (F64.from_bits(low), F64.from_bits(high))
 }
 
-// Returns the largest count up to `most` at which `holds` is true, or 0 if there's none. `holds`
-// should be true up to some count and false from there on.
-pub fn last_count_where(most: Size, holds: fn(Size) -> Bool) -> Size {
-  claim result <= most
+// The float that's halfway between two in that order, if there's any between them.
+pub fn halfway(low: F64, high: F64) -> F64? {
+  gap = high.bits() - low.bits()
+  if gap > 1 { F64.from_bits(low.bits() + gap / 2) } else { none }
+}
 
-  if holds(most) { return most }
-  var low: Size = 0, high = most
+// Returns the largest count above `least` and up to `most` at which `holds` is true, or `least` if
+// there's none. `holds` should be true up to some count and false from there on.
+pub fn last_count_where(least: Count, most: Count, holds: fn(Count) -> Bool) -> Count {
+  require least <= most
+
+  claim least <= result <= most
+
+  if least == most or holds(most) { return most }
+  var low = least, high = most
   while high - low > 1 {
     middle = low + (high - low) / 2
     if holds(middle) { low = middle } else { high = middle }
@@ -40,4 +50,6 @@ expect first_where(x => x * x >= 9.0) == 3.0
 expect 3.0 <= first_where(x => x * x >= 9.0, tolerance: 0.001) <= 3.003
 expect first_where(_ => false) == F64.infinity()
 expect 2.997 <= bracket(x => x >= 3.0, 0.001).0 < 3.0
-expect [-1, 0, 7, 10, 11].map(limit => last_count_where(10, n => n <= limit)) == [0, 0, 7, 10, 10]
+
+expect [-1, 0, 7, 10, 11].map(limit => last_count_where(0, 10, n => n <= limit))
+  == [0, 0, 7, 10, 10]

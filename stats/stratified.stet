@@ -31,12 +31,19 @@ pub fn Sample.grown_to(self, answers: F64) -> Sample {
 
 // What this group adds to the variance of the overall mean. It's 0 only once every member has
 // answered, since a product that underflowed to 0 would pass for certainty.
-fn Sample.contribution(self) -> F64 {
+pub fn Sample.contribution(self) -> F64 {
   claim not result < 0.0 and (result == 0.0) == (@answers >= @size)
 
   if @answers >= @size { return 0.0 }
   unmeasured = (@size - @answers) / @size
   max(@weight * @weight * unmeasured * @variance / @answers, F64.smallest_normal())
+}
+
+// How fast more answers from this group shrink Satterthwaite's sum of squares, for each bit of
+// variance that they remove.
+pub fn Sample.urgency(self) -> F64 {
+  degrees = max(@answers - 1.0, 1.0)
+  @contribution() / degrees * (2.0 + (1.0 - @answers / @size) * @answers / degrees)
 }
 
 pub data ErrorBar { standard_error: F64, multiplier: F64 }

@@ -40,13 +40,13 @@ test "the best margin allows for the minimums, which will be asked for anyway" {
 }
 
 test "another goal takes what it needs and no more, even if that widens this one's bar" {
-  (goal, needed) = each((5.0, 29), (1.0, 287), (0.2, 889))
+  (goal, needed) = each((5.0, 29), (1.0, 270), (0.2, 887))
   var survey = piloted(town, 3.0), alone = piloted(town, 100.0)
   homes = with_goal("Homes", ["g0"], :absolute(goal))
   survey.add_segment(homes)
   alone.add_segment(homes)
   expect counts(survey, plenty) == [max(counts(alone, plenty)[0], 29), 0]
-  expect (counts(survey, plenty)[0] - needed).abs() <= 5
+  expect counts(survey, plenty) == [needed, 0]
 }
 
 test "so does another measure" {
@@ -59,6 +59,16 @@ test "so does another measure" {
   survey.report("homes", town[0].values.map(value => List.filled(2, value)), cost: 20)
   survey.report("plants", [[400.0, 7.0], [600.0, 8.0]], 3, cost: 5)
   expect counts(survey, plenty) is [70..=80, 0] and survey.outlook() is :on_track(_)
+}
+
+test "a goal is met though the cheapest mix would pass it by" {
+  pilots = [
+    Pilot { size: 42, values: spread_of(1.0, 2), minimum: 2 },
+    Pilot { size: 42, values: spread_of(81.0, 2), minimum: 2 },
+    Pilot { size: 5, values: spread_of(81.0, 4), nonresponses: 1, minimum: 2 },
+  ]
+
+  expect margin_after(pilots, counts(piloted(pilots, 3.1), plenty)) <= 3.1
 }
 
 type Few = Int where 0 <= it <= 4
@@ -103,7 +113,9 @@ test "a goal is out of reach only if no wave would meet it, and then waves come 
   best = best_margin(pilots)
   if best == 0.0 { return }
 
-  goal = best * (1.0 + F64(percent * percent) / 1000.0)
+  // The search tries few mixes of whole requests, so it may miss the best by this much.
+  found = 1.005 * best
+  goal = found * (1.0 + F64(percent * percent - 1) / 1000.0)
   within = piloted(pilots, goal)
   expect within.outlook() is :done | :on_track(_)
   expect margin_after(pilots, counts(within, Int.max_value())) <= (1.0 + 1e-9) * goal
@@ -112,5 +124,5 @@ test "a goal is out of reach only if no wave would meet it, and then waves come 
   wave = beyond.next_wave(Int.max_value())
   expect beyond.outlook() == :out_of_reach(F64(wave.cost))
   expect beyond.goals()[0].state == :out_of_reach
-  expect margin_after(pilots, wave.requests.map(request => request.count)) <= 1.101 * best
+  expect margin_after(pilots, wave.requests.map(request => request.count)) <= 1.1 * found
 }
