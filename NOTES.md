@@ -69,7 +69,7 @@
   `spread_guess`² × min(1, 10 / n). `groups()` shows the answers' own spread, and only that is lent.
 - A group has a *stand-in* for a measure while its bar goes by a borrowed or guessed variance. Plans
   and the remaining cost expect it to fade, by min(1, 10 / n), over the answers that they plan for,
-  but never below the group's own variance. A short budget is shared by today's variances.
+  but never below the group's own variance. Within a goal, a short budget goes by today's variances.
 - While a group has a stand-in for an unmet goal that covers it, a wave asks it for at most three
   times as many as it has been asked in all, or for its minimum padded for nonresponse if that's more.
   What's held back raises no other group's need. The remaining cost still counts it, and the wave's
@@ -101,8 +101,9 @@
   of reach if that would miss it, and then gets waves until its margin is within a tenth of that best.
 - While a group with members left has no answer, the outlook is `:too_early` (or `:no_estimate`, if
   another is used up), even if the list of goals has a segment's as out of reach.
-- A short budget takes the unmet goals forward together, each group toward about the same share of
-  the answers that it should end with. No goal goes first for being overall, or for being added first.
+- A short budget takes the unmet goals forward together, each toward about the same share of the
+  answers that it should end with, counting just its groups that need more. Within one goal, money goes
+  first where it shrinks the error most. No goal goes first for being overall, or for being added first.
   But a group that's only being doubled, for lack of any spread, waits for those that are steered.
 - In the list of goals, a goal has no estimate while a group that it covers has no answer. Otherwise
   it's met if its margin is within the goal, even before the minimums are. Otherwise it's what the

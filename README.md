@@ -97,6 +97,8 @@ for goal in survey.goals() {
   survey that was done may stop being done. When the outlook is bad, `goals()` says which goal is why.
 - **A goal only brings requests to the groups that it covers.** Goals that overlap are planned
   together, since one answer counts for them all.
+- **A short budget takes the unmet goals forward together,** each toward about the same share of the
+  answers that it should end with. Within one goal, money goes first where it shrinks the error most.
 - **A group that's used up with no answer** leaves no estimate overall or in its segments, and the
   outlook stays `:no_estimate`. Waves go on toward the other segments' goals, so run them until one
   is empty.
@@ -195,14 +197,14 @@ the cheapest way to meet all of its goals together.
 |-|-|-|-|-|-|-|
 | Poll | ±0.03; smallest with no goal | 400 | 10, `spread_guess: 0.5` | 96% | 2% | 1.01 |
 | Poll | ±0.03; smallest ±0.08 | 400 | 10, `spread_guess: 0.5` | 93% | 3% | 1.02 |
-| Crossed | ±3; South ±5 | 100 | 10 | 95% | 2% | 1.02 |
+| Crossed | ±3; South ±5 | 100 | 10 | 95% | 3% | 1.02 |
 | Crossed | ±3; Shops ±12 | 100 | 10 | 95% | 3% | 1.02 |
 | Crossed | ±3; South ±5 | no limit | 10 | 95% | 2% | 1.11 |
-| Village, bell-shaped | ±5; village ±5 | 100 | 10 | 94% | 3% | 1.14 |
-| Village, bell-shaped | ±5; village ±10 | 100 | 10 | 94% | 3% | 1.20 |
-| Village, rare yes | ±0.05; village ±0.05 | 100 | 10 | 88% | 12% | 1.18 |
-| Village, rare yes | ±0.05; village ±0.05 | 100 | 10, `spread_guess: 0.5` | 98% | 2% | 1.25 |
-| Village, long tail | ±100; village ±30 | 100 | 10 | 50% | 50% | 0.48 |
+| Village, bell-shaped | ±5; village ±5 | 100 | 10 | 95% | 2% | 1.13 |
+| Village, bell-shaped | ±5; village ±10 | 100 | 10 | 94% | 3% | 1.21 |
+| Village, rare yes | ±0.05; village ±0.05 | 100 | 10 | 86% | 14% | 1.18 |
+| Village, rare yes | ±0.05; village ±0.05 | 100 | 10, `spread_guess: 0.5` | 98% | 2% | 1.26 |
+| Village, long tail | ±100; village ±30 | 100 | 10 | 53% | 47% | 0.49 |
 
 - **Poll** is a yes or no in eight regions, of 400,000 members down to 15,000. In its second row, every
   region has a goal of ±0.08.
@@ -293,6 +295,8 @@ both are only tested.
 - That a goal is out of reach only if no wave would meet it, and that its wave then comes within a
   tenth of the best margin. On small surveys, the best is tested to be within 0.5% of what trying
   every wave finds. It can be further off where groups have just one answer.
+- That a short budget takes each goal to about the same share of its answers, and that a goal which
+  shares no group spends its part as it would alone.
 - That where groups tie, the earlier ones get the last requests, and only as many as are needed.
 - That a group which has answered in full changes no wave by its cost, or by a spread that nobody
   borrows. Also that a small, wild group doesn't skew the others' shares once it's used up, or when

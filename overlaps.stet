@@ -5,18 +5,17 @@ part of strata
 type Cover { groups: List<Size>, frame: Frame, aims: List<Aim> }
 
 // Raises the floors until every aim is expected to be met, or has been taken past its turn. The
-// aims are keyed by the groups that they cover.
-fn Survey.raised_for(self, aims: Map<List<Size>, List<Aim>>, floors: [Demand]) -> List<Demand> {
+// aims are keyed by the groups that they cover, and there's a course for each set that needs more.
+fn Survey.raised_for(
+  self,
+  aims: Map<List<Size>, List<Aim>>,
+  floors: [Demand],
+) -> (List<Demand>, List<Course>) {
   require floors.size == @strata.size
 
-  claim result.size == @strata.size
-  claim every i, each in @strata { result[i].most <= max(each.left(), floors[i].most) }
+  claim @raises_only_for(aims, floors, result.0)
 
-  // No aim raises a group that it doesn't cover.
-  claim every i, floor in floors {
-    result[i].most == floor.most or any groups, _ in aims { groups.has(i) }
-  }
-
+  var courses = List<Course>()
   var apart = copy floors, covers = List<Cover>(), cover_counts = List.filled(floors.size, 0)
   for groups, own_aims in aims {
     invariant every cover in covers { aims.has(cover.groups) }
@@ -25,7 +24,9 @@ fn Survey.raised_for(self, aims: Map<List<Size>, List<Aim>>, floors: [Demand]) -
     own_floors = groups.map(at => floors[at])
     unmet = frame.unmet(own_aims, own_floors)
     if unmet.is_empty() { continue }
-    for i, alone in frame.raised_to_meet(unmet, own_floors) {
+    own_plan = frame.raised_to_meet(unmet, own_floors)
+    courses.push(Course { groups, paces: own_plan.map(each => each.pace) })
+    for i, alone in own_plan {
       at = groups[i]
       apart[at] = if cover_counts[at] == 0 { alone } else { apart[at].overlaid(alone) }
       cover_counts[at] += 1
@@ -40,7 +41,7 @@ fn Survey.raised_for(self, aims: Map<List<Size>, List<Aim>>, floors: [Demand]) -
     cover.groups.any(at => cover_counts[at] > 1 and floors[at].most < @strata[at].left())
   })
 
-  if covers.is_empty() { return apart }
+  if covers.is_empty() { return (apart, courses) }
 
   // Small covers go first, so that large ones can count on what those gain by rounding up.
   covers.sort_by(cover => cover.groups.size)
@@ -57,7 +58,22 @@ fn Survey.raised_for(self, aims: Map<List<Size>, List<Aim>>, floors: [Demand]) -
   // Whole requests can make the joint plan the dearer one, where a few of them cost a lot.
   overlaid = without_spares(covers, cart.tied(apart, floors), apart)
   is_cheaper = cost_of(overlaid, rooms) <= cost_of(together, rooms)
-  if is_cheaper and covers.all(cover => cover.is_met_by(overlaid)) { overlaid } else { together }
+  is_better = is_cheaper and covers.all(cover => cover.is_met_by(overlaid))
+  (if is_better { overlaid } else { together }, courses)
+}
+
+// No group is raised beyond the members that it has left, or for an aim that doesn't cover it.
+spec fn Survey.raises_only_for(
+  self,
+  aims: Map<List<Size>, List<Aim>>,
+  floors: [Demand],
+  raised: [Demand],
+) -> Bool {
+  raised.size == floors.size == @strata.size
+    and (every i, each in @strata { raised[i].most <= max(each.left(), floors[i].most) })
+    and every i, floor in floors {
+      raised[i].most == floor.most or any groups, _ in aims { groups.has(i) }
+    }
 }
 
 fn Cover.is_met_by(self, demands: [Demand]) -> Bool {

@@ -117,18 +117,14 @@ fn Survey.raised_within_turns(
   self,
   aims: Map<List<Size>, List<Aim>>,
   floors: [Demand],
-) -> List<Demand> {
+) -> (List<Demand>, List<Course>) {
   require floors.size == @strata.size
 
-  claim result.size == @strata.size
-  claim every i, each in @strata { result[i].most <= max(each.left(), floors[i].most) }
-  claim every i, floor in floors {
-    result[i].most == floor.most or any groups, _ in aims { groups.has(i) }
-  }
+  claim @raises_only_for(aims, floors, result.0)
 
-  cheapest = @raised_for(aims, floors)
+  (cheapest, courses) = @raised_for(aims, floors)
   missed = @missed(aims, cheapest)
-  if missed.is_empty() { return cheapest }
+  if missed.is_empty() { return (cheapest, courses) }
 
   var headed = copy floors
   for cover in missed {
@@ -138,12 +134,12 @@ fn Survey.raised_within_turns(
     }
   }
 
-  surer = @raised_for(aims, headed)
+  (surer, _) = @raised_for(aims, headed)
   if @missed(aims, surer).sum(cover => cover.aims.size) >= missed.sum(cover => cover.aims.size) {
-    return cheapest
+    return (cheapest, courses)
   }
 
-  List.filled_by(@strata.size, i => Demand { ..cheapest[i], most: surer[i].most })
+  (List.filled_by(@strata.size, i => Demand { ..cheapest[i], most: surer[i].most }), courses)
 }
 
 // The aims that have a turn, and that these demands aren't expected to meet.

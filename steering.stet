@@ -103,6 +103,8 @@ fn Survey.meets_goals(self, scope: Scope, typicals: [F64?]) -> Bool {
 type Plan {
   // One for each group, which includes what it needs for its minimum.
   demands: List<Demand>,
+  // How each unmet goal would spend a short budget.
+  courses: List<Course>,
   // Whether some goal has no spread or no margin to steer by, so that this is just the next step.
   is_blind: Bool,
   is_out_of_reach: Bool,
@@ -139,7 +141,7 @@ fn Survey.plan(self) -> Plan {
 
   var floors = @strata.map(each => demand(each, each.padded_shortfall(), @weight(each)))
   if @strata.any(each => each.answers == 0 and each.left() > 0) {
-    return Plan { demands: floors, is_blind: true, is_out_of_reach: false }
+    return Plan { demands: floors, courses: [], is_blind: true, is_out_of_reach: false }
   }
 
   typicals = @typical_variances()
@@ -173,7 +175,8 @@ fn Survey.plan(self) -> Plan {
     }
   }
 
-  Plan { demands: @raised_within_turns(aims, floors), is_blind, is_out_of_reach }
+  (demands, courses) = @raised_within_turns(aims, floors)
+  Plan { demands, courses, is_blind, is_out_of_reach }
 }
 
 // A group that no goal with an estimate covers has no aim, and is still at its padded minimum.

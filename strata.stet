@@ -9,6 +9,7 @@ import ./allocation/balance { Need, Room }
 import ./allocation/cart { Cart, Demand }
 import ./allocation/joint
 import ./allocation/search
+import ./allocation/shares { Course }
 import ./stats/stratified { ErrorBar, RunningBar, Sample }
 import ./stats/student
 import ./stratum { Count, Positive, Stratum }

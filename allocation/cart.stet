@@ -13,6 +13,10 @@ pub fn Demand.requests_at(self, level: F64) -> Count {
   ((level * @pace - @answers) / @response_rate).round().to_int_clamped(0, @most)
 }
 
+pub fn Demand.answers_after(self, requests: Count) -> F64 {
+  @answers + F64(requests) * @response_rate
+}
+
 // Levels tie if they're this close, since rounding can part groups whose answers are the same.
 pub const tie_width = 1e-10
 
@@ -79,6 +83,27 @@ pub fn Cart.new(prices: [Positive], limits: [Positive], budget: Count) -> Cart {
   Cart { lines, budget, unspent: budget }
 }
 
+// The same cart, as if no group had a limit.
+pub fn Cart.without_limits(self) -> Cart {
+  claim result.lines.size == @lines.size
+
+  Cart { ..self, lines: @lines.map(line => Line { ..line, limit: Int.max_value() }) }
+}
+
+pub fn Cart.is_within_limits(self, counts: [Count]) -> Bool {
+  for i, line in @lines {
+    if counts[i] > line.limit { return false }
+  }
+
+  true
+}
+
+// A group's limit, or the requests that it has if there isn't the money for another.
+pub fn Cart.most_for(self, group: Size) -> Count {
+  line = @lines[group]
+  if line.price > @unspent { line.count } else { line.limit }
+}
+
 // Raises each group's requests toward the most that it wants, as evenly by level as the money and
 // the limits allow. Returns whether they all got there.
 pub fn Cart.fill(edit self, demands: [Demand]) -> Bool {
@@ -107,13 +132,17 @@ pub fn Cart.fill(edit self, demands: [Demand]) -> Bool {
   true
 }
 
-// Whether there's the money to bring every group up to this level, apart from those that it can't
-// buy a single request from.
 fn Cart.can_afford(self, demands: [Demand], level: F64) -> Bool {
+  @can_pay_for(i => demands[i].requests_at(level))
+}
+
+// Whether there's the money to bring every group up to these requests, apart from those that it
+// can't buy a single one from.
+pub fn Cart.can_pay_for(self, wanted: fn(Size) -> Count) -> Bool {
   var money = @unspent
   for i, line in @lines {
     if line.price > @unspent { continue }
-    more = line.lacks(demands[i].requests_at(level))
+    more = line.lacks(wanted(i))
     if more > money / line.price { return false }
     money -= more * line.price
   }

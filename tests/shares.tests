@@ -33,8 +33,12 @@ test "nor does one with a group that's used up after two answers" {
 test "what a wave limit or a high price keeps from one group goes to the rest of its goal" {
   limited = two_goals(homes(9800), Pilot { ..mills, wave_limit: 20 })
   expect counts(limited, 200) is [94..=98, 20, 82..=86]
-  dear = two_goals(homes(9800), Pilot { ..mills, bill: 10_000 })
-  expect counts(dear, 200) is [114..=118, 0, 82..=86]
+
+  pilots = [homes(9800), Pilot { ..mills, bill: 2010 }, homes(10_000)]
+  dear = two_goals(pilots[0], pilots[1])
+  (wave, full) = (counts(dear, 200), counts(dear, plenty))
+  expect wave[1] == 0 and wave.sum() == 200
+  expect (share(pilots, [0, 1], wave, full) - share(pilots, [2], wave, full)).abs() < 0.01
 }
 
 test "a limit that cuts nothing off changes no share" {
@@ -57,7 +61,7 @@ test "a goal that's behind catches up first" {
 test "goals that overlap go forward together, whichever was added first" {
   var segments = [
     with_goal("East", ["g0", "g1"], :absolute(2.0)),
-    with_goal("West", ["g1", "g2"], :absolute(0.05)),
+    with_goal("West", ["g1", "g2"], :absolute(0.1)),
   ]
 
   if each(false, true) { segments.reverse() }

@@ -1,0 +1,160 @@
+// Shares a short budget among goals, so that each gets about the same share of the answers that it
+// should end with. Within a goal, the groups go by that goal's own paces.
+import ../stratum { Count }
+import ./cart { Cart, Demand }
+import ./search
+
+// Shares and levels are found this nearly. What that leaves is settled by the groups' order.
+const tolerance = 1e-5
+
+// Goals that overlap count on each other's requests, so each is looked at this many times.
+const most_sweeps = 3
+
+// Money that's left after a round is only worth another if it's more than this part.
+const small_change = 0.01
+
+// A goal's groups, and the pace of each. Goals that cover just the same groups have one course.
+pub data Course { groups: List<Size>, paces: List<F64> }
+
+// A course's groups that need more, with what each may have now, and the answers that they should
+// end with between them. The others' answers would only make the goal wait.
+type Track { groups: List<Size>, demands: List<Demand>, final_answers: F64 }
+
+// Fills the cart toward what's allowed of the needs, taking the courses forward together. It may
+// leave some small change.
+pub fn fill(edit basket: Cart, courses: [Course], needed: [Demand], allowed: [Demand]) {
+  require needed.size == allowed.size == basket.lines.size
+
+  claim cart.grew_within(old basket, basket, allowed)
+
+  // Small goals go first, so that a large one can count on what they get.
+  tracks = courses.map(course => course.track(needed, allowed)).sorted_by(each => each.groups.size)
+
+  // Limits move requests within a goal, so one that would cut nothing off has to be left out.
+  var free = basket.without_limits()
+  fill_in_rounds(edit free, tracks, allowed)
+  counts = free.lines.map(line => line.count)
+  if basket.is_within_limits(counts) {
+    _ = basket.fill(up_to(counts, allowed))
+  } else {
+    fill_in_rounds(edit basket, tracks, allowed)
+  }
+}
+
+fn Course.track(self, needed: [Demand], allowed: [Demand]) -> Track {
+  var track = Track { groups: [], demands: [], final_answers: 0.0 }
+  for i, at in @groups {
+    if needed[at].most == 0 { continue }
+    track.groups.push(at)
+    track.demands.push(Demand { ..allowed[at], pace: @paces[i] })
+    track.final_answers += needed[at].answers_after(needed[at].most)
+  }
+
+  track
+}
+
+// Each round ends with one more group that the rest of the money is too little for.
+fn fill_in_rounds(edit basket: Cart, tracks: [Track], allowed: [Demand]) {
+  require allowed.size == basket.lines.size
+
+  claim cart.grew_within(old basket, basket, allowed)
+
+  enough = small_change * F64(basket.unspent)
+  for _ in allowed {
+    all = requests_for(F64.infinity(), tracks, basket)
+    if basket.can_pay_for(i => all[i]) {
+      _ = basket.fill(up_to(all, allowed))
+      break
+    }
+
+    (low, too_high) = search.bracket(share => {
+      counts = requests_for(share, tracks, basket)
+      not basket.can_pay_for(i => counts[i])
+    }, tolerance)
+
+    for counts in [low, too_high].map(share => requests_for(share, tracks, basket)) {
+      _ = basket.fill(up_to(counts, allowed))
+    }
+
+    if F64(basket.unspent) <= enough { break }
+  }
+}
+
+fn up_to(counts: [Count], demands: [Demand]) -> List<Demand> {
+  claim result.size == demands.size and every i, each in result { each.most <= demands[i].most }
+
+  List.filled_by(demands.size, i => Demand { ..demands[i], most: min(demands[i].most, counts[i]) })
+}
+
+// Each group's requests, with those in the cart, once every goal has this share or all that it can.
+fn requests_for(share: F64, tracks: [Track], basket: Cart) -> List<Count> {
+  var counts = basket.lines.map(line => line.count)
+  var floors = List.filled(tracks.size, List<Count>())
+  var wanted = tracks.map(track => List.filled(track.groups.size, Count(0)))
+  for _ in 0..most_sweeps {
+    later = later_wants(tracks, wanted, counts.size)
+    counts = basket.lines.map(line => line.count)
+    for at, track in tracks {
+      others: List<Count> =
+        List.filled_by(track.groups.size, i => max(counts[track.groups[i]], later[at][i]))
+      if others != floors[at] {
+        wanted[at] = track.wants(share, others, basket)
+        floors[at] = others
+      }
+
+      track.raise(edit counts, wanted[at])
+    }
+  }
+
+  counts
+}
+
+// For each track, the most that the tracks after it want from each of its groups.
+fn later_wants(tracks: [Track], wanted: [List<Count>], groups: Size) -> List<List<Count>> {
+  var counts = List.filled(groups, Count(0)), found = List<List<Count>>()
+  for at, track in reverse tracks {
+    found.push(track.groups.map(group => counts[group]))
+    track.raise(edit counts, wanted[at])
+  }
+
+  found.reverse()
+  found
+}
+
+fn Track.raise(self, edit counts: [Count], wanted: [Count]) {
+  for i, group in @groups { counts[group] = max(counts[group], wanted[i]) }
+}
+
+// What this goal wants from each group to reach its share, if it's sure of these floors.
+fn Track.wants(self, share: F64, floors: [Count], basket: Cart) -> List<Count> {
+  open = List.filled_by(@groups.size, i => {
+    Demand { ..@demands[i], most: min(@demands[i].most, basket.most_for(@groups[i])) }
+  })
+
+  target = share * @final_answers
+  if answers_at(0.0, open, floors) >= target { return List.filled(open.size, Count(0)) }
+  if answers_at(F64.infinity(), open, floors) <= target { return open.map(each => each.most) }
+
+  (low, high) = search.bracket(level => answers_at(level, open, floors) >= target, tolerance)
+  var lacking = target - answers_at(low, open, floors), wanted = List<Count>()
+  for i, demand in open {
+    (fewer, more) = (demand.requests_at(low), demand.requests_at(high))
+    gain = F64(max(more, floors[i]) - max(fewer, floors[i])) * demand.response_rate
+
+    // Each group's last step is taken if that ends nearer the target.
+    is_taken = gain / 2.0 <= lacking
+    if is_taken { lacking -= gain }
+    wanted.push(if is_taken { more } else { fewer })
+  }
+
+  wanted
+}
+
+fn answers_at(level: F64, demands: [Demand], floors: [Count]) -> F64 {
+  var answers = 0.0
+  for i, demand in demands {
+    answers += demand.answers_after(max(floors[i], demand.requests_at(level)))
+  }
+
+  answers
+}
