@@ -40,16 +40,18 @@
 - A segment's estimate is worked out as if its groups were the whole population, and a relative goal
   is a fraction of its own mean. But a group has the same variance in every bar, so it borrows from
   the whole survey.
-- All goals are planned together, as cheaply as is practical. A goal brings no extra requests to a
-  group that it doesn't cover. An unmet goal that shares no group with another unmet one gets what it
-  would alone, within 2% or one request.
+- All goals are planned together, as cheaply as is practical. A group only gets extra requests for an
+  unmet goal that covers it, but a new goal can shift requests among the groups of goals that overlap,
+  even to groups that it doesn't cover. An unmet goal that shares no group with another unmet one gets
+  what it would alone, within 2% or one request.
 - A member is asked once. A nonresponse uses them up, and can't become an answer later.
 - An answer has a value for every measure. A value beyond ±1e100 is refused, as its square could
   overflow a sum.
 - Sizes, minimums, wave limits, cost guesses and maximum costs are at least 1, and so is every price.
 - A budget goes first to the bare minimums, then to padding them for nonresponse, and then to the
   goals. Short of the minimums, each request goes to the group that's expected to have the fewest
-  answers, and a tie goes to the earlier group.
+  answers, counting half of what that request is expected to bring. So of two that are level, the one
+  that responds less goes first. If they still tie, the earlier group does.
 - While a group with members left has no answer, a wave asks only for minimums. A wave never asks for
   more than the goals are expected to need, so it may leave budget unspent.
 - Where groups tie, the earlier ones get the last requests, and only as many as the goals are expected

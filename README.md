@@ -95,8 +95,9 @@ for goal in survey.goals() {
   its own mean. But a group that borrows a variance still borrows from the whole survey.
 - **Its goals count just as the overall ones do,** in waves, the remaining cost and the outlook. So a
   survey that was done may stop being done. When the outlook is bad, `goals()` says which goal is why.
-- **A goal only brings requests to the groups that it covers.** Goals that overlap are planned
-  together, since one answer counts for them all.
+- **A group only gets extra requests for a goal that covers it.** Goals that overlap are planned
+  together, since one answer counts for them all. So a new goal can shift requests among their groups,
+  and raise those to a group that it doesn't cover itself.
 - **A short budget takes the unmet goals forward together,** each toward about the same share of the
   answers that it should end with. Within one goal, money goes first where it shrinks the error most.
 - **A group that's used up with no answer** leaves no estimate overall or in its segments, and the
@@ -113,6 +114,9 @@ for goal in survey.goals() {
 - **Report a pilot study first,** at a cost of 0. It then counts for everything but cost. A free
   report that comes after a paid one lowers the group's price. So does a first cost that's reported
   with no members, since it's taken as the bill for everyone before it.
+- **A budget that's short of the minimums evens out the answers that are expected,** not the requests.
+  Each request goes to the group with the fewest, counting half of what it's expected to bring. So of
+  two that are level, the one that responds less goes first, and may take the whole budget.
 - **Several modest waves beat one large one,** since each is planned from what the others found.
   A budget of about a quarter of the whole cost did well in the simulations below.
 - **A wave holds back on a spread that nobody has seen.** While a group goes by a borrowed or guessed

@@ -69,3 +69,7 @@ test "a budget that's short of the minimums evens out the answers expected, not 
   survey = survey_of([group("a"), Group { ..group("b"), response_guess: 0.05 }])
   expect counts(survey, 4) == [0, 4]
 }
+
+test "of two groups that are level, the one that responds less goes first" {
+  expect counts(survey_of([group("a"), Group { ..group("b"), response_guess: 0.9 }]), 1) == [0, 1]
+}

@@ -140,3 +140,17 @@ test "a segment with no goals changes no wave or outlook" {
   expect survey.outlook() == before.outlook()
   for budget in [50, plenty] { expect survey.next_wave(budget) == before.next_wave(budget) }
 }
+
+test "a new goal can shift requests to a group that it doesn't cover" {
+  groups = ["a", "b", "c"].map(name => Group { name, size: 100_000 })
+  var survey = Survey.new(groups, [Measure { name: "kwh", goal: :absolute(100.0) }])
+  for group in groups {
+    report(edit survey, group.name, halves(20.0, 40.0, 5), cost: 10)
+  }
+
+  survey.add_segment(with_goal("A and B", ["a", "b"], :absolute(1.0)))
+  survey.add_segment(with_goal("B and C", ["b", "c"], :absolute(1.0)))
+  expect counts(survey, plenty) == [173, 249, 173]
+  survey.add_segment(with_goal("A", ["a"], :absolute(0.3)))
+  expect counts(survey, plenty) == [4521, 205, 204]
+}
