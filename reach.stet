@@ -128,9 +128,17 @@ fn Survey.raised_within_turns(
 
   var headed = copy floors
   for cover in missed {
+    invariant @raises_only_for(aims, floors, headed)
+
     for aim in cover.aims {
+      invariant @raises_only_for(aims, floors, headed)
+
       raised = cover.frame.raised_toward_turn(aim, cover.groups.map(at => headed[at]))
-      for i, at in cover.groups { headed[at] = raised[i] }
+      for i, at in cover.groups {
+        invariant @raises_only_for(aims, floors, headed)
+
+        headed[at] = raised[i]
+      }
     }
   }
 
@@ -144,7 +152,13 @@ fn Survey.raised_within_turns(
 
 // The aims that have a turn, and that these demands aren't expected to meet.
 fn Survey.missed(self, aims: Map<List<Size>, List<Aim>>, demands: [Demand]) -> List<Cover> {
-  claim every cover in result { aims.has(cover.groups) }
+  claim every cover in result {
+    aims.has(cover.groups)
+      and cover.frame.strata.size == cover.groups.size
+      and every i, at in cover.groups {
+        at < @strata.size and identical(cover.frame.strata[i], @strata[at])
+      }
+  }
 
   var missed = List<Cover>()
   for groups, own_aims in aims {
@@ -160,6 +174,11 @@ fn Survey.missed(self, aims: Map<List<Size>, List<Aim>>, demands: [Demand]) -> L
 
 // Raises the floors by Neyman's allocation, but no group beyond what it has at the aim's turn.
 fn Frame.raised_toward_turn(self, aim: Aim, floors: [Demand]) -> List<Demand> {
+  require floors.size == @strata.size
+
+  claim result.size == @strata.size
+  claim every i, each in @strata { result[i].most <= max(each.left(), floors[i].most) }
+
   turn = aim.turn else panic("only an aim with a turn is missed")
   var open = @plain_demands(aim)
   for i, edit each in open { each.most = min(each.most, turn.requests[i]) }

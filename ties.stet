@@ -6,6 +6,9 @@ part of strata
 // that none of these covers has is left alone.
 fn without_spares(covers: [Cover], tied: [Size], demands: [Demand]) -> List<Demand> {
   claim result.size == demands.size and every i, each in result { each.most <= demands[i].most }
+  claim every i, each in result {
+    each.most == demands[i].most or any cover in covers { cover.groups.has(i) }
+  }
 
   // Running bars can be too narrow, so the real ones have the last word.
   spares = spares_among(covers, tied, demands)
@@ -19,6 +22,7 @@ fn without_spares(covers: [Cover], tied: [Size], demands: [Demand]) -> List<Dema
 
 fn one_fewer(demands: [Demand], groups: [Size]) -> List<Demand> {
   claim result.size == demands.size and every i, each in result { each.most <= demands[i].most }
+  claim every i, each in result { each.most == demands[i].most or groups.has(i) }
 
   var fewer = copy demands
   for at in groups { fewer[at].most -= 1 }
@@ -30,9 +34,19 @@ data Seat { cover: Size, position: Size }
 
 // Tries each tied group in turn. Working a whole bar out again for each would take too long.
 fn spares_among(covers: [Cover], tied: [Size], demands: [Demand]) -> List<Size> {
+  claim every group in result {
+    any cover in covers { cover.groups.has(group) }
+  }
+
   var seats = List.filled(demands.size, List<Seat>())
   for at, cover in covers {
-    for position, group in cover.groups { seats[group].push(Seat { cover: at, position }) }
+    invariant are_seated(seats, covers)
+
+    for position, group in cover.groups {
+      invariant are_seated(seats, covers)
+
+      seats[group].push(Seat { cover: at, position })
+    }
   }
 
   var bars = covers.map(cover => cover.running_bars(demands)), spares = List<Size>()
@@ -52,6 +66,12 @@ fn spares_among(covers: [Cover], tied: [Size], demands: [Demand]) -> List<Size> 
   }
 
   spares
+}
+
+spec fn are_seated(seats: [List<Seat>], covers: [Cover]) -> Bool {
+  every group, own in seats {
+    own.is_empty() or any cover in covers { cover.groups.has(group) }
+  }
 }
 
 // One for each aim.
