@@ -131,14 +131,8 @@ fn Survey.raised_within_turns(
     invariant @raises_only_for(aims, floors, headed)
 
     for aim in cover.aims {
-      invariant @raises_only_for(aims, floors, headed)
-
       raised = cover.frame.raised_toward_turn(aim, cover.groups.map(at => headed[at]))
-      for i, at in cover.groups {
-        invariant @raises_only_for(aims, floors, headed)
-
-        headed[at] = raised[i]
-      }
+      for i, at in cover.groups { headed[at] = raised[i] }
     }
   }
 

@@ -42,11 +42,7 @@ fn spares_among(covers: [Cover], tied: [Size], demands: [Demand]) -> List<Size> 
   for at, cover in covers {
     invariant are_seated(seats, covers)
 
-    for position, group in cover.groups {
-      invariant are_seated(seats, covers)
-
-      seats[group].push(Seat { cover: at, position })
-    }
+    for position, group in cover.groups { seats[group].push(Seat { cover: at, position }) }
   }
 
   var bars = covers.map(cover => cover.running_bars(demands)), spares = List<Size>()
