@@ -258,9 +258,11 @@ fn Frame.used_up_by(self, aim: Aim, floors: [Demand]) -> List<Bool> {
   List.filled_by(@strata.size, i => max(floors[i].most, open[i].requests_at(level)) >= open[i].most)
 }
 
-// Open demands at the paces of Neyman's allocation, with no caution.
+// Open demands at the paces of Neyman's allocation, with no caution. A group with nobody left gets
+// no pace, or its spread and cost could decide who ties with it.
 fn Frame.plain_demands(self, aim: Aim) -> List<Demand> {
   @open_demands(List.filled_by(@strata.size, i => {
+    if @strata[i].left() == 0 { return 0.0 }
     sample = aim.samples[i]
     sample.weight * sample.variance.sqrt() / @strata[i].cost_per_answer().sqrt()
   }))

@@ -30,7 +30,8 @@ pub fn fill(edit basket: Cart, courses: [Course], needed: [Demand], allowed: [De
   // Small goals go first, so that a large one can count on what they get.
   tracks = courses.map(course => course.track(needed, allowed)).sorted_by(each => each.groups.size)
 
-  // Limits move requests within a goal, so one that would cut nothing off has to be left out.
+  // A goal plans around its groups' limits, so even one that cuts nothing off could move a request.
+  // They only count, then, if the wave without them would go over one.
   var free = basket.without_limits()
   fill_in_rounds(edit free, tracks, allowed)
   counts = free.lines.map(line => line.count)

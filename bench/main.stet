@@ -42,9 +42,9 @@ fn goals_of(measures: [Measure], margin: F64) -> List<SegmentGoal> {
   measures.map(measure => SegmentGoal { measure: measure.name, goal: :absolute(margin) })
 }
 
-fn time_wave(label: Str, survey: Survey) -> Duration {
+fn time_wave(label: Str, survey: Survey, budget: Int = Int.max_value()) -> Duration {
   start = Clock.monotonic()
-  wave = survey.next_wave(Int.max_value())
+  wave = survey.next_wave(budget)
   taken = Clock.monotonic() - start
   Console.print("{label}: planned a wave of {wave.cost} in {taken}")
   taken
@@ -58,6 +58,7 @@ fn main() -> u8 {
     add_segments(edit survey, measures)
     if survey.goals().any(goal => goal.state is not :on_track) { panic("every goal is unmet") }
     if time_wave("guess {spread_guess}, 70 segments", survey) > time_limit { return 1 }
+    if time_wave("the same, on a short budget", survey, 50_000) > time_limit { return 1 }
   }
 
   0
