@@ -4,7 +4,7 @@ import ./helpers { counts, spread_of }
 import ./pilots { Pilot, margin_after, piloted }
 import ./utility { halves }
 
-const plenty = 1_000_000
+const plenty = 1_000_000_000_000
 
 fn with_plants(third: Pilot) -> List<Pilot> {
   [
