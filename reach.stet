@@ -11,17 +11,37 @@ fn Frame.forecast(self, samples: [Sample], take requests: List<Count>) -> Foreca
   Forecast { requests, bar }
 }
 
+// A multiplier within this ratio of the normal one grows more slowly than the standard error
+// shrinks, so that no answers on the way there can have widened the bar.
+const steady_ratio = 1.2
+
 // The forecast with the narrowest bar. It includes the minimums, which are asked for in any case.
 fn Frame.best(self, samples: [Sample]) -> Forecast {
-  var best = @best_by_urgency(samples)
-  for _ in 0..most_nudges {
-    nudged = @nudged(samples, best).min_by(each => each.bar.margin()) else break
-    if nudged.bar.margin() >= best.bar.margin() { break }
-    best = nudged
+  var bounds = Bounds {
+    fewest: @strata.map(each => each.padded_shortfall()),
+    most: @strata.map(each => each.left()),
+  }
+
+  everyone = @forecast(samples, bounds.most)
+  if everyone.bar.multiplier < steady_ratio * student.normal_multiplier(@confidence) {
+    return everyone
+  }
+
+  var best = @best_by_urgency(samples, bounds)
+  for _ in 0..most_lumpy_groups {
+    choices = @narrowed(samples, bounds, best)
+    forecasts = choices.map(each => @best_by_urgency(samples, each))
+    at = forecasts.find_min_by(each => each.bar.margin()) else break
+    if forecasts[at].bar.margin() >= best.bar.margin() { break }
+    best = forecasts[at]
+    bounds = choices[at]
   }
 
   best
 }
+
+// The requests that each group may have.
+type Bounds { fewest: List<Count>, most: List<Count> }
 
 // The search looks at standard errors that are this far apart, and then closer around the best.
 const coarse_step = 1.05
@@ -32,13 +52,11 @@ type Trial { cutoff: F64, forecast: Forecast }
 
 // Of all the ways to a standard error, the most urgent requests leave the most degrees of freedom.
 // So only the cutoff has to be found, by halving each gap that could hide a narrower bar.
-fn Frame.best_by_urgency(self, samples: [Sample]) -> Forecast {
+fn Frame.best_by_urgency(self, samples: [Sample], bounds: Bounds) -> Forecast {
   least_multiplier = student.normal_multiplier(@confidence)
-  everyone = @forecast(samples, @strata.map(each => each.left()))
-  minimums = @forecast(samples, @strata.map(each => each.padded_shortfall()))
   var trials: List<Trial> = [
-    Trial { cutoff: 0.0, forecast: everyone },
-    Trial { cutoff: F64.infinity(), forecast: minimums },
+    Trial { cutoff: 0.0, forecast: @forecast(samples, bounds.most) },
+    Trial { cutoff: F64.infinity(), forecast: @forecast(samples, bounds.fewest) },
   ]
 
   loop {
@@ -79,36 +97,35 @@ fn Frame.trial(self, samples: [Sample], cutoff: F64, fewer: [Count], more: [Coun
 }
 
 // Urgency knows nothing of whole requests. That matters in a group where a single one moves the
-// variance by this share, so the few in which it moves most are tried one up and one down.
+// variance by this share. So for the few in which it moves most, the search is run again with that
+// group held at what it had, at one fewer, and at one more.
 const lumpy_share = 1e-3
 const most_lumpy_groups = 4
-const most_nudges = 10
 
-fn Frame.nudged(self, samples: [Sample], from: Forecast) -> List<Forecast> {
+fn Frame.narrowed(self, samples: [Sample], bounds: Bounds, from: Forecast) -> List<Bounds> {
   spans = List.filled_by(@strata.size, i => {
     count = from.requests[i]
-    (max(count - 1, @strata[i].padded_shortfall()), min(count, @strata[i].left() - 1) + 1)
+    (max(count - 1, bounds.fewest[i]), min(count, bounds.most[i] - 1) + 1)
   })
 
   moves = List.filled_by(@strata.size, i => {
-    @expected(samples, i, spans[i].0).contribution()
-      - @expected(samples, i, spans[i].1).contribution()
+    (low, high) = spans[i]
+    @expected(samples, i, low).contribution() - @expected(samples, i, high).contribution()
   })
 
   least = lumpy_share * from.bar.standard_error.powi(2)
   lumpy = List.filled_by(moves.size, i => i).filter(i => moves[i] > least).sorted_by(i => -moves[i])
-  var choices = List.filled(1, from.requests)
+  var choices = List<Bounds>()
   for at in lumpy.first_items(most_lumpy_groups) {
-    for choice in replace(edit choices, []) {
-      for count in spans[at].0..=spans[at].1 {
-        var changed = copy choice
-        changed[at] = count
-        choices.push(changed)
-      }
+    for count in spans[at].0..=spans[at].1 {
+      var held = copy bounds
+      held.fewest[at] = count
+      held.most[at] = count
+      choices.push(held)
     }
   }
 
-  choices.map(requests => @forecast(samples, requests))
+  choices
 }
 
 // The cheapest mix can pass an aim's turn without ever meeting it. Then that aim is met first, on

@@ -99,6 +99,24 @@ fn best_margin(pilots: [Pilot], requests: [Int] = []) -> F64 {
   margins.min() else panic("asking nobody is one choice")
 }
 
+test "the best margin is found where one request jumps past it, and another group has to stop short" {
+  sketches =
+    each([(4, 0, 4, 3), (0, 3, 3, 0), (0, 1, 0, 2)], [(3, 0, 2, 3), (0, 0, 4, 4), (0, 3, 2, 3)])
+
+  pilots = sketches.map(((pairs, nonresponses, left, spread)) => {
+    Sketch {
+      pairs: Few(pairs),
+      nonresponses: Few(nonresponses),
+      left: Few(left),
+      spread: Few(spread),
+      price: 0,
+    }.pilot()
+  })
+
+  goal = 1.001 * best_margin(pilots)
+  expect margin_after(pilots, counts(piloted(pilots, goal), plenty)) <= goal
+}
+
 test "a goal is out of reach only if no wave would meet it, and then waves come near the best" (
   drawn: Sketches,
   percent: Percent,
