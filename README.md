@@ -143,7 +143,8 @@ for goal in survey.goals() {
 
 Planning a wave for 1,000 groups and 10 measures takes some tens of milliseconds, and about twice as
 long while any group goes by a borrowed or guessed variance. With 70 segments that cross, and an unmet
-goal for every measure in each, it takes about a second. bench/main.stet times both.
+goal for every measure in each, it takes about a second. bench/main.stet times both. It can take twice
+that if most of those goals cover a group that's used up with a few answers.
 
 ## How far to trust an error bar
 **If much of the total comes from a few members, the bars can be far too narrow, and `:done` can come
@@ -222,7 +223,8 @@ the cheapest way to meet all of its goals together.
 ## What's proved
 These hold for every call that returns. They limit what a wave may ask, and say when a survey is done.
 **No proof says that a bar holds the truth, that a `:complete` wave will meet the goals, or that a goal
-which is `:out_of_reach` can't be met.** REVIEWS.md has cases where the last two are false.
+which is `:out_of_reach` can't be met.** A `:complete` wave can miss a goal whose bar is widened by
+the answers that another goal needs, and REVIEWS.md has such a case.
 
 **Waves.** A group's *padded minimum* is the requests that it needs to reach its minimum, allowing for
 nonresponse. Its *planned need* is what the package expects the goals to take from it. The sizes of
@@ -261,7 +263,8 @@ both are only tested.
   up to 2^53 - 1 answers.
 - Until they all have, a measure with no `spread_guess`, and whose answers agree within every group,
   has an infinite overall margin, and the outlook isn't `:done`.
-- A group whose answers agree counts as having no spread of its own, and borrows one.
+- A group whose answers agree counts as having no spread of its own. If there's one to borrow, its bar
+  goes by at least that, fading after ten answers.
 
 **Setups, reports and segments.** A report or a segment that's refused changes nothing.
 - A setup is refused exactly when it has no groups or no measures, repeats a name, or has a number
@@ -305,9 +308,9 @@ both are only tested.
 - That a group which has answered in full changes no wave by its cost, or by a spread that nobody
   borrows. Also that a small, wild group doesn't skew the others' shares once it's used up, or when
   it's about to be.
-- That goals whose groups overlap are all met by one plan. With ten answers a group, it's tested to
-  cost no more than planning each goal alone, and with 400, to be within 2% of the least that's
-  possible. Also that a goal which shares no group gets what it would alone. The second table's
-  figures are checked by slow/segment_figures.sh, which you run by hand.
+- That goals whose groups overlap are all met by one plan, where more answers widen no bar. With ten
+  answers a group, it's tested to cost no more than planning each goal alone, and with 400, to be
+  within 2% of the least that's possible. Also that a goal which shares no group gets what it would
+  alone. The second table's figures are checked by slow/segment_figures.sh, which you run by hand.
 - That extreme sizes, costs and values cause no panic. Indexes and sums that aren't proved safe are
   checked at run time.

@@ -1,4 +1,7 @@
 # Reviews
+Of the bugs below, 3 and 4 are still open. Bugs 1, 2, 6, 7 and 8 are fixed, and for 5 and 9 the notes
+were corrected. Of the owner's questions, a rounding error no longer counts as a spread, and it's
+settled that a wave limit can hold up the other groups.
 
 ## 2027-01-09, of 2abec47
 I called the package from a separate program, by `stet add`, and tried:
