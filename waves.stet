@@ -175,9 +175,7 @@ fn Survey.fill_in_turn(self, edit cart: Cart) -> Funding {
   if not cart.fill(@strata.map(each => demand(each, each.padded_shortfall()))) { return :partial }
   plan = @plan()
   needed = plan.demands
-  allowed = @held_back(needed)
-  if plan.courses.size > 1 { shares.fill(edit cart, plan.courses, needed, allowed) }
-  _ = cart.fill(allowed)
+  shares.fill(edit cart, plan.courses, needed, @held_back(needed))
   for i, line in cart.lines {
     if line.count < needed[i].most { return :partial }
   }

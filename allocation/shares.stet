@@ -20,9 +20,18 @@ pub data Course { groups: List<Size>, paces: List<F64> }
 // end with between them. The others' answers would only make the goal wait.
 type Track { groups: List<Size>, demands: List<Demand>, final_answers: F64 }
 
-// Fills the cart toward what's allowed of the needs, taking the courses forward together. It may
-// leave some small change.
+// Fills the cart toward what's allowed of the needs, taking the courses forward together. Small
+// change, and the groups that are in no course, go by the demands' own paces.
 pub fn fill(edit basket: Cart, courses: [Course], needed: [Demand], allowed: [Demand]) {
+  require needed.size == allowed.size == basket.lines.size
+
+  claim cart.grew_within(old basket, basket, allowed)
+
+  if courses.size > 1 { fill_together(edit basket, courses, needed, allowed) }
+  _ = basket.fill(allowed)
+}
+
+fn fill_together(edit basket: Cart, courses: [Course], needed: [Demand], allowed: [Demand]) {
   require needed.size == allowed.size == basket.lines.size
 
   claim cart.grew_within(old basket, basket, allowed)
