@@ -58,8 +58,12 @@ fn Survey.raised_for(
   // Whole requests can make the joint plan the dearer one, where a few of them cost a lot.
   overlaid = without_spares(covers, cart.tied(apart, floors), apart)
   is_cheaper = cost_of(overlaid, rooms) <= cost_of(together, rooms)
-  is_better = is_cheaper and covers.all(cover => cover.is_met_by(overlaid))
-  (if is_better { overlaid } else { together }, courses)
+  if not (is_cheaper and covers.all(cover => cover.is_met_by(overlaid))) {
+    return (together, courses)
+  }
+
+  // A large goal can count on what a small one adds, so its groups may each have another to spare.
+  (without_spares(covers, cart.tied(overlaid, floors), overlaid), courses)
 }
 
 // No group is raised beyond the members that it has left, or for an aim that doesn't cover it.

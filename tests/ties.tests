@@ -64,6 +64,18 @@ test "two measures that vary in different groups each take only what they need" 
   expect 0 < asked < 100 and counts(both, plenty) == first(asked, 100) + first(asked, 100)
 }
 
+test "a goal's like groups give up what a goal inside it makes spare" {
+  pilots = List.filled(20, Pilot { size: 1_000_000, values: spread_of(1.0, 10) })
+  names = List.filled_by(20, i => "g{i}")
+  var survey = piloted(pilots, 0.13124)
+  survey.add_segment(with_goal("Last", names[10..], :absolute(0.179)))
+  wave = counts(survey, plenty)
+  expect margin_after(pilots, wave) <= 0.13124 and margin_after(pilots[10..], wave[10..]) <= 0.179
+  var fewer = copy wave
+  fewer[wave[..10].sum() - 1] -= 1
+  expect margin_after(pilots, fewer) > 0.13124
+}
+
 type Few = Int where 1 <= it <= 3
 type Percent = Int where 1 <= it <= 30
 type Copies = Int where 2 <= it <= 12
