@@ -126,7 +126,12 @@ test "a wild group that's about to be asked in full leaves the others as if it h
   after = counts(with_small(sketches, small, 1, has_segment), plenty)
   wave = counts(with_small(sketches, Small { ..small, answers: 10 }, 1, has_segment), plenty)
   expect wave.last() == 40
-  for i in 0..sketches.size { expect (wave[i] - after[i]).abs() <= 1 + after[i] / 50 }
+
+  // Goals that share the small group are overlaid, and then groups that tie may each give up two.
+  rounding = if has_segment { 2 } else { 1 }
+  for i in 0..sketches.size {
+    expect (wave[i] - after[i]).abs() <= rounding + after[i] / 50
+  }
 }
 
 test "a wild group that's used up with some nonresponse leaves the others their shares" (
