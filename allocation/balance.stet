@@ -10,6 +10,10 @@ import ./search
 const most_sweeps = 30
 const settled_change = 1e-3
 
+// Goals that are nearly alike settle slowly. A few of them get more sweeps, which cost little,
+// until they've had this many turns between them.
+const fewest_turns = 150
+
 // What an answer from a group costs, and how many it can end up with. All are above zero.
 pub data Room { cost: F64, fewest: F64, most: F64 }
 
@@ -22,7 +26,7 @@ pub data Need { loads: List<F64>, slack: F64 }
 pub fn paces(rooms: [Room], needs: [Need]) -> List<F64> {
   scaled = needs.map(need => need.scaled(rooms))
   var multipliers = List.filled(scaled.size, 0.0)
-  for _ in 0..most_sweeps {
+  for _ in 0..max(most_sweeps, fewest_turns / max(scaled.size, 1)) {
     var is_settled = true
     for i, need in scaled {
       before = replace(edit multipliers[i], 0.0)

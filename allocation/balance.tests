@@ -50,3 +50,12 @@ test "no other mix of two groups is more than 1% cheaper" (draw: Draw) {
     expect found <= 1.01 * cost_along(rooms, needs, [1.0, (F64(step) / 20.0).exp()])
   }
 }
+
+test "nor is one for goals that are nearly alike" {
+  rooms = [13.0, 1.0].map(cost => Room { cost, fewest: 1.0, most: 5000.0 })
+  loads: List<List<F64>> = [[119.0, 191.0], [126.0, 19.0], [141.0, 1.0]]
+  needs = loads.map(each => Need { loads: each, slack: 0.005 })
+
+  // Left to settle fully, the mix costs 60,117.
+  expect cost_along(rooms, needs, paces(rooms, needs)) <= 1.01 * 60_117.0
+}
