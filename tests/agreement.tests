@@ -1,9 +1,7 @@
 // Answers that differ by no more than a rounding error.
 import strata { Group, Measure, Survey }
-import ./helpers { counts, report }
-import ./utility { halves }
+import ./helpers { counts, halves, plenty, report }
 
-const plenty = 1_000_000
 const rounded: List<F64> = List.filled(9, 0.3) + [0.1 + 0.2]
 
 fn answered(values: [F64], size: Int = 100_000) -> Survey {

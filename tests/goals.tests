@@ -1,7 +1,7 @@
 // The list of goals.
 import strata { GoalState, GoalSummary, Group, Measure, Segment, SegmentGoal, Survey }
-import ./helpers { report }
-import ./utility { customers, halves, north, south, with_goal }
+import ./helpers { halves, report, with_goal }
+import ./utility { customers, north, south }
 
 fn states(survey: Survey) -> List<GoalState> { survey.goals().map(goal => goal.state) }
 

@@ -1,4 +1,8 @@
-import strata { Survey }
+// Small things that many tests use: a budget, some values, a segment and shorter calls.
+import strata { Goal, Segment, SegmentGoal, Survey }
+
+// A budget that covers all that a wave needs.
+pub const plenty = 1_000_000_000_000
 
 // Reports answers to a survey that has one measure.
 pub fn report(
@@ -19,4 +23,13 @@ pub fn counts(survey: Survey, budget: Int) -> List<Int> {
 pub fn spread_of(deviation: F64, count: Size) -> List<F64> {
   step = deviation * (F64(count - 1) / F64(count)).sqrt()
   List.filled_by(count, i => if i % 2 == 0 { 100.0 + step } else { 100.0 - step })
+}
+
+// This many of each of two values.
+pub fn halves(low: F64, high: F64, count: Size = 10) -> List<F64> {
+  List.filled(count, low) + List.filled(count, high)
+}
+
+pub fn with_goal(name: Str, groups: [Text], goal: Goal, measure: Str = "kwh") -> Segment {
+  Segment { name, groups: copy groups, goals: [SegmentGoal { measure, goal }] }
 }

@@ -1,9 +1,7 @@
 // Groups that can take only so many requests in one wave.
 import strata { Group, Measure, SetupError, Survey }
-import ./helpers { counts, report, spread_of }
-import ./utility { customers, halves, south, with_goal }
-
-const plenty = 1_000_000
+import ./helpers { counts, halves, plenty, report, spread_of, with_goal }
+import ./utility { customers, north, shops, south }
 
 test "a limit below 1 is refused, with the group's name" {
   expect customers(north_shops_limit: each(0, -1)) fails SetupError.bad_wave_limit("north shops")

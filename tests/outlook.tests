@@ -1,5 +1,5 @@
 import strata { Group, Measure, Outlook, Survey }
-import ./helpers { counts, report, spread_of }
+import ./helpers { counts, plenty, report, spread_of }
 
 fn pair(margin: F64, size_a: Int, size_b: Int) -> Survey {
   groups = [Group { name: "a", size: size_a, cost_guess: 3 }, Group { name: "b", size: size_b }]
@@ -34,13 +34,13 @@ test "a goal that nonresponse has put out of reach doesn't use up the other grou
   var survey = pair(0.1, 1_000_000, 1_000_000)
   report(edit survey, "a", spread_of(10.0, 100), nonresponses: 999_900, cost: 1_000_000)
   report(edit survey, "b", spread_of(10.0, 100), cost: 100)
-  wanted = counts(survey, 1_000_000)[1]
+  wanted = counts(survey, plenty)[1]
   expect 200 < wanted < 500
   expect survey.outlook() == :out_of_reach(F64(wanted))
 
   report(edit survey, "b", spread_of(10.0, 400), cost: 400)
   expect survey.outlook() == :out_of_reach(0.0)
-  expect survey.next_wave(1_000_000).is_empty()
+  expect survey.next_wave(plenty).is_empty()
 }
 
 test "a goal that's out of reach is chased to within a tenth of the best margin" {
@@ -49,7 +49,7 @@ test "a goal that's out of reach is chased to within a tenth of the best margin"
   report(edit survey, "b", spread_of(10.0, 1000))
   var everyone = copy survey
   report(edit everyone, "b", spread_of(10.0, 999_000))
-  report(edit survey, "b", spread_of(10.0, counts(survey, 1_000_000)[1]))
+  report(edit survey, "b", spread_of(10.0, counts(survey, plenty)[1]))
   expect 1.095 < survey.estimate("score").margin / everyone.estimate("score").margin < 1.105
 }
 
@@ -84,5 +84,5 @@ test "a relative goal whose bar will always span zero doesn't use up the other g
   report(edit survey, "a", spread_of(1e7, 20), nonresponses: 80, cost: 100)
   report(edit survey, "b", spread_of(1.0, 10), cost: 10)
   expect survey.outlook() == :out_of_reach(0.0)
-  expect survey.next_wave(1_000_000).is_empty()
+  expect survey.next_wave(plenty).is_empty()
 }

@@ -1,8 +1,6 @@
 // Plans for any segments, which may overlap, compared with each goal's own and with the cheapest.
 import strata { Group, Measure, Segment, SegmentGoal, Survey }
-import ./helpers { counts }
-
-const plenty = 1_000_000_000_000
+import ./helpers { counts, plenty }
 
 type Power = Int where 0 <= it <= 4
 type Digit = Int where 1 <= it <= 9

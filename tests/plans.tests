@@ -1,9 +1,7 @@
 // Whether a plan buys what its goals need, for any confidence and for measures that differ.
-import strata { Goal, Group, Measure, Survey }
+import strata { Group, Measure, Survey }
 import ../allocation/search
-import ./helpers { counts, spread_of }
-
-const plenty = 1_000_000_000
+import ./helpers { counts, plenty, spread_of }
 
 type Digit = Int where 1 <= it <= 9
 
@@ -51,7 +49,7 @@ fn respond(
 test "one group is asked for the textbook sample size at the survey's confidence" {
   confidence = each(Confidence.all)
   measures = ["x", "y"].map(name => Measure { name, goal: :absolute(0.1) })
-  var survey = Survey.new([Group { name: "g0", size: plenty }], measures, confidence.level)
+  var survey = Survey.new([Group { name: "g0", size: 1_000_000_000 }], measures, confidence.level)
   respond(edit survey, 0, Sketch { thousands: 1, spreads: [9, 1], cost: 3, is_shy: false }, 100)
 
   more = (confidence.z * 9.0 / 0.1).powi(2) - 100.0

@@ -1,10 +1,7 @@
 // Goals whose bar is narrowest well before everyone has been asked.
 import strata { Group, Measure, Survey }
-import ./helpers { counts, spread_of }
+import ./helpers { counts, halves, plenty, spread_of, with_goal }
 import ./pilots { Pilot, margin_after, piloted }
-import ./utility { halves, with_goal }
-
-const plenty = 1_000_000
 
 // The more homes answer, the more of the error rests on the plants' one degree of freedom.
 const town: List<Pilot> = [

@@ -1,9 +1,7 @@
 // Waves and outlooks for a survey whose segments have goals.
 import strata { Group, Measure, Segment, Survey }
-import ./helpers { counts, report, spread_of }
-import ./utility { customers, halves, north, shops, south, with_goal }
-
-const plenty = 1_000_000
+import ./helpers { counts, halves, plenty, report, spread_of, with_goal }
+import ./utility { customers, north, shops, south }
 
 fn is_about(found: Int, expected: Int) -> Bool { (found - expected).abs() * 50 <= expected }
 
@@ -69,9 +67,7 @@ test "a stand-in doesn't hold a group back for a goal that doesn't cover it" {
   survey.report("b", spread_of(10.0, 10).map(value => List.filled(2, value)), cost: 10)
 
   // Only a's kwh has a stand-in, and the goal for kwh that isn't met is b's.
-  var gas = with_goal("A", ["a"], :absolute(1.0))
-  gas.goals[0].measure = "gas"
-  survey.add_segment(gas)
+  survey.add_segment(with_goal("A", ["a"], :absolute(1.0), "gas"))
   survey.add_segment(with_goal("B", ["b"], :absolute(1.0)))
   expect counts(survey, plenty) == [376, 376] and survey.next_wave(plenty).funding == :complete
 }

@@ -1,7 +1,7 @@
 // Adding segments, and their estimates.
 import strata { EstimateError, Goal, Segment, SegmentError, SegmentGoal, Survey, UnknownSegment }
-import ./helpers { report }
-import ./utility { customers, halves, north, shops, south, with_goal }
+import ./helpers { halves, plenty, report, with_goal }
+import ./utility { customers, north, shops, south }
 
 fn bar(survey: Survey, segment: Str) -> Text {
   estimate = survey.segment_estimate(segment, "kwh")
@@ -40,7 +40,7 @@ test "a segment is refused with the reason, and then its name is still free" {
     }
   }
 
-  expect survey.outlook() == :done and survey.next_wave(1_000_000).is_empty()
+  expect survey.outlook() == :done and survey.next_wave(plenty).is_empty()
   expect survey.add_segment(good) succeeds
   expect bar(survey, "South") == "180.000 ± 19.406"
 }

@@ -1,10 +1,7 @@
 // How a short budget is shared among goals.
 import strata { Survey }
-import ./helpers { counts, spread_of }
+import ./helpers { counts, halves, plenty, spread_of, with_goal }
 import ./pilots { Pilot, margin_after, piloted }
-import ./utility { halves, with_goal }
-
-const plenty = 1_000_000
 
 fn homes(size: Int) -> Pilot { Pilot { size, values: halves(20.0, 40.0, 5) } }
 

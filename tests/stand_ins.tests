@@ -1,8 +1,6 @@
 // What's planned and asked for while a group's bar goes by a borrowed or guessed variance.
 import strata { Group, Measure, Survey }
-import ./helpers { counts, report, spread_of }
-
-const plenty = 1_000_000
+import ./helpers { counts, plenty, report, spread_of }
 
 fn answered(values: [F64], minimum: Int = 10) -> Survey {
   measure = Measure { name: "score", goal: :absolute(1.0), spread_guess: 50.0 }

@@ -1,9 +1,10 @@
 import strata { Goal, Group, Measure, Survey }
-import ./helpers { counts, report, spread_of }
+import ./helpers { counts, plenty, report, spread_of }
 
-const plenty = 1_000_000_000_000
+// A size that no wave comes near using up.
+const vast = 1_000_000_000_000
 
-fn pair(goal: Goal, size_a: Int = plenty, size_b: Int = plenty) -> Survey {
+fn pair(goal: Goal, size_a: Int = vast, size_b: Int = vast) -> Survey {
   groups = [Group { name: "a", size: size_a }, Group { name: "b", size: size_b }]
   Survey.new(groups, [Measure { name: "score", goal }])
 }
@@ -29,7 +30,7 @@ test "a group with three times the spread ends up with three times the answers" 
 }
 
 test "a group that's three times the size ends up with three times the answers" {
-  var survey = pair(:absolute(margin), size_b: 3 * plenty)
+  var survey = pair(:absolute(margin), size_b: 3 * vast)
   for group in ["a", "b"] {
     report(edit survey, group, spread_of(20.0, 1000), cost: 1000)
   }
@@ -60,7 +61,7 @@ test "a small, wild group is asked in full, and no further" {
 }
 
 test "each measure draws requests to the group where it varies" {
-  groups = ["a", "b", "c"].map(name => Group { name, size: plenty })
+  groups = ["a", "b", "c"].map(name => Group { name, size: vast })
   measures = ["x", "y"].map(name => Measure { name, goal: :absolute(0.2) })
   var survey = Survey.new(groups, measures)
   for (name, x, y) in [("a", 30.0, 3.0), ("b", 3.0, 30.0), ("c", 3.0, 3.0)] {
@@ -110,7 +111,7 @@ test "once the goals are met, only minimums are asked for" {
 }
 
 test "doubling waits for every minimum, counts nonresponses, and favors the larger group" {
-  var survey = pair(:absolute(margin), size_b: 3 * plenty)
+  var survey = pair(:absolute(margin), size_b: 3 * vast)
   report(edit survey, "a", [0.0; 10], nonresponses: 30)
   report(edit survey, "b", [0.0; 8])
   expect counts(survey, plenty) == [0, 2]
@@ -128,8 +129,8 @@ test "a relative goal steers the same for a mean below zero" {
 }
 
 test "the answers that a large minimum will bring count toward the goal" {
-  generous = Group { name: "a", size: plenty, minimum: 40_000 }
-  var groups = [generous, Group { name: "b", size: plenty }]
+  generous = Group { name: "a", size: vast, minimum: 40_000 }
+  var groups = [generous, Group { name: "b", size: vast }]
   if each(false, true) { groups.reverse() }
   var survey = Survey.new(groups, [Measure { name: "score", goal: :absolute(margin) }])
   for group in ["a", "b"] {
@@ -161,7 +162,7 @@ test "a group that has cost nothing is steered by its cost guess" {
 }
 
 test "a small, wild group doesn't send the wave to a large, steady one" {
-  var survey = pair(:absolute(0.1), size_a: 999 * plenty)
+  var survey = pair(:absolute(0.1), size_a: 999 * vast)
   report(edit survey, "a", spread_of(1.0, 10), cost: 10)
   report(edit survey, "b", spread_of(10_000.0, 10), cost: 10)
 

@@ -1,10 +1,7 @@
 // Groups that tie for a wave's last requests.
 import strata { Group, Measure, Survey }
-import ./helpers { counts, spread_of }
+import ./helpers { counts, halves, plenty, spread_of, with_goal }
 import ./pilots { Pilot, margin_after, piloted }
-import ./utility { halves, with_goal }
-
-const plenty = 1_000_000
 
 // One request for each of the first groups, and none for the rest.
 fn first(count: Size, groups: Size = 1000) -> List<Int> {

@@ -1,16 +1,11 @@
 // A survey of a utility's customers, in two regions by two kinds, for the tests of segments and
 // wave limits.
-import strata { Goal, Group, Measure, Segment, SegmentGoal, Survey }
-import ./helpers { report }
+import strata { Group, Measure, Survey }
+import ./helpers { halves, report }
 
 pub const north: List<Text> = ["north homes", "north shops"]
 pub const south: List<Text> = ["south homes", "south shops"]
 pub const shops: List<Text> = ["north shops", "south shops"]
-
-// This many of each of two values.
-pub fn halves(low: F64, high: F64, count: Size = 10) -> List<F64> {
-  List.filled(count, low) + List.filled(count, high)
-}
 
 // Every member who's reported costs 1. The shops are the ones that tests vary.
 pub fn customers(
@@ -33,8 +28,4 @@ pub fn customers(
   report(edit survey, "south homes", halves(30.0, 70.0), cost: 20)
   report(edit survey, "south shops", south_shops, nonresponses, south_shops.size + nonresponses)
   survey
-}
-
-pub fn with_goal(name: Str, groups: [Text], goal: Goal) -> Segment {
-  Segment { name, groups: copy groups, goals: [SegmentGoal { measure: "kwh", goal }] }
 }

@@ -1,10 +1,7 @@
 // A small, wild group that's asked in full shouldn't skew the requests to the others.
 import strata { Group, Measure, Segment, SegmentGoal, Survey }
-import ./helpers { counts, spread_of }
+import ./helpers { counts, halves, plenty, spread_of }
 import ./pilots { Pilot, margin_after, piloted }
-import ./utility { halves }
-
-const plenty = 1_000_000_000_000
 
 fn with_plants(third: Pilot) -> List<Pilot> {
   [
