@@ -1,6 +1,7 @@
 // Groups that can take only so many requests in one wave.
-import strata { Group, Measure, SetupError, Survey }
+import strata { SetupError, Survey }
 import ./helpers { counts, halves, plenty, report, spread_of, with_goal }
+import ./pilots { Pilot, piloted }
 import ./utility { customers, north, shops, south }
 
 test "a limit below 1 is refused, with the group's name" {
@@ -69,40 +70,30 @@ test "the lower of a limit and a stand-in's holding back applies" {
   expect survey.next_wave(plenty).funding == :partial and survey.outlook() == :on_track(109.0)
 }
 
-fn survey_of(groups: [Group]) -> Survey {
-  Survey.new(groups, [Measure { name: "score", goal: :absolute(0.01) }])
-}
-
 test "what a limit frees of one minimum goes to the other bare minimums" {
-  survey = survey_of([
-    Group { name: "a", size: 1000, wave_limit: 3 },
-    Group { name: "b", size: 1000, response_guess: 0.5 },
-  ])
-
+  survey =
+    piloted([Pilot { size: 1000, wave_limit: 3 }, Pilot { size: 1000, response_guess: 0.5 }], 0.01)
   expect counts(survey, 12) == [3, 9] and counts(survey, plenty) == [3, 10]
   expect survey.next_wave(plenty).funding == :short_of_minimums
 }
 
+const at_its_minimum = Pilot { size: 1000, values: spread_of(5.0, 10) }
+
 test "a limit that's below a minimum holds up extra until a wave can reach that minimum" {
-  var survey =
-    survey_of([Group { name: "a", size: 1000, wave_limit: 4 }, Group { name: "b", size: 1000 }])
-  report(edit survey, "b", spread_of(5.0, 10))
+  var survey = piloted([Pilot { size: 1000, wave_limit: 4 }, at_its_minimum], 0.01)
   for _ in 0..2 {
     expect counts(survey, plenty) == [4, 0]
     expect survey.next_wave(plenty).funding == :short_of_minimums
-    report(edit survey, "a", spread_of(5.0, 4))
+    report(edit survey, "g0", spread_of(5.0, 4))
   }
 
   expect counts(survey, plenty) == [4, 990] and survey.next_wave(plenty).funding == :partial
 }
 
-// At its response rate, the five answers that a lacks take ten requests.
+// At its response rate, the five answers that the first group lacks take ten requests.
 fn half_answered(wave_limit: Int?) -> Survey {
-  var survey =
-    survey_of([Group { name: "a", size: 1000, wave_limit }, Group { name: "b", size: 1000 }])
-  report(edit survey, "a", spread_of(5.0, 4) + [100.0], nonresponses: 6)
-  report(edit survey, "b", spread_of(5.0, 10))
-  survey
+  shy = Pilot { size: 1000, values: spread_of(5.0, 4) + [100.0], nonresponses: 6, wave_limit }
+  piloted([shy, at_its_minimum], 0.01)
 }
 
 test "a limit that cuts the padding for nonresponse holds up extra too" {
@@ -113,9 +104,8 @@ test "a limit that cuts the padding for nonresponse holds up extra too" {
 }
 
 test "a limit holds while groups are doubled for lack of any spread" {
-  var survey =
-    survey_of([Group { name: "a", size: 1000, wave_limit: 7 }, Group { name: "b", size: 1000 }])
-  for group in ["a", "b"] { report(edit survey, group, [5.0; 10]) }
+  steady = Pilot { size: 1000, values: List.filled(10, 5.0) }
+  survey = piloted([Pilot { ..steady, wave_limit: 7 }, steady], 0.01)
   expect counts(survey, plenty) == [7, 10] and survey.next_wave(plenty).funding == :partial
   expect survey.outlook() == :too_early(20.0)
 }

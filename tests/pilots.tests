@@ -1,15 +1,19 @@
-// Surveys of one measure after a pilot, and a plain forecast of what more requests would give.
+// Builds a survey that has had a pilot, and makes a plain forecast of what more requests would
+// give.
 import strata { Group, Measure, Survey }
 import ../stats/student
 import ./helpers { report }
 
 // A group, and what it has reported. Each member costs 1 unless there's a bill.
 pub data Pilot {
-  size: Int,
-  values: List<F64>,
+  size: Int = 100_000,
+  values: List<F64> = [],
   nonresponses: Int = 0,
   bill: Int? = none,
   minimum: Int = 10,
+  cost_guess: Int = 1,
+  max_cost: Int? = none,
+  response_guess: F64 = 1.0,
   wave_limit: Int? = none,
 }
 
@@ -18,7 +22,7 @@ fn Pilot.asked(self) -> Int { @values.size + @nonresponses }
 pub fn Pilot.left(self) -> Int { @size - @asked() }
 
 pub fn Pilot.answers_after(self, requests: Int) -> F64 {
-  F64(@values.size) + F64(requests) * F64(@values.size + 1) / F64(@asked() + 1)
+  F64(@values.size) + F64(requests) * (F64(@values.size) + @response_guess) / F64(@asked() + 1)
 }
 
 fn Pilot.variance(self) -> F64 {
@@ -26,14 +30,27 @@ fn Pilot.variance(self) -> F64 {
   @values.sum(value => (value - mean).powi(2)) / F64(@values.size - 1)
 }
 
-// The groups are g0, g1 and so on, and the measure is kwh.
+pub fn kwh(margin: F64, spread_guess: F64 = 0.0) -> Measure {
+  Measure { name: "kwh", goal: :absolute(margin), spread_guess }
+}
+
+// A survey of kwh alone. The groups are g0, g1 and so on.
 pub fn piloted(pilots: [Pilot], margin: F64, spread_guess: F64 = 0.0) -> Survey {
-  groups = List.filled_by(pilots.size, i => {
-    pilot = pilots[i]
-    Group { name: "g{i}", size: pilot.size, minimum: pilot.minimum, wave_limit: pilot.wave_limit }
+  piloted_for(pilots, [kwh(margin, spread_guess)])
+}
+
+pub fn piloted_for(pilots: [Pilot], measures: [Measure], confidence: F64 = 0.95) -> Survey {
+  groups = List.filled_by(pilots.size, i => Group {
+    name: "g{i}",
+    size: pilots[i].size,
+    minimum: pilots[i].minimum,
+    cost_guess: pilots[i].cost_guess,
+    max_cost: pilots[i].max_cost,
+    response_guess: pilots[i].response_guess,
+    wave_limit: pilots[i].wave_limit,
   })
 
-  var survey = Survey.new(groups, [Measure { name: "kwh", goal: :absolute(margin), spread_guess }])
+  var survey = Survey.new(groups, measures, confidence)
   for i, pilot in pilots {
     report(edit survey, "g{i}", pilot.values, pilot.nonresponses, pilot.bill else pilot.asked())
   }

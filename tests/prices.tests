@@ -1,14 +1,12 @@
 // What a group's requests are taken to cost, when some of its reports were free.
-import strata { Group, Measure, Request, Survey }
-import ./helpers { report }
+import strata { Request, Survey }
+import ./helpers { halves, report }
+import ./pilots { Pilot, piloted }
 
-fn pilot() -> List<F64> { List.filled(10, 0.0) + List.filled(10, 100.0) }
+const pilot: List<F64> = halves(0.0, 100.0)
 
 fn after_free_pilot() -> Survey {
-  town = Group { name: "town", size: 100_000, cost_guess: 50 }
-  var survey = Survey.new([town], [Measure { name: "score", goal: :absolute(1.0) }])
-  report(edit survey, "town", pilot(), cost: 0)
-  survey
+  piloted([Pilot { values: pilot, bill: 0, cost_guess: 50 }], 1.0)
 }
 
 fn request_for_1000(survey: Survey) -> Request { survey.next_wave(1000).requests[0] }
@@ -16,28 +14,28 @@ fn request_for_1000(survey: Survey) -> Request { survey.next_wave(1000).requests
 test "a free pilot counts for everything but cost" {
   var survey = after_free_pilot()
   if each(false, true) {
-    expect survey.report("town", [[1.0, 2.0]], cost: 500) fails :wrong_value_count(0)
+    expect survey.report("g0", [[1.0, 2.0]], cost: 500) fails :wrong_value_count(0)
   }
 
-  expect request_for_1000(survey) == Request { group: "town", count: 20, price: 50 }
+  expect request_for_1000(survey) == Request { group: "g0", count: 20, price: 50 }
   expect survey.groups()[0].cost_per_answer == 50.0
-  estimate = survey.estimate("score")
+  estimate = survey.estimate("kwh")
   expect estimate.mean.to_fixed(3) == "50.000" and estimate.margin.to_fixed(3) == "24.006"
   expect survey.outlook() == :on_track(458_200.0)
 }
 
 test "spending is shared among the members since the free start, even later free ones" {
   var survey = after_free_pilot()
-  report(edit survey, "town", pilot(), cost: 1200)
-  expect request_for_1000(survey) == Request { group: "town", count: 16, price: 60 }
-  report(edit survey, "town", [], nonresponses: 10, cost: 0)
-  expect request_for_1000(survey) == Request { group: "town", count: 25, price: 40 }
+  report(edit survey, "g0", pilot, cost: 1200)
+  expect request_for_1000(survey) == Request { group: "g0", count: 16, price: 60 }
+  report(edit survey, "g0", [], nonresponses: 10, cost: 0)
+  expect request_for_1000(survey) == Request { group: "g0", count: 25, price: 40 }
 }
 
 test "a first cost with no members is the bill for those before it" {
   var survey = after_free_pilot()
-  report(edit survey, "town", [], cost: 600)
-  expect request_for_1000(survey) == Request { group: "town", count: 33, price: 30 }
+  report(edit survey, "g0", [], cost: 600)
+  expect request_for_1000(survey) == Request { group: "g0", count: 33, price: 30 }
 }
 
 // With so few choices, many reports are free or have no members.
@@ -62,11 +60,10 @@ test "every figure for cost goes by the guess, and then by what's been paid for"
 ) {
   cost_guess = Int(guess) + 1
   max_cost = cap.map(cost => Int(cost) + 1)
-  town = Group { name: "town", size: 100_000, cost_guess, max_cost }
-  var survey = Survey.new([town], [Measure { name: "score", goal: :absolute(0.1) }])
+  var survey = piloted([Pilot { cost_guess, max_cost }], 0.1)
   for i, bill in bills.first_items(8) {
-    values = List.filled_by(bill.answers, turn => F64(i + turn))
-    report(edit survey, "town", values, bill.nonresponses, 100 * bill.hundreds)
+    values = List.filled_by(bill.answers, n => F64(i + n))
+    report(edit survey, "g0", values, bill.nonresponses, 100 * bill.hundreds)
 
     cost = plain_cost(bills[..i + 1], F64(cost_guess))
     request = survey.next_wave(Int.max_value()).requests[0]
@@ -86,18 +83,15 @@ test "a free pilot steers as it would if it had cost what was guessed" (
   pilots: Pilots,
   budget: u16,
 ) {
-  groups = List.filled_by(pilots.size, i => {
-    Group { name: "g{i}", size: 100_000, cost_guess: Int(pilots[i].0) + 1 }
-  })
-
-  var free = Survey.new(groups, [Measure { name: "score", goal: :absolute(1.0) }])
-  var paid = copy free
-  for i, (_, is_free) in pilots {
-    cost = 20 * groups[i].cost_guess
-    report(edit paid, "g{i}", pilot(), cost: cost)
-    report(edit free, "g{i}", pilot(), cost: if is_free { 0 } else { cost })
+  var paid_pilots = List<Pilot>(), free_pilots = List<Pilot>()
+  for (guess, is_free) in pilots {
+    cost_guess = Int(guess) + 1
+    billed = Pilot { values: pilot, bill: 20 * cost_guess, cost_guess }
+    paid_pilots.push(billed)
+    free_pilots.push(if is_free { Pilot { ..billed, bill: 0 } } else { billed })
   }
 
+  (paid, free) = (piloted(paid_pilots, 1.0), piloted(free_pilots, 1.0))
   expect free.next_wave(Int(budget)) == paid.next_wave(Int(budget))
   expect free.outlook() == paid.outlook()
 }

@@ -1,56 +1,52 @@
 // What's planned and asked for while a group's bar goes by a borrowed or guessed variance.
 import strata { Group, Measure, Survey }
-import ./helpers { counts, plenty, report, spread_of }
+import ./helpers { counts, halves, plenty, report, spread_of }
+import ./pilots { Pilot, piloted }
 
-fn answered(values: [F64], minimum: Int = 10) -> Survey {
-  measure = Measure { name: "score", goal: :absolute(1.0), spread_guess: 50.0 }
-  var survey = Survey.new([Group { name: "town", size: 100_000, minimum }], [measure])
-  report(edit survey, "town", values, cost: values.size)
-  survey
-}
+const guess = 50.0
+const zeros = Pilot { values: List.filled(10, 0.0) }
 
 test "the remaining cost expects a guess to fade" {
-  expect answered([0.0; 10], minimum: each(10, 100)).outlook() == :on_track(301.0)
-  expect answered([0.0; 311]).estimate("score").margin.to_fixed(4) == "0.9988"
+  expect piloted([Pilot { ..zeros, minimum: each(10, 100) }], 1.0, guess).outlook()
+    == :on_track(301.0)
+  later = piloted([Pilot { values: List.filled(311, 0.0) }], 1.0, guess)
+  expect later.estimate("kwh").margin.to_fixed(4) == "0.9988"
 }
 
 test "ten zeros bring thirty requests, however large the budget" {
-  survey = answered([0.0; 10])
+  survey = piloted([zeros], 1.0, guess)
   expect counts(survey, plenty) == [30] and survey.next_wave(plenty).funding == :partial
 }
 
 test "a group that's held back still gets its minimum" {
-  survey = answered([0.0; 10], minimum: 100)
+  survey = piloted([Pilot { ..zeros, minimum: 100 }], 1.0, guess)
   expect counts(survey, plenty) == [90] and survey.next_wave(plenty).funding == :partial
 }
 
 test "a group that goes by its own spread is asked for all that it needs" {
-  survey = answered(List.filled(5, 0.0) + List.filled(5, 100.0))
+  survey = piloted([Pilot { values: halves(0.0, 100.0, 5) }], 1.0, guess)
   expect counts(survey, plenty) == [9635] and survey.next_wave(plenty).funding == :complete
 }
 
 test "a stand-in isn't expected to fade below the group's own variance" {
   // A spread of 20 takes (1.96 × 20)² = 1,537 answers, or 1,516 from a group of this size.
-  survey = answered(spread_of(20.0, 10))
+  survey = piloted([Pilot { values: spread_of(20.0, 10) }], 1.0, guess)
   expect survey.outlook() == :on_track(1506.0) and counts(survey, plenty) == [30]
 }
 
 test "what's held back raises no other group's need" {
-  groups = ["a", "b"].map(name => Group { name, size: 1_000_000_000 })
-  var survey = Survey.new(groups, [Measure { name: "score", goal: :absolute(0.196) }])
-  report(edit survey, "a", [5.0; 10], cost: 10)
-  report(edit survey, "b", spread_of(20.0, 10), cost: 10)
+  steady = Pilot { size: 1_000_000_000, values: List.filled(10, 5.0) }
+  survey = piloted([steady, Pilot { ..steady, values: spread_of(20.0, 10) }], 0.196)
 
-  // By itself b takes (1.96 × 10 / 0.196)² = 10,000. No number would make up for a having just 40.
+  // By itself g1 takes (1.96 × 10 / 0.196)² = 10,000. No number would make up for g0 having
+  // just 40.
   expect counts(survey, plenty) is [30, more] and 10_000 < more < 11_000
 }
 
 test "those who didn't respond count toward the limit, however many they are" {
-  measure = Measure { name: "score", goal: :absolute(1.0), spread_guess: 50.0 }
-  var survey = Survey.new([Group { name: "world", size: Int.max_value() }], [measure])
-  report(edit survey, "world", [0.0; 10], nonresponses: 90, cost: 100)
+  var survey = piloted([Pilot { ..zeros, size: Int.max_value(), nonresponses: 90 }], 1.0, guess)
   expect counts(survey, plenty) == [300]
-  report(edit survey, "world", [], nonresponses: Int.max_value() / 2)
+  report(edit survey, "g0", [], nonresponses: Int.max_value() / 2)
   expect counts(survey, plenty) == [plenty]
 }
 
@@ -71,7 +67,7 @@ fn Sketch.respond(self, edit survey: Survey, group: Str, count: Size) {
   survey.report(group, List.filled_by(count, i => columns.map(column => column[i])), cost: count)
 }
 
-fn piloted(sketches: [Sketch], measures: [Measure]) -> Survey {
+fn sketched(sketches: [Sketch], measures: [Measure]) -> Survey {
   groups = List.filled_by(sketches.size, i => Group {
     name: "g{i}",
     size: 100 * (10).pow(sketches[i].size),
@@ -102,7 +98,7 @@ test "a wave holds back just the groups with a stand-in for a goal that isn't me
   guesses: [Few; 2],
 ) {
   measures = measures_of(widths, guesses)
-  survey = piloted(sketches, measures)
+  survey = sketched(sketches, measures)
   wave = survey.next_wave(Int.max_value())
   var is_any_at_limit = false
   for i, sketch in sketches {
@@ -146,7 +142,7 @@ test "if the answers go on as they began, the remaining cost is about what's the
 ) {
   set_time_limit(120s)
   sketches = drawn.map(sketch => Sketch { ..sketch, nonresponses: 0 })
-  var survey = piloted(sketches, measures_of(widths, guesses))
+  var survey = sketched(sketches, measures_of(widths, guesses))
   :on_track(expected) = survey.outlook() else return
 
   // Small waves stop soon after the goals are met, whatever was expected.
