@@ -25,6 +25,13 @@ pub fn spread_of(deviation: F64, count: Size) -> List<F64> {
   List.filled_by(count, i => if i % 2 == 0 { 100.0 + step } else { 100.0 - step })
 }
 
+// The same around 0, for any number of values from two up. An odd one out is 0.
+pub fn centered(deviation: F64, count: Size) -> List<F64> {
+  paired = count - count % 2
+  step = deviation * (F64(count - 1) / F64(paired)).sqrt()
+  List.filled_by(count, i => if i == paired { 0.0 } else if i % 2 == 0 { step } else { -step })
+}
+
 // This many of each of two values.
 pub fn halves(low: F64, high: F64, count: Size = 10) -> List<F64> {
   List.filled(count, low) + List.filled(count, high)

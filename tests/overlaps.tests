@@ -1,6 +1,7 @@
 // Plans for any segments, which may overlap, compared with each goal's own and with the cheapest.
-import strata { Group, Measure, Segment, SegmentGoal, Survey }
-import ./helpers { counts, plenty }
+import strata { Segment, Survey }
+import ./helpers { centered, counts, plenty, with_goal }
+import ./pilots { Pilot, gas, kwh, measure_names, piloted_for }
 
 type Power = Int where 0 <= it <= 4
 type Digit = Int where 1 <= it <= 9
@@ -27,34 +28,24 @@ fn Wish.measure(self) -> Size {
 
 // A survey in which each group has this many answers, with exactly its spreads. Its overall goals
 // are met.
-fn answered(sketches: [Sketch], answers: [Int]) -> Survey {
-  groups = List.filled_by(5, i => Group { name: "g{i}", size: sketches[i].members() })
-  var survey = Survey.new(groups, [0, 1].map(m => Measure { name: "m{m}", goal: :absolute(1e9) }))
-  for i, sketch in sketches {
-    count = answers[i]
-    paired = count - count % 2
-    step = (F64(count - 1) / F64(paired)).sqrt()
-    values = List.filled_by(count, turn => {
-      side = if turn == paired { 0.0 } else if turn % 2 == 0 { step } else { -step }
-      [0, 1].map(m => side * sketch.spread(m))
-    })
+fn after_answers(sketches: [Sketch], answers: [Int]) -> Survey {
+  pilots = List.filled_by(5, i => Pilot {
+    size: sketches[i].members(),
+    values: centered(sketches[i].spread(0), answers[i]),
+    gas: centered(sketches[i].spread(1), answers[i]),
+    bill: answers[i] * sketches[i].price(),
+  })
 
-    survey.report("g{i}", values, cost: count * sketch.price())
-  }
-
-  survey
+  piloted_for(pilots, [kwh(1e9), gas(1e9)])
 }
 
 fn segments_for(pilot: Survey, wishes: [Wish]) -> List<Segment> {
   List.filled_by(wishes.size, at => {
     wish = wishes[at]
-    measure = "m{wish.measure()}"
+    measure = measure_names[wish.measure()]
     bare = Segment { name: "s{at}", groups: wish.groups().map(i => "g{i}") }
     today = having(pilot, [bare]).segment_estimate(bare.name, measure).margin
-    Segment {
-      ..bare,
-      goals: [SegmentGoal { measure, goal: :absolute(today / (1.2).powi(wish.narrowing)) }],
-    }
+    with_goal(bare.name, bare.groups, :absolute(today / (1.2).powi(wish.narrowing)), measure)
   })
 }
 
@@ -73,10 +64,10 @@ test "a wave meets every goal, and costs no more than planning each alone" (
 ) {
   set_time_limit(120s)
   wishes = drawn.filter(wish => not wish.groups().is_empty())
-  pilot = answered(sketches, [10; 5])
+  pilot = after_answers(sketches, [10; 5])
   segments = segments_for(pilot, wishes)
   together = counts(having(pilot, segments), plenty)
-  after = having(answered(sketches, together.map(count => 10 + count)), segments)
+  after = having(after_answers(sketches, together.map(count => 10 + count)), segments)
   expect after.goals()
     .all(goal => goal.estimate is some(bar) and bar.margin <= (1.0 + 1e-9) * bar.goal_margin)
 
@@ -129,7 +120,7 @@ fn least_cost(sketches: [Sketch], goals: [List<F64>], fewest: F64) -> F64 {
 test "goals that overlap cost within 2% of the least" (sketches: [Sketch; 5], drawn: Wishes) {
   set_time_limit(120s)
   wishes = drawn.filter(wish => not wish.groups().is_empty())
-  pilot = answered(sketches, [400; 5])
+  pilot = after_answers(sketches, [400; 5])
   survey = having(pilot, segments_for(pilot, wishes))
 
   // With 400 answers or more in each group, a bar's multiplier is between these two.

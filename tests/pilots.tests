@@ -2,12 +2,13 @@
 // give.
 import strata { Group, Measure, Survey }
 import ../stats/student
-import ./helpers { report }
 
 // A group, and what it has reported. Each member costs 1 unless there's a bill.
 pub data Pilot {
   size: Int = 100_000,
+  // Its answers for kwh, and for gas if the survey measures that too.
   values: List<F64> = [],
+  gas: List<F64> = [],
   nonresponses: Int = 0,
   bill: Int? = none,
   minimum: Int = 10,
@@ -34,11 +35,19 @@ pub fn kwh(margin: F64, spread_guess: F64 = 0.0) -> Measure {
   Measure { name: "kwh", goal: :absolute(margin), spread_guess }
 }
 
-// A survey of kwh alone. The groups are g0, g1 and so on.
+pub fn gas(margin: F64, spread_guess: F64 = 0.0) -> Measure {
+  Measure { name: "gas", goal: :absolute(margin), spread_guess }
+}
+
+// For the tests that choose a measure by its number.
+pub const measure_names: List<Text> = ["kwh", "gas"]
+
+// A survey of kwh alone.
 pub fn piloted(pilots: [Pilot], margin: F64, spread_guess: F64 = 0.0) -> Survey {
   piloted_for(pilots, [kwh(margin, spread_guess)])
 }
 
+// A survey of kwh, gas or both, in either order. The groups are g0, g1 and so on.
 pub fn piloted_for(pilots: [Pilot], measures: [Measure], confidence: F64 = 0.95) -> Survey {
   groups = List.filled_by(pilots.size, i => Group {
     name: "g{i}",
@@ -51,11 +60,19 @@ pub fn piloted_for(pilots: [Pilot], measures: [Measure], confidence: F64 = 0.95)
   })
 
   var survey = Survey.new(groups, measures, confidence)
-  for i, pilot in pilots {
-    report(edit survey, "g{i}", pilot.values, pilot.nonresponses, pilot.bill else pilot.asked())
-  }
-
+  report_each(edit survey, pilots, measures)
   survey
+}
+
+// Makes one report for each group of a survey that has these measures.
+pub fn report_each(edit survey: Survey, pilots: [Pilot], measures: [Measure]) {
+  for i, pilot in pilots {
+    answers = List.filled_by(pilot.values.size, n => {
+      measures.map(measure => if measure.name == "gas" { pilot.gas[n] } else { pilot.values[n] })
+    })
+
+    survey.report("g{i}", answers, pilot.nonresponses, pilot.bill else pilot.asked())
+  }
 }
 
 // The margin after these requests, if spreads and response rates stay as they are. This is for

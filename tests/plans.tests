@@ -1,7 +1,8 @@
 // Whether a plan buys what its goals need, for any confidence and for measures that differ.
-import strata { Group, Measure, Survey }
+import strata { Measure }
 import ../allocation/search
 import ./helpers { counts, plenty, spread_of }
+import ./pilots { Pilot, gas, kwh, measure_names, piloted_for, report_each }
 
 type Digit = Int where 1 <= it <= 9
 
@@ -20,37 +21,26 @@ fn Sketch.tries(self) -> Int {
   if @is_shy { 2 } else { 1 }
 }
 
-fn groups_of(sketches: [Sketch]) -> List<Group> {
-  List.filled_by(sketches.size, i => Group {
-    name: "g{i}",
-    size: 1000 * sketches[i].thousands,
-    response_guess: 1.0 / F64(sketches[i].tries()),
-  })
-}
-
-// Reports what the survey expects of this many requests, rounded up to an even number of answers.
-// The survey's measures are the sketch's in the given order, each times its unit.
-fn respond(
-  edit survey: Survey,
-  group: Size,
-  sketch: Sketch,
-  requests: Int,
-  order: [Int] = [0, 1],
-  units: [F64] = [1.0, 1.0],
-) {
-  count = requests.ceil_div(sketch.tries()).round_up(2)
-  if count == 0 { return }
-  columns = order.map(m => spread_of(F64(sketch.spreads[m]), count).map(value => value * units[m]))
-  answers = List.filled_by(count, i => columns.map(column => column[i]))
-  asked = count * sketch.tries()
-  survey.report("g{group}", answers, asked - count, asked * sketch.cost)
+// What the survey expects of this many requests, rounded up to an even number of answers. Each
+// measure's values are times its unit.
+fn Sketch.reply(self, requests: Int, units: [F64] = [1.0, 1.0]) -> Pilot {
+  count = requests.ceil_div(@tries()).round_up(2)
+  asked = count * @tries()
+  Pilot {
+    size: 1000 * @thousands,
+    values: spread_of(F64(@spreads[0]), count).map(value => value * units[0]),
+    gas: spread_of(F64(@spreads[1]), count).map(value => value * units[1]),
+    nonresponses: asked - count,
+    bill: asked * @cost,
+    response_guess: 1.0 / F64(@tries()),
+  }
 }
 
 test "one group is asked for the textbook sample size at the survey's confidence" {
   confidence = each(Confidence.all)
-  measures = ["x", "y"].map(name => Measure { name, goal: :absolute(0.1) })
-  var survey = Survey.new([Group { name: "g0", size: 1_000_000_000 }], measures, confidence.level)
-  respond(edit survey, 0, Sketch { thousands: 1, spreads: [9, 1], cost: 3, is_shy: false }, 100)
+  sketch = Sketch { thousands: 1, spreads: [9, 1], cost: 3, is_shy: false }
+  pilot = Pilot { ..sketch.reply(100), size: 1_000_000_000 }
+  survey = piloted_for([pilot], [kwh(0.1), gas(0.1)], confidence.level)
 
   more = (confidence.z * 9.0 / 0.1).powi(2) - 100.0
   expect (F64(counts(survey, plenty)[0]) / more - 1.0).abs() < 0.001
@@ -66,12 +56,12 @@ test "a wave that comes back as expected meets every goal, and a smaller one doe
 
   // The values are around 100, so these goals are on the same scale.
   measures = [
-    Measure { name: "x", goal: :absolute(F64(widths[0] + 3) / 40.0) },
-    Measure { name: "y", goal: :relative(F64(widths[1] + 3) / 4000.0) },
+    Measure { name: "kwh", goal: :absolute(F64(widths[0] + 3) / 40.0) },
+    Measure { name: "gas", goal: :relative(F64(widths[1] + 3) / 4000.0) },
   ]
 
-  var survey = Survey.new(groups_of(sketches), measures, confidence.level)
-  for i, sketch in sketches { respond(edit survey, i, sketch, 100 * sketch.tries()) }
+  pilots = sketches.map(sketch => sketch.reply(100 * sketch.tries()))
+  var survey = piloted_for(pilots, measures, confidence.level)
   wave = survey.next_wave(plenty)
   match survey.outlook() {
     :done => {
@@ -87,41 +77,31 @@ test "a wave that comes back as expected meets every goal, and a smaller one doe
     else => panic("every spread is known")
   }
 
-  var stinted = copy survey
+  var stinted = copy survey, replies = List<Pilot>(), fewer = List<Pilot>()
   for i, sketch in sketches {
     count = wave.requests[i].count
-    respond(edit survey, i, sketch, count)
+    replies.push(sketch.reply(count))
 
-    // `respond` can add an answer by rounding, and its two batches pool to a spread that's lower by
+    // `reply` can add an answer by rounding, and its two batches pool to a spread that's lower by
     // the worth of one more.
-    respond(edit stinted, i, sketch, max(count - 4 * sketch.tries(), 0))
+    fewer.push(sketch.reply(max(count - 4 * sketch.tries(), 0)))
   }
 
+  report_each(edit survey, replies, measures)
+  report_each(edit stinted, fewer, measures)
   expect survey.outlook() == :done
   expect stinted.outlook() is not :done
 }
 
-// A survey after 20 requests in each group, whose measures are in this order and these units.
-fn piloted(
-  sketches: [Sketch],
-  measures: [Measure],
-  order: [Int],
+fn measures_of(
+  widths: [Digit; 2],
+  guesses: [Digit; 2],
   units: [F64] = [1.0, 1.0],
-) -> Survey {
-  scaled = order.map(m => {
-    :absolute(width) = measures[m].goal else panic("these goals are absolute")
-    spread_guess = units[m] * measures[m].spread_guess
-    Measure { name: measures[m].name, goal: :absolute(units[m] * width), spread_guess }
-  })
-
-  var survey = Survey.new(groups_of(sketches), scaled)
-  for i, sketch in sketches { respond(edit survey, i, sketch, 20, order, units) }
-  survey
-}
-
-fn measures_of(widths: [Digit; 2], guesses: [Digit; 2]) -> List<Measure> {
-  [0, 1].map(m => {
-    Measure { name: "m{m}", goal: :absolute(F64(widths[m]) / 10.0), spread_guess: F64(guesses[m]) }
+) -> List<Measure> {
+  [0, 1].map(m => Measure {
+    name: measure_names[m],
+    goal: :absolute(units[m] * (F64(widths[m]) / 10.0)),
+    spread_guess: units[m] * F64(guesses[m]),
   })
 }
 
@@ -131,9 +111,12 @@ test "the measures' units don't change a wave" (
   guesses: [Digit; 2],
   budget: u16,
 ) {
-  measures = measures_of(widths, guesses)
-  rescaled = piloted(sketches, measures, [0, 1], [1024.0, 1.0 / 1024.0])
-  expect counts(rescaled, Int(budget)) == counts(piloted(sketches, measures, [0, 1]), Int(budget))
+  waves = [[1.0, 1.0], [1024.0, 1.0 / 1024.0]].map(units => {
+    pilots = sketches.map(sketch => sketch.reply(20, units))
+    counts(piloted_for(pilots, measures_of(widths, guesses, units)), Int(budget))
+  })
+
+  expect waves[0] == waves[1]
 }
 
 test "a measure that's already met has no say in a wave, wherever it's listed" (
@@ -144,9 +127,10 @@ test "a measure that's already met has no say in a wave, wherever it's listed" (
 ) {
   var measures = measures_of([width, width], guesses)
   measures[1].goal = :absolute(1000.0)
-  alone = piloted(sketches, measures, [0])
+  pilots = sketches.map(sketch => sketch.reply(20))
+  alone = piloted_for(pilots, measures[..1])
   for order in [[0, 1], [1, 0]] {
-    both = piloted(sketches, measures, order)
+    both = piloted_for(pilots, order.map(m => measures[m]))
     expect both.next_wave(Int(budget)) == alone.next_wave(Int(budget))
     expect both.outlook() == alone.outlook()
   }
@@ -191,20 +175,23 @@ test "a plan for two measures costs within 2% of the least, given the minimums a
   widths: [Digit; 2],
 ) {
   set_time_limit(120s)
-  var groups = groups_of(sketches)
-  for i, edit group in groups { group.minimum = 20 * minimums[i] * minimums[i] }
+  pilots = List.filled_by(3, i => {
+    Pilot {
+      ..sketches[i].reply(400 * sketches[i].tries()),
+      minimum: 20 * minimums[i] * minimums[i],
+    }
+  })
+
   goals = widths.map(width => F64(width + 6) / 100.0)
-  var survey =
-    Survey.new(groups, [0, 1].map(m => Measure { name: "m{m}", goal: :absolute(goals[m]) }))
-  for i, sketch in sketches { respond(edit survey, i, sketch, 400 * sketch.tries()) }
+  survey = piloted_for(pilots, [kwh(goals[0]), gas(goals[1])])
   :on_track(rest) = survey.outlook() else return
 
   spans = List.filled_by(3, i => {
-    size = F64(groups[i].size)
+    size = F64(pilots[i].size)
     most = size / F64(sketches[i].tries())
     Span {
       size,
-      fewest: F64(groups[i].minimum).clamp(400.0, most),
+      fewest: F64(pilots[i].minimum).clamp(400.0, most),
       most,
       cost: F64(sketches[i].cost * sketches[i].tries()),
       variances: sketches[i].spreads.map(spread => F64(spread * spread)),

@@ -1,7 +1,6 @@
 // Goals whose bar is narrowest well before everyone has been asked.
-import strata { Group, Measure, Survey }
 import ./helpers { counts, halves, plenty, spread_of, with_goal }
-import ./pilots { Pilot, margin_after, piloted }
+import ./pilots { Pilot, gas, kwh, margin_after, piloted, piloted_for }
 
 // The more homes answer, the more of the error rests on the plants' one degree of freedom.
 const town: List<Pilot> = [
@@ -47,14 +46,8 @@ test "another goal takes what it needs and no more, even if that widens this one
 }
 
 test "so does another measure" {
-  groups = [Group { name: "homes", size: 995 }, Group { name: "plants", size: 5 }]
-  var measures = [
-    Measure { name: "kwh", goal: :absolute(3.0) },
-    Measure { name: "gas", goal: :absolute(2.0) },
-  ]
-  var survey = Survey.new(groups, measures)
-  survey.report("homes", town[0].values.map(value => List.filled(2, value)), cost: 20)
-  survey.report("plants", [[400.0, 7.0], [600.0, 8.0]], 3, cost: 5)
+  pilots = [Pilot { ..town[0], gas: town[0].values }, Pilot { ..town[1], gas: [7.0, 8.0] }]
+  survey = piloted_for(pilots, [kwh(3.0), gas(2.0)])
   expect counts(survey, plenty) is [70..=80, 0] and survey.outlook() is :on_track(_)
 }
 

@@ -67,12 +67,12 @@ fn check_wave(survey: Survey, groups: [Group], budget: Int) {
   }
 }
 
-fn survey_of(groups: [Group], goal: Magnitude, guess: Magnitude) -> Survey {
+fn measures_of(goal: Magnitude, guess: Magnitude) -> List<Measure> {
   width = max(goal.value, 1e-320)
-  Survey.new(groups, [
+  [
     Measure { name: "x", goal: :absolute(width), spread_guess: guess.value },
     Measure { name: "y", goal: :relative(width) },
-  ])
+  ]
 }
 
 fn Reply.send(self, edit survey: Survey, groups: [Group]) {
@@ -94,7 +94,7 @@ test "the rules hold after any reports" (
 ) {
   set_time_limit(120s)
   groups = List.filled_by(sketches.size, i => group_of(sketches[i], i))
-  var survey = survey_of(groups, goal, guess)
+  var survey = Survey.new(groups, measures_of(goal, guess))
   for reply in replies {
     reply.send(edit survey, groups)
     check_wave(survey, groups, Int(budget))
@@ -164,7 +164,7 @@ test "the rules hold with any segments" (
 ) {
   set_time_limit(120s)
   groups = List.filled_by(sketches.size, i => group_of(sketches[i], i))
-  var survey = survey_of(groups, goal, guess), segments = List<Segment>()
+  var survey = Survey.new(groups, measures_of(goal, guess)), segments = List<Segment>()
   for i in 0..groups.size {
     Reply { ..pilots[i], group: u8(i) }.send(edit survey, groups)
   }
@@ -239,7 +239,8 @@ test "wave limits cut only what's over them, and change nothing but waves" (
     Group { ..free_groups[i], wave_limit: limits[i].map(drawn => limit_of(drawn)) }
   })
 
-  var survey = survey_of(groups, goal, guess), free = survey_of(free_groups, goal, guess)
+  measures = measures_of(goal, guess)
+  var survey = Survey.new(groups, measures), free = Survey.new(free_groups, measures)
   segment = segment_of(segment_sketch, "s", groups)
   if not segment.groups.is_empty() {
     survey.add_segment(segment)

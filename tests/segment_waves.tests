@@ -1,6 +1,7 @@
 // Waves and outlooks for a survey whose segments have goals.
-import strata { Group, Measure, Segment, Survey }
-import ./helpers { counts, halves, plenty, report, spread_of, with_goal }
+import strata { Group, Segment, Survey }
+import ./helpers { centered, counts, halves, plenty, report, spread_of, with_goal }
+import ./pilots { Pilot, gas, kwh, piloted, piloted_for }
 import ./utility { customers, north, shops, south }
 
 fn is_about(found: Int, expected: Int) -> Bool { (found - expected).abs() * 50 <= expected }
@@ -29,12 +30,11 @@ test "goals that overlap are planned together" {
 
   // A survey in which the wave has come back with just the spreads that were seen before.
   groups = survey.groups().map(group => Group { name: group.name, size: group.left + 20 })
-  var after = Survey.new(groups, [Measure { name: "kwh", goal: :absolute(3.0) }])
+  var after = Survey.new(groups, [kwh(3.0)])
   for i, group in survey.groups() {
     count = 20 + wave.requests[i].count
     spread = group.spreads[0] else panic("every group has twenty answers")
-    step = spread * (F64(count - 1) / F64(count - count % 2)).sqrt()
-    report(edit after, group.name, halves(-step, step, count / 2) + List.filled(count % 2, 0.0))
+    report(edit after, group.name, centered(spread, count))
   }
 
   after.add_segment(with_goal("South", south, :absolute(5.0)))
@@ -60,15 +60,16 @@ test "a stand-in holds a group back for its segment's goal" {
 }
 
 test "a stand-in doesn't hold a group back for a goal that doesn't cover it" {
-  groups = ["a", "b"].map(name => Group { name, size: 100_000 })
-  var survey =
-    Survey.new(groups, ["gas", "kwh"].map(name => Measure { name, goal: :absolute(50.0) }))
-  survey.report("a", spread_of(10.0, 10).map(value => [value, 5.0].map(x => x)), cost: 10)
-  survey.report("b", spread_of(10.0, 10).map(value => List.filled(2, value)), cost: 10)
+  varied = spread_of(10.0, 10)
+  pilots = [
+    Pilot { values: List.filled(10, 5.0), gas: varied },
+    Pilot { values: varied, gas: varied },
+  ]
+  var survey = piloted_for(pilots, [gas(50.0), kwh(50.0)])
 
-  // Only a's kwh has a stand-in, and the goal for kwh that isn't met is b's.
-  survey.add_segment(with_goal("A", ["a"], :absolute(1.0), "gas"))
-  survey.add_segment(with_goal("B", ["b"], :absolute(1.0)))
+  // Only g0's kwh has a stand-in, and the goal for kwh that isn't met is g1's.
+  survey.add_segment(with_goal("A", ["g0"], :absolute(1.0), "gas"))
+  survey.add_segment(with_goal("B", ["g1"], :absolute(1.0)))
   expect counts(survey, plenty) == [376, 376] and survey.next_wave(plenty).funding == :complete
 }
 
@@ -96,20 +97,11 @@ test "while a group with members left has no answer, a segment's goal waits too"
   expect counts(survey, plenty) == [0, 0, 0, 1] and survey.outlook() == :too_early(1.0)
 }
 
-// Three groups of 1,000, in which c is used up with no answer.
-fn with_lost_group(a: [F64], b: [F64]) -> Survey {
-  groups = ["a", "b", "c"].map(name => Group { name, size: 1000 })
-  var survey = Survey.new(groups, [Measure { name: "kwh", goal: :absolute(0.001) }])
-  report(edit survey, "a", a)
-  report(edit survey, "b", b)
-  report(edit survey, "c", [], nonresponses: 1000)
-  survey
-}
-
 test "with no spread to steer by, only the groups of a goal with an estimate are doubled" {
-  var survey = with_lost_group([5.0; 12], [5.0; 10])
-  survey.add_segment(with_goal("B and C", ["b", "c"], :absolute(1.0)))
-  survey.add_segment(with_goal("A", ["a"], :absolute(1.0)))
+  steady = [12, 10].map(count => Pilot { size: 1000, values: List.filled(count, 5.0) })
+  var survey = piloted(steady + [Pilot { size: 1000, nonresponses: 1000 }], 0.001)
+  survey.add_segment(with_goal("B and C", ["g1", "g2"], :absolute(1.0)))
+  survey.add_segment(with_goal("A", ["g0"], :absolute(1.0)))
   expect counts(survey, plenty) == [12, 0, 0]
 }
 
@@ -138,15 +130,10 @@ test "a segment with no goals changes no wave or outlook" {
 }
 
 test "a new goal can shift requests to a group that it doesn't cover" {
-  groups = ["a", "b", "c"].map(name => Group { name, size: 100_000 })
-  var survey = Survey.new(groups, [Measure { name: "kwh", goal: :absolute(100.0) }])
-  for group in groups {
-    report(edit survey, group.name, halves(20.0, 40.0, 5), cost: 10)
-  }
-
-  survey.add_segment(with_goal("A and B", ["a", "b"], :absolute(1.0)))
-  survey.add_segment(with_goal("B and C", ["b", "c"], :absolute(1.0)))
+  var survey = piloted(List.filled(3, Pilot { values: halves(20.0, 40.0, 5) }), 100.0)
+  survey.add_segment(with_goal("A and B", ["g0", "g1"], :absolute(1.0)))
+  survey.add_segment(with_goal("B and C", ["g1", "g2"], :absolute(1.0)))
   expect counts(survey, plenty) == [173, 249, 173]
-  survey.add_segment(with_goal("A", ["a"], :absolute(0.3)))
+  survey.add_segment(with_goal("A", ["g0"], :absolute(0.3)))
   expect counts(survey, plenty) == [4521, 205, 204]
 }

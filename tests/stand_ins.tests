@@ -1,7 +1,7 @@
 // What's planned and asked for while a group's bar goes by a borrowed or guessed variance.
-import strata { Group, Measure, Survey }
+import strata { Measure, Survey }
 import ./helpers { counts, halves, plenty, report, spread_of }
-import ./pilots { Pilot, piloted }
+import ./pilots { Pilot, measure_names, piloted, piloted_for, report_each }
 
 const guess = 50.0
 const zeros = Pilot { values: List.filled(10, 0.0) }
@@ -61,32 +61,24 @@ fn Sketch.answers(self) -> Size { 4 << @pairs }
 
 fn Sketch.asked(self) -> Int { @answers() + 10 * @nonresponses }
 
-// Reports this many answers, which must be even, with the group's spreads and at a cost of 1 each.
-fn Sketch.respond(self, edit survey: Survey, group: Str, count: Size) {
-  columns = @spreads.map(spread => spread_of(F64(spread), count))
-  survey.report(group, List.filled_by(count, i => columns.map(column => column[i])), cost: count)
+// This many answers, which must be even, with the group's spreads.
+fn Sketch.reply(self, count: Size) -> Pilot {
+  Pilot { values: spread_of(F64(@spreads[0]), count), gas: spread_of(F64(@spreads[1]), count) }
 }
 
-fn sketched(sketches: [Sketch], measures: [Measure]) -> Survey {
-  groups = List.filled_by(sketches.size, i => Group {
-    name: "g{i}",
-    size: 100 * (10).pow(sketches[i].size),
-    minimum: (6).pow(sketches[i].minimum),
-  })
-
-  var survey = Survey.new(groups, measures)
-  for i, sketch in sketches {
-    sketch.respond(edit survey, "g{i}", sketch.answers())
-    survey.report("g{i}", [], 10 * sketch.nonresponses, cost: 10 * sketch.nonresponses)
+fn Sketch.pilot(self) -> Pilot {
+  Pilot {
+    ..@reply(@answers()),
+    size: 100 * (10).pow(@size),
+    nonresponses: 10 * @nonresponses,
+    minimum: (6).pow(@minimum),
   }
-
-  survey
 }
 
 // No guess is close enough to a spread for rounding to decide between them.
 fn measures_of(widths: [Few; 2], guesses: [Few; 2]) -> List<Measure> {
   [0, 1].map(m => Measure {
-    name: "m{m}",
+    name: measure_names[m],
     goal: :absolute(0.04 * (5.0).powi(widths[m])),
     spread_guess: 1.3 * F64(guesses[m]),
   })
@@ -98,12 +90,12 @@ test "a wave holds back just the groups with a stand-in for a goal that isn't me
   guesses: [Few; 2],
 ) {
   measures = measures_of(widths, guesses)
-  survey = sketched(sketches, measures)
+  survey = piloted_for(sketches.map(sketch => sketch.pilot()), measures)
   wave = survey.next_wave(Int.max_value())
   var is_any_at_limit = false
   for i, sketch in sketches {
     has_stand_in = [0, 1].any(m => {
-      estimate = survey.estimate("m{m}")
+      estimate = survey.estimate(measures[m].name)
       floor = measures[m].spread_guess.powi(2) * min(1.0, 10.0 / F64(sketch.answers()))
       own = F64(sketch.spreads[m]).powi(2)
       estimate.goal_margin < estimate.margin < F64.infinity() and (own == 0.0 or own < floor)
@@ -142,16 +134,16 @@ test "if the answers go on as they began, the remaining cost is about what's the
 ) {
   set_time_limit(120s)
   sketches = drawn.map(sketch => Sketch { ..sketch, nonresponses: 0 })
-  var survey = sketched(sketches, measures_of(widths, guesses))
+  measures = measures_of(widths, guesses)
+  var survey = piloted_for(sketches.map(sketch => sketch.pilot()), measures)
   :on_track(expected) = survey.outlook() else return
 
   // Small waves stop soon after the goals are met, whatever was expected.
   var paid = 0
   while survey.outlook() is not :done {
-    for i, count in counts(survey, 10 + paid / 4) {
-      sketches[i].respond(edit survey, "g{i}", count.round_up(2))
-      paid += count.round_up(2)
-    }
+    asked = counts(survey, 10 + paid / 4).map(count => count.round_up(2))
+    report_each(edit survey, List.filled_by(asked.size, i => sketches[i].reply(asked[i])), measures)
+    paid += asked.sum()
   }
 
   // Rounding up to pairs of answers can cost a few more.

@@ -1,5 +1,6 @@
 import strata { Goal, Group, Measure, Survey }
 import ./helpers { counts, plenty, report, spread_of }
+import ./pilots { Pilot, gas, kwh, piloted_for }
 
 // A size that no wave comes near using up.
 const vast = 1_000_000_000_000
@@ -61,15 +62,11 @@ test "a small, wild group is asked in full, and no further" {
 }
 
 test "each measure draws requests to the group where it varies" {
-  groups = ["a", "b", "c"].map(name => Group { name, size: vast })
-  measures = ["x", "y"].map(name => Measure { name, goal: :absolute(0.2) })
-  var survey = Survey.new(groups, measures)
-  for (name, x, y) in [("a", 30.0, 3.0), ("b", 3.0, 30.0), ("c", 3.0, 3.0)] {
-    xs = spread_of(x, 1000)
-    ys = spread_of(y, 1000)
-    survey.report(name, List.filled_by(1000, i => [xs[i], ys[i]].map(value => value)), cost: 1000)
-  }
+  pilots = [(30.0, 3.0), (3.0, 30.0), (3.0, 3.0)].map(((first, second)) => {
+    Pilot { size: vast, values: spread_of(first, 1000), gas: spread_of(second, 1000) }
+  })
 
+  survey = piloted_for(pilots, [kwh(0.2), gas(0.2)])
   wave = counts(survey, plenty)
   expect is_about(wave, [wave[1], wave[0]])
   expect 0 < wave[2] < wave[0] / 10
@@ -171,17 +168,11 @@ test "a small, wild group doesn't send the wave to a large, steady one" {
 }
 
 test "a measure that needs a few more from a small group doesn't inflate another's sample" {
-  groups = [Group { name: "homes", size: 1_000_000 }, Group { name: "mills", size: 500 }]
-  x = Measure { name: "x", goal: :absolute(3.0) }
-  y = Measure { name: "y", goal: :absolute(0.27) }
-  var survey = Survey.new(groups, [x, y])
-  for (name, count, spreads) in [("homes", 200, [50.0, 1.5]), ("mills", 10, [10.0, 800.0])] {
-    columns = spreads.map(spread => spread_of(spread, count))
-    answers = List.filled_by(count, i => columns.map(column => column[i]))
-    survey.report(name, answers, cost: count)
-  }
+  homes = Pilot { size: 1_000_000, values: spread_of(50.0, 200), gas: spread_of(1.5, 200) }
+  mills = Pilot { size: 500, values: spread_of(10.0, 10), gas: spread_of(800.0, 10) }
+  survey = piloted_for([homes, mills], [kwh(3.0), gas(0.27)])
 
-  // By itself x takes (1.96 × 50 / 3)² = 1,067 homes, and with those y takes a few more mills.
+  // By itself kwh takes (1.96 × 50 / 3)² = 1,067 homes, and with those gas takes a few more mills.
   wave = counts(survey, plenty)
   expect 860 < wave[0] < 880 and 0 < wave[1] < 20
 }

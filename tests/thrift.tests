@@ -1,11 +1,12 @@
 // Whether a wave's money goes where it shrinks the error most, for groups that differ wildly.
-import strata { Group, Measure, Survey }
-import ./helpers { counts, report, spread_of }
+import strata { Measure, Survey }
+import ./helpers { counts, spread_of }
+import ./pilots { Pilot, gas, kwh, measure_names, piloted, piloted_for }
 
 type Power = Int where 0 <= it <= 4
 
-// Each is a power of ten. Even the smallest size is far more than any wave asks for.
-data Sketch { size: Power, spread: Power, cost: Power, pilot: Power }
+// The first three are powers of ten. Even the smallest size is far more than any wave asks for.
+data Sketch { size: Power, spread: Power, cost: Power, doublings: Power }
 
 type Sketches = List<Sketch> where 2 <= it.size <= 4
 
@@ -15,18 +16,12 @@ fn Sketch.deviation(self) -> F64 { (10.0).powi(@spread) }
 
 fn Sketch.price(self) -> Int { (10).pow(@cost) }
 
-fn Sketch.answers(self) -> Size { 10 << @pilot }
+fn Sketch.answers(self) -> Size { 10 << @doublings }
 
-// A survey after a pilot in which everyone answered, and the mean was 0.
-fn piloted(sketches: [Sketch], measure: Measure) -> Survey {
-  groups = List.filled_by(sketches.size, i => Group { name: "g{i}", size: sketches[i].members() })
-  var survey = Survey.new(groups, [measure])
-  for i, sketch in sketches {
-    values = spread_of(sketch.deviation(), sketch.answers()).map(value => value - 100.0)
-    report(edit survey, "g{i}", values, cost: sketch.answers() * sketch.price())
-  }
-
-  survey
+// Everyone answered, and the mean was 0.
+fn Sketch.pilot(self) -> Pilot {
+  values = spread_of(@deviation(), @answers()).map(value => value - 100.0)
+  Pilot { size: @members(), values, bill: @answers() * @price() }
 }
 
 // The wave's cost, over the least that the variance it leads to could cost by Cochran's formula.
@@ -49,14 +44,15 @@ test "a wave costs little more than the cheapest way to its error" (
   sketches: Sketches,
   narrowing: Power,
 ) {
-  margin = piloted(sketches, Measure { name: "x", goal: :absolute(1.0) }).estimate("x").margin
-  goal = margin / (2.0).powi(1 + narrowing)
-  survey = piloted(sketches, Measure { name: "x", goal: :absolute(goal) })
+  pilots = sketches.map(sketch => sketch.pilot())
+  margin = piloted(pilots, 1.0).estimate("kwh").margin
+  survey = piloted(pilots, margin / (2.0).powi(1 + narrowing))
   expect 0.0 < cost_ratio(survey, sketches) <= worst_ratio
 }
 
 test "so does a wave for a relative goal whose bar spans zero" (sketches: Sketches) {
-  survey = piloted(sketches, Measure { name: "x", goal: :relative(0.05) })
+  measure = Measure { name: "kwh", goal: :relative(0.05) }
+  survey = piloted_for(sketches.map(sketch => sketch.pilot()), [measure])
   expect survey.outlook() is :too_early(_)
   expect 0.0 < cost_ratio(survey, sketches) <= worst_ratio
 }
@@ -66,30 +62,29 @@ type Digit = Int where 0 <= it <= 9
 // A group after ten answers, with two measures. Its size, spreads and cost are powers of three.
 data Twofold { size: Digit, spreads: [Digit; 2], cost: Power }
 
+fn Twofold.pilot(self) -> Pilot {
+  Pilot {
+    size: 20 * (3).pow(@size),
+    values: spread_of((3.0).powi(@spreads[0]), 10),
+    gas: spread_of((3.0).powi(@spreads[1]), 10),
+    bill: 10 * (3).pow(@cost),
+  }
+}
+
 // What a survey with just these of the two measures asks for. Each goal is a part of today's
 // margin.
 fn counts_for(sketches: [Twofold], narrowings: [Digit; 2], order: [Int]) -> List<Int> {
-  pilot = twofold(sketches, [0, 1], [1.0, 1.0])
-  goals = [0, 1].map(m => pilot.estimate("m{m}").margin / (1.05 * (1.5).powi(narrowings[m])))
-  counts(twofold(sketches, order, goals), Int.max_value())
-}
+  pilots = sketches.map(sketch => sketch.pilot())
+  today = piloted_for(pilots, [kwh(1.0), gas(1.0)])
+  measures = order.map(m => {
+    name = measure_names[m]
+    Measure {
+      name,
+      goal: :absolute(today.estimate(name).margin / (1.05 * (1.5).powi(narrowings[m]))),
+    }
+  })
 
-fn twofold(sketches: [Twofold], order: [Int], goals: [F64]) -> Survey {
-  var survey = Survey.new(
-    List.filled_by(sketches.size, i => Group {
-      name: "g{i}",
-      size: 20 * (3).pow(sketches[i].size),
-    }),
-    order.map(m => Measure { name: "m{m}", goal: :absolute(goals[m]) }),
-  )
-
-  for i, sketch in sketches {
-    columns = order.map(m => spread_of((3.0).powi(sketch.spreads[m]), 10))
-    answers = List.filled_by(10, turn => columns.map(column => column[turn]))
-    survey.report("g{i}", answers, cost: 10 * (3).pow(sketch.cost))
-  }
-
-  survey
+  counts(piloted_for(pilots, measures), Int.max_value())
 }
 
 type Twofolds = List<Twofold> where 2 <= it.size <= 4

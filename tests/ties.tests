@@ -1,7 +1,6 @@
 // Groups that tie for a wave's last requests.
-import strata { Group, Measure, Survey }
 import ./helpers { counts, halves, plenty, spread_of, with_goal }
-import ./pilots { Pilot, margin_after, piloted }
+import ./pilots { Pilot, gas, kwh, margin_after, piloted, piloted_for }
 
 // One request for each of the first groups, and none for the rest.
 fn first(count: Size, groups: Size = 1000) -> List<Int> {
@@ -27,7 +26,7 @@ test "so too when they go by a guess" {
 
 test "groups tie though their answers came in different orders, on a short budget too" {
   pilots = List.filled_by(1000, i => {
-    Pilot { size: 1_000_000, values: List.filled_by(10, turn => 0.7 * F64((turn + i) % 10)) }
+    Pilot { size: 1_000_000, values: List.filled_by(10, n => 0.7 * F64((n + i) % 10)) }
   })
 
   survey = piloted(pilots, margin_after(pilots, first(300)) * (1.0 + 1e-9))
@@ -47,16 +46,10 @@ test "groups with one answer each are asked only until the real bar meets the go
 }
 
 test "two measures that vary in different groups each take only what they need" {
-  groups = List.filled_by(200, i => Group { name: "g{i}", size: 1_000_000 })
-  measures = ["x", "y"].map(name => Measure { name, goal: :absolute(0.305) })
-  var both = Survey.new(groups, measures), alone = Survey.new(groups, measures[..1])
-  for i, group in groups {
-    columns = [i < 100, i >= 100].map(varies => spread_of(if varies { 10.0 } else { 0.1 }, 10))
-    answers = List.filled_by(10, turn => columns.map(column => column[turn]))
-    both.report(group.name, answers, cost: 10)
-    alone.report(group.name, answers.map(answer => List.filled(1, answer[0])), cost: 10)
-  }
-
+  (wide, narrow) = (spread_of(10.0, 10), spread_of(0.1, 10))
+  pilots = List.filled(100, Pilot { size: 1_000_000, values: wide, gas: narrow })
+    + List.filled(100, Pilot { size: 1_000_000, values: narrow, gas: wide })
+  (both, alone) = (piloted_for(pilots, [kwh(0.305), gas(0.305)]), piloted(pilots, 0.305))
   asked = counts(alone, plenty).sum()
   expect 0 < asked < 100 and counts(both, plenty) == first(asked, 100) + first(asked, 100)
 }

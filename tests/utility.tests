@@ -1,7 +1,8 @@
 // A survey of a utility's customers, in two regions by two kinds, for the tests of segments and
 // wave limits.
-import strata { Group, Measure, Survey }
+import strata { Group, Survey }
 import ./helpers { halves, report }
+import ./pilots { kwh }
 
 pub const north: List<Text> = ["north homes", "north shops"]
 pub const south: List<Text> = ["south homes", "south shops"]
@@ -22,7 +23,7 @@ pub fn customers(
     Group { name: "south shops", size: 200, wave_limit: south_shops_limit },
   ]
 
-  var survey = Survey.new(groups, [Measure { name: "kwh", goal: :absolute(margin) }])
+  var survey = Survey.new(groups, [kwh(margin)])
   report(edit survey, "north homes", halves(20.0, 40.0), cost: 20)
   report(edit survey, "north shops", halves(300.0, 500.0), cost: 20)
   report(edit survey, "south homes", halves(30.0, 70.0), cost: 20)

@@ -1,7 +1,7 @@
 // A small, wild group that's asked in full shouldn't skew the requests to the others.
-import strata { Group, Measure, Segment, SegmentGoal, Survey }
-import ./helpers { counts, halves, plenty, spread_of }
-import ./pilots { Pilot, margin_after, piloted }
+import strata { Measure, Survey }
+import ./helpers { counts, halves, plenty, spread_of, with_goal }
+import ./pilots { Pilot, gas, kwh, margin_after, measure_names, piloted, piloted_for }
 
 fn with_plants(third: Pilot) -> List<Pilot> {
   [
@@ -53,46 +53,39 @@ data Sketch { size: Power, spreads: [Power; 2], cost: Power, is_in_segment: Bool
 
 type Sketches = List<Sketch> where 2 <= it.size <= 3
 
+fn Sketch.pilot(self) -> Pilot {
+  Pilot {
+    size: 1_000_000 * (2).pow(@size),
+    values: spread_of((3.0).powi(@spreads[0]), 10),
+    gas: spread_of((3.0).powi(@spreads[1]), 10),
+    bill: 10 * (3).pow(@cost),
+  }
+}
+
 // The last group, of fifty members.
 data Small { answers: Size = 50, nonresponses: Int = 0, spread: F64, price: Int }
 
-// The goals are a fifth of what the margins would be if the small group had answered in full.
-fn with_small(sketches: [Sketch], small: Small, measures: Size, has_segment: Bool) -> Survey {
-  census = Small { spread: 1.0, price: 1 }
-  margins = answered(sketches, census, [1.0, 1.0]).goals().map(goal => goal.estimate?.margin)
-  goals = margins.first_items(measures).map(margin => (margin else panic("all answered")) / 5.0)
-  var survey = answered(sketches, small, goals)
-  if has_segment {
-    groups = List.filled_by(sketches.size, i => i).filter(i => sketches[i].is_in_segment)
-    survey.add_segment(Segment {
-      name: "part",
-      groups: groups.map(i => "g{i}") + ["small"],
-      goals: [SegmentGoal { measure: "m0", goal: :absolute(goals[0]) }],
-    })
-  }
-
-  survey
+fn Small.pilot(self) -> Pilot {
+  values = spread_of(@spread, @answers)
+  bill = @price * (@answers + @nonresponses)
+  Pilot { size: 50, values, gas: values, nonresponses: @nonresponses, bill }
 }
 
-fn answered(sketches: [Sketch], small: Small, goals: [F64]) -> Survey {
-  large = List.filled_by(sketches.size, i => {
-    Group { name: "g{i}", size: 1_000_000 * (2).pow(sketches[i].size) }
+// The goals are a fifth of what the margins would be if the small group had answered in full.
+fn with_small(sketches: [Sketch], small: Small, measures: Size, has_segment: Bool) -> Survey {
+  large = sketches.map(sketch => sketch.pilot())
+  census = piloted_for(large + [Small { spread: 1.0, price: 1 }.pilot()], [kwh(1.0), gas(1.0)])
+  goals = measure_names.first_items(measures).map(name => {
+    Measure { name, goal: :absolute(census.estimate(name).margin / 5.0) }
   })
 
-  var survey = Survey.new(
-    large + [Group { name: "small", size: 50 }],
-    List.filled_by(goals.size, m => Measure { name: "m{m}", goal: :absolute(goals[m]) }),
-  )
-
-  for i, sketch in sketches {
-    columns = sketch.spreads.map(spread => spread_of((3.0).powi(spread), 10))
-    answers = List.filled_by(10, turn => List.filled_by(goals.size, m => columns[m][turn]))
-    survey.report("g{i}", answers, cost: 10 * (3).pow(sketch.cost))
+  var survey = piloted_for(large + [small.pilot()], goals)
+  if has_segment {
+    groups =
+      List.filled_by(large.size, i => i).filter(i => sketches[i].is_in_segment) + [large.size]
+    survey.add_segment(with_goal("part", groups.map(i => "g{i}"), goals[0].goal))
   }
 
-  answers = spread_of(small.spread, small.answers).map(value => List.filled(goals.size, value))
-  bill = small.price * (small.answers + small.nonresponses)
-  survey.report("small", answers, small.nonresponses, bill)
   survey
 }
 
