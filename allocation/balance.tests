@@ -51,7 +51,7 @@ test "no other mix of two groups is more than 1% cheaper" (draw: Draw) {
   }
 }
 
-test "nor is one for goals that are nearly alike" {
+test "the mix for goals that are nearly alike is within 1% of the cheapest" {
   rooms = [13.0, 1.0].map(cost => Room { cost, fewest: 1.0, most: 5000.0 })
   loads: List<List<F64>> = [[119.0, 191.0], [126.0, 19.0], [141.0, 1.0]]
   needs = loads.map(each => Need { loads: each, slack: 0.005 })

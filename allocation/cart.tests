@@ -48,7 +48,7 @@ test "the largest counts and prices don't overflow" {
 
 data Want { price: u8, most: u8, answers: u8, limit: u8? }
 
-test "it agrees with buying one request at a time" (groups: List<Want>, budget: u16) {
+test "filling a cart agrees with buying one request at a time" (groups: List<Want>, budget: u16) {
   prices: List<Positive> = groups.map(group => Int(group.price) + 1)
   limits: List<Positive> = groups.map(group => Int(group.limit else 255) + 1)
   var counts = List.filled(groups.size, 0), money = Int(budget)

@@ -13,7 +13,11 @@ test "a small spread survives a large mean" {
   expect moments.variance() == 30.0
 }
 
-test "it agrees with two passes over the numbers" (first: i16, second: i16, rest: List<i16>) {
+test "a running mean and variance agree with two passes over the numbers" (
+  first: i16,
+  second: i16,
+  rest: List<i16>,
+) {
   values = ([first, second] + rest).map(number => F64(number))
   mean = values.sum() / F64(values.size)
   variance = values.sum(value => (value - mean).powi(2)) / F64(values.size - 1)

@@ -17,7 +17,7 @@ test "one tiny amount doesn't throw away a guess" {
   expect census.estimate("kwh").margin == 0.0 and census.outlook() == :done
 }
 
-test "nor does a rounding error" {
+test "a rounding error doesn't throw away a guess" {
   rounded = Pilot { values: List.filled(9, 0.3) + [0.1 + 0.2] }
   expect margin_of(piloted([rounded], 0.01, spread_guess: 0.5), 5) == "0.35766"
 }

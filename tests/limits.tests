@@ -96,7 +96,7 @@ fn half_answered(wave_limit: Int?) -> Survey {
   piloted([shy, at_its_minimum], 0.01)
 }
 
-test "a limit that cuts the padding for nonresponse holds up extra too" {
+test "a limit that cuts the padding for nonresponse holds up extra" {
   expect counts(half_answered(none), plenty) is [_, 853]
   expect counts(half_answered(10), plenty) == [10, 853]
   expect counts(half_answered(9), plenty) == [9, 0]

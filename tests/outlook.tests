@@ -20,7 +20,7 @@ test "the remaining cost is what the textbook formula gives" {
   expect survey.outlook() is :on_track(cost) and (cost / expected - 1.0).abs() < 0.002
 }
 
-test "it's done only when the minimums are met as well as the goals" {
+test "a survey is done only when the minimums are met as well as the goals" {
   var survey = pair(50.0, 100, 100)
   report(edit survey, "a", spread_of(20.0, 10), cost: 10)
   report(edit survey, "b", spread_of(20.0, 6), cost: 30)

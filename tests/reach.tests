@@ -17,7 +17,7 @@ test "a goal that some more answers would meet is on track, though asking everyo
   expect survey.outlook() == :on_track(F64(needed))
 }
 
-test "so is a segment's" {
+test "a segment's goal that some more answers would meet is on track, though asking everyone wouldn't" {
   var survey = piloted(town, 100.0)
   survey.add_segment(with_goal("Both", ["g0", "g1"], :absolute(3.0)))
   expect counts(survey, plenty) == [29, 0] and survey.goals()[1].state == :on_track
@@ -35,7 +35,7 @@ test "the best margin allows for the minimums, which will be asked for anyway" {
   expect counts(survey, plenty) == [880, 0] and survey.outlook() == :out_of_reach(880.0)
 }
 
-test "another goal takes what it needs and no more, even if that widens this one's bar" {
+test "a segment's goal takes what it needs and no more, even if that widens the overall bar" {
   (goal, needed) = each((5.0, 29), (1.0, 270), (0.2, 887))
   var survey = piloted(town, 3.0), alone = piloted(town, 100.0)
   homes = with_goal("Homes", ["g0"], :absolute(goal))
@@ -45,7 +45,7 @@ test "another goal takes what it needs and no more, even if that widens this one
   expect counts(survey, plenty) == [needed, 0]
 }
 
-test "so does another measure" {
+test "a second measure takes what it needs, beside a goal that asking everyone would miss" {
   pilots = [Pilot { ..town[0], gas: town[0].values }, Pilot { ..town[1], gas: [7.0, 8.0] }]
   survey = piloted_for(pilots, [kwh(3.0), gas(2.0)])
   expect counts(survey, plenty) is [70..=80, 0] and survey.outlook() is :on_track(_)

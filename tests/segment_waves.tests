@@ -91,7 +91,7 @@ test "waves go on toward the goals that don't cover a group that's used up with 
   expect survey.outlook() == :no_estimate("south shops")
 }
 
-test "while a group with members left has no answer, a segment's goal waits too" {
+test "while any group with members left has no answer, a segment's goal waits" {
   var survey = customers(south_shops: [], nonresponses: 199)
   survey.add_segment(with_goal("Rest", north + ["south homes"], :absolute(3.0)))
   expect counts(survey, plenty) == [0, 0, 0, 1] and survey.outlook() == :too_early(1.0)

@@ -21,7 +21,7 @@ test "a goal with a small group to ask in full doesn't starve another" {
   expect counts(survey, 200) is [a, b, c] and a + b + c == 200 and 70 <= c <= 95 and b > 2 * a
 }
 
-test "nor does one with a group that's used up after two answers" {
+test "a goal with a group that's used up after two answers doesn't starve another" {
   survey = two_goals(homes(9995), Pilot { size: 5, values: [400.0, 600.0], nonresponses: 3 })
   expect counts(survey, plenty) == [404, 0, 402]
   expect counts(survey, 400) is [180..=220, 0, 180..=220]

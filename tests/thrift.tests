@@ -50,7 +50,9 @@ test "a wave costs little more than the cheapest way to its error" (
   expect 0.0 < cost_ratio(survey, sketches) <= worst_ratio
 }
 
-test "so does a wave for a relative goal whose bar spans zero" (sketches: Sketches) {
+test "a wave for a relative goal whose bar spans zero costs little more than the cheapest way" (
+  sketches: Sketches,
+) {
   measure = Measure { name: "kwh", goal: :relative(0.05) }
   survey = piloted_for(sketches.map(sketch => sketch.pilot()), [measure])
   expect survey.outlook() is :too_early(_)

@@ -14,12 +14,12 @@ test "of a thousand like groups, only as many are asked as the goal needs" {
   expect survey.outlook() == :on_track(173.0)
 }
 
-test "so too with two answers each" {
+test "of a thousand like groups with two answers each, only as many are asked as the goal needs" {
   pilot = Pilot { size: 1_000_000, values: [20.0, 40.0], minimum: 2 }
   expect counts(piloted(List.filled(1000, pilot), 0.61), plenty) == first(102)
 }
 
-test "so too when they go by a guess" {
+test "of a thousand like groups that go by a guess, only as many are asked as the goal needs" {
   pilot = Pilot { size: 1_000_000, values: List.filled(2, 1.0) + List.filled(8, 0.0) }
   expect counts(piloted(List.filled(1000, pilot), 0.0096, spread_guess: 0.5), plenty) == first(234)
 }

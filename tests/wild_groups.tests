@@ -30,7 +30,7 @@ test "fifty plants that have all answered don't raise what the others cost" {
   }
 }
 
-test "nor do they if two didn't respond" {
+test "fifty plants that are used up with two nonresponses don't raise what the others cost" {
   pilots =
     with_plants(Pilot { ..plants, values: halves(100_000.0, 300_000.0, 24), nonresponses: 2 })
   survey = piloted(pilots, 4.0)
@@ -39,7 +39,7 @@ test "nor do they if two didn't respond" {
   expect margin_after(pilots, wave) <= 4.0
 }
 
-test "nor if the wave asks all that are left" {
+test "fifty plants that the wave uses up don't raise what the others cost" {
   pilots = with_plants(Pilot { size: 50, values: halves(100_000.0, 300_000.0, 5), bill: 1000 })
   wave = counts(piloted(pilots, 1.0), plenty)
   expect wave is [homes, shops, 40] and homes + shops <= 1930
