@@ -40,6 +40,12 @@ test "rates, goals and confidence must be in range" {
   expect Survey.new([town()], [income()], 1.0) fails :bad_confidence
 }
 
+test "a setup with two faults is refused for its groups, then its confidence, then a size" {
+  expect Survey.new([], []) fails :no_groups
+  expect Survey.new([Group { ..town(), size: 0 }], [income()], 1.0) fails :bad_confidence
+  expect Survey.new([Group { ..town(), size: 0, minimum: 0 }], [income()]) fails :bad_size("town")
+}
+
 test "the population has to fit in an Int" {
   world = Group { name: "world", size: Int.max_value() }
   expect Survey.new([world], [income()]) succeeds
@@ -87,6 +93,11 @@ test "a refused report changes nothing" {
 
   survey.report("town", [[1.0]], nonresponses: 1, cost: 0)
   expect survey.groups()[0].left == 0
+}
+
+test "a report with negative nonresponses and a negative cost is refused for the nonresponses" {
+  var survey = Survey.new([town()], [income()])
+  expect survey.report("town", [], nonresponses: -1, cost: -1) fails :negative_nonresponses
 }
 
 test "a failure says what was wrong, and where" {

@@ -1,9 +1,7 @@
 // The list of goals.
-import strata { GoalState, GoalSummary, Group, Measure, Segment, SegmentGoal, Survey }
-import ./helpers { halves, report, with_goal }
+import strata { GoalSummary, Group, Measure, Segment, SegmentGoal, Survey }
+import ./helpers { halves, report, states, with_goal }
 import ./utility { customers, north, south }
-
-fn states(survey: Survey) -> List<GoalState> { survey.goals().map(goal => goal.state) }
 
 test "a segment with no goals isn't listed" {
   var survey = customers()

@@ -1,5 +1,5 @@
 // Small things that many tests use: a budget, some values, a segment and shorter calls.
-import strata { Goal, Segment, SegmentGoal, Survey }
+import strata { Goal, GoalState, Segment, SegmentGoal, Survey }
 
 // A budget that covers all that a wave needs.
 pub const plenty = 1_000_000_000_000
@@ -18,6 +18,8 @@ pub fn report(
 pub fn counts(survey: Survey, budget: Int) -> List<Int> {
   survey.next_wave(budget).requests.map(request => request.count)
 }
+
+pub fn states(survey: Survey) -> List<GoalState> { survey.goals().map(goal => goal.state) }
 
 // An even number of values around 100 that have exactly this sample standard deviation.
 pub fn spread_of(deviation: F64, count: Size) -> List<F64> {

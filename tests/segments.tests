@@ -45,6 +45,12 @@ test "a segment is refused with the reason, and then its name is still free" {
   expect bar(survey, "South") == "180.000 ± 19.406"
 }
 
+test "a segment with a name that's taken and no groups is refused for the name" {
+  var survey = customers()
+  survey.add_segment(Segment { name: "South", groups: south })
+  expect survey.add_segment(Segment { name: "South", groups: [] }) fails :repeated_name("South")
+}
+
 expect "{SegmentError.repeated_group("farms")}" == "the segment names the group farms twice"
 
 test "a segment is estimated as if its groups were the whole population" {
@@ -98,6 +104,10 @@ test "a segment's estimate only needs answers from its own groups" {
   expect survey.segment_estimate("South", "kwh") fails EstimateError.no_answers("south shops")
   expect survey.segment_estimate("Rest", "gas") fails EstimateError.unknown_measure("gas")
   expect survey.segment_estimate("East", "kwh") fails UnknownSegment { name: "East" }
+}
+
+test "an estimate of an unknown measure in an unknown segment fails for the segment" {
+  expect customers().segment_estimate("East", "gas") fails UnknownSegment { name: "East" }
 }
 
 expect "{UnknownSegment { name: "East" }}" == "there's no segment named East"
