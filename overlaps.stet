@@ -103,14 +103,14 @@ fn Survey.raised_together(
         and any cover in covers { cover.groups.has(i) })
   }
 
-  var needs = List<joint.Need>(), places = List<(Size, Size)>()
+  var needs = List<joint.LocalNeed>(), places = List<(Size, Size)>()
   for at, cover in covers {
     own_rooms = cover.groups.map(group => rooms[group])
     own_plan = cover.groups.map(group => apart[group])
     used_up = cover.groups.map(group => apart[group].most >= @strata[group].left())
     for index, aim in cover.aims {
       loads = cautious_loads(cover.frame.faded(aim.samples, own_plan), own_rooms, used_up)
-      needs.push(joint.Need(cover.groups, loads))
+      needs.push(joint.LocalNeed(cover.groups, loads))
       places.push((at, index))
     }
   }

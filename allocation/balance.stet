@@ -3,16 +3,11 @@
 // For one goal that's Neyman's allocation, in which a group's answers go as its weight times its
 // spread, over the square root of its cost. For several, it's the same with a weighted sum of their
 // variances. Those weights are the goals' Lagrange multipliers, and are found here one at a time.
-import ./search
-
-// The multipliers usually settle in a few sweeps. Stopping early only makes the mix a little
-// dearer, since how much of it to buy is decided afterward.
-const most_sweeps = 30
-const settled_change = 1e-3
+import ./sweeps
 
 // Goals that are nearly alike settle slowly. A few of them get more sweeps, which cost little,
-// until they've had this many turns between them.
-const fewest_turns = 150
+// until their multipliers have had this many updates between them.
+const fewest_updates = 150
 
 // What an answer from a group costs, and how many it can end up with. All are above zero.
 pub data Room { cost: F64, fewest: F64, most: F64 }
@@ -26,12 +21,12 @@ pub data Need { loads: List<F64>, slack: F64 }
 pub fn paces(rooms: [Room], needs: [Need]) -> List<F64> {
   scaled = needs.map(need => need.scaled(rooms))
   var multipliers = List.filled(scaled.size, 0.0)
-  for _ in 0..max(most_sweeps, fewest_turns / max(scaled.size, 1)) {
+  for _ in 0..max(sweeps.most_sweeps, fewest_updates / max(scaled.size, 1)) {
     var is_settled = true
     for i, need in scaled {
       before = replace(edit multipliers[i], 0.0)
-      multipliers[i] = need.least_multiplier(rooms, pulls(rooms, scaled, multipliers))
-      if (multipliers[i] - before).abs() > settled_change * before { is_settled = false }
+      multipliers[i] = need.multiplier(rooms, pulls(rooms, scaled, multipliers))
+      if sweeps.has_moved(before, multipliers[i]) { is_settled = false }
     }
 
     if is_settled { break }
@@ -41,7 +36,7 @@ pub fn paces(rooms: [Room], needs: [Need]) -> List<F64> {
   List.filled_by(rooms.size, i => max(rooms[i].pace(final_pulls[i]), F64.smallest_normal()))
 }
 
-fn Room.pace(self, pull: F64) -> F64 { (pull / @cost).sqrt() }
+fn Room.pace(self, pull: F64) -> F64 { sweeps.answers_for(pull, @cost) }
 
 // How hard all the goals together pull on each group.
 fn pulls(rooms: [Room], needs: [Need], multipliers: [F64]) -> List<F64> {
@@ -63,22 +58,18 @@ fn Need.excess(self, rooms: [Room], answers: fn(Size) -> F64) -> F64 {
   total
 }
 
-// Brings the loads to at most 1, so that a measure's unit can't overflow its multiplier. A need
-// that the fewest answers would meet is tightened, or it would say nothing about where more should
-// go.
+// The need with loads of at most 1. One that the fewest answers would meet is tightened, or it
+// would say nothing about where more should go.
 fn Need.scaled(self, rooms: [Room]) -> Need {
-  largest = @loads.max() else panic("a survey has at least one group")
-  unit = max(largest, F64.smallest_normal())
+  unit = sweeps.unit_of(@loads)
   slack = min(@slack, 0.9 * @excess(rooms, group => rooms[group].fewest))
   Need { loads: @loads.map(load => load / unit), slack: slack / unit }
 }
 
-// The least multiplier that meets this need, on top of the other goals' pulls.
-fn Need.least_multiplier(self, rooms: [Room], others: [F64]) -> F64 {
-  if @is_met(rooms, others, 0.0) { return 0.0 }
-
+// The multiplier that just meets this need, on top of the other goals' pulls.
+fn Need.multiplier(self, rooms: [Room], others: [F64]) -> F64 {
   // An infinite multiplier would make every pace the same, or not a number.
-  min(search.first_where(multiplier => @is_met(rooms, others, multiplier)), 1e200)
+  min(sweeps.least_multiplier(multiplier => @is_met(rooms, others, multiplier)), 1e200)
 }
 
 fn Need.is_met(self, rooms: [Room], others: [F64], multiplier: F64) -> Bool {

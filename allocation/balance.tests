@@ -1,3 +1,5 @@
+import ./search
+
 fn roomy(cost: F64) -> Room { Room { cost, fewest: 1.0, most: 1e15 } }
 
 fn is_close(found: [F64], expected: [F64]) -> Bool {

@@ -1,5 +1,7 @@
 // Two needs that share the middle one of three groups. Each is met when its Σ 1 / n is within 0.03.
-fn chain(unit: F64) -> List<Need> { [Need([0, 1], [unit, unit]), Need([1, 2], [unit, unit])] }
+fn chain(unit: F64) -> List<LocalNeed> {
+  [LocalNeed([0, 1], [unit, unit]), LocalNeed([1, 2], [unit, unit])]
+}
 
 fn is_within_limit(answers: [F64]) -> Bool { answers.sum(count => 1.0 / count) <= 0.03 }
 

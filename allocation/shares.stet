@@ -3,12 +3,13 @@
 import ../stratum { Count }
 import ./cart { Cart, Demand }
 import ./search
+import ./sweeps
 
 // Shares and levels are found this nearly. What that leaves is settled by the groups' order.
 const tolerance = 1e-5
 
 // Goals that overlap count on each other's requests, so each is looked at this many times.
-const most_sweeps = 3
+const sweeps_for_a_share = 3
 
 // Money that's left after a round is only worth another if it's more than this part.
 const small_change = 0.01
@@ -101,8 +102,15 @@ fn requests_for(share: F64, tracks: [Track], basket: Cart) -> List<Count> {
   var counts = basket.lines.map(line => line.count)
   var floors = List.filled(tracks.size, List<Count>())
   var wanted = tracks.map(track => List.filled(track.groups.size, Count(0)))
-  for _ in 0..most_sweeps {
-    later = later_wants(tracks, wanted, counts.size)
+  for _ in 0..sweeps_for_a_share {
+    nothing = List.filled(counts.size, Count(0))
+    later = sweeps.from_later_goals(
+      tracks,
+      nothing,
+      track => track.groups,
+      (edit totals, at) => { tracks[at].raise(edit totals, wanted[at]) },
+    )
+
     counts = basket.lines.map(line => line.count)
     for at, track in tracks {
       others: List<Count> =
@@ -117,18 +125,6 @@ fn requests_for(share: F64, tracks: [Track], basket: Cart) -> List<Count> {
   }
 
   counts
-}
-
-// For each track, the most that the tracks after it want from each of its groups.
-fn later_wants(tracks: [Track], wanted: [List<Count>], groups: Size) -> List<List<Count>> {
-  var counts = List.filled(groups, Count(0)), found = List<List<Count>>()
-  for at, track in reverse tracks {
-    found.push(track.groups.map(group => counts[group]))
-    track.raise(edit counts, wanted[at])
-  }
-
-  found.reverse()
-  found
 }
 
 fn Track.raise(self, edit counts: [Count], wanted: [Count]) {
