@@ -25,7 +25,7 @@ fn Survey.raised_for(
     unmet = frame.unmet(own_aims, own_floors)
     if unmet.is_empty() { continue }
     own_plan = frame.raised_to_meet(unmet, own_floors)
-    courses.push(Course { groups, paces: own_plan.map(each => each.pace) })
+    courses.push(Course { groups, demands: own_plan })
     for i, alone in own_plan {
       at = groups[i]
       apart[at] = if cover_counts[at] == 0 { alone } else { apart[at].overlaid(alone) }
@@ -123,12 +123,12 @@ fn Survey.raised_together(
   mix.top_up(needs, (need, answers) => {
     (at, index) = places[need]
     covers[at].stops(index, (i, group) => {
-      @strata[group].answers_after(requests_for(@strata[group], answers[i], floors[group]))
+      @strata[group].answers_after(nearest_requests(@strata[group], answers[i], floors[group]))
     })
   })
 
   mixed = List.filled_by(@strata.size, at => {
-    demand(@strata[at], requests_for(@strata[at], mix.answers(at), floors[at]), mix.answers(at))
+    demand(@strata[at], nearest_requests(@strata[at], mix.answers(at), floors[at]), mix.answers(at))
   })
 
   trimmed = without_spares(covers, cart.tied(mixed, floors), mixed)
@@ -148,6 +148,6 @@ fn Cover.stops(self, index: Size, answers: fn(Size, Size) -> F64) -> Bool {
 }
 
 // The whole number of requests that comes nearest to this many answers in all.
-fn requests_for(member: Stratum, answers: F64, floor: Demand) -> Count {
+fn nearest_requests(member: Stratum, answers: F64, floor: Demand) -> Count {
   max(demand(member, member.left()).requests_at(answers), floor.most)
 }

@@ -14,12 +14,9 @@ const sweeps_for_a_share = 3
 // Money that's left after a round is only worth another if it's more than this part.
 const small_change = 0.01
 
-// A goal's groups, and the pace of each. Goals that cover just the same groups have one course.
-pub data Course { groups: List<Size>, paces: List<F64> }
-
-// A course's groups that need more, with what each may have now, and the answers that they should
-// end with between them. The others' answers would only make the goal wait.
-type Track { groups: List<Size>, demands: List<Demand>, final_answers: F64 }
+// A goal's groups, and its own demand on each, whose pace says how the goal would spend its money.
+// Goals that cover just the same groups have one course.
+pub data Course { groups: List<Size>, demands: List<Demand> }
 
 // Fills the cart toward what's allowed of the needs, taking the courses forward together. Small
 // change, and the groups that are in no course, go by the demands' own paces.
@@ -38,52 +35,53 @@ fn fill_together(edit basket: Cart, courses: [Course], needed: [Demand], allowed
   claim cart.grew_within(old basket, basket, allowed)
 
   // Small goals go first, so that a large one can count on what they get.
-  tracks = courses.map(course => course.track(needed, allowed)).sorted_by(each => each.groups.size)
+  ordered = courses.map(course => course.toward(needed)).sorted_by(each => each.groups.size)
 
   // A goal plans around its groups' limits, so even one that cuts nothing off could move a request.
   // They only count, then, if the wave without them would go over one.
   var free = basket.without_limits()
-  fill_in_rounds(edit free, tracks, allowed)
+  fill_in_rounds(edit free, ordered, allowed)
   counts = free.lines.map(line => line.count)
   if basket.is_within_limits(counts) {
     _ = basket.fill(up_to(counts, allowed))
   } else {
-    fill_in_rounds(edit basket, tracks, allowed)
+    fill_in_rounds(edit basket, ordered, allowed)
   }
 }
 
-fn Course.track(self, needed: [Demand], allowed: [Demand]) -> Track {
-  var track = Track { groups: [], demands: [], final_answers: 0.0 }
+// The same paces, toward what all the goals together need. A group that needs no more is left out,
+// since its answers would only make the goal wait.
+fn Course.toward(self, needed: [Demand]) -> Course {
+  var course = Course { groups: [], demands: [] }
   for i, at in @groups {
     if needed[at].most == 0 { continue }
-    track.groups.push(at)
-    track.demands.push(Demand { ..allowed[at], pace: @paces[i] })
-    track.final_answers += needed[at].answers_after(needed[at].most)
+    course.groups.push(at)
+    course.demands.push(Demand { ..needed[at], pace: @demands[i].pace })
   }
 
-  track
+  course
 }
 
 // Each round ends with one more group that the rest of the money is too little for.
-fn fill_in_rounds(edit basket: Cart, tracks: [Track], allowed: [Demand]) {
+fn fill_in_rounds(edit basket: Cart, courses: [Course], allowed: [Demand]) {
   require allowed.size == basket.lines.size
 
   claim cart.grew_within(old basket, basket, allowed)
 
   enough = small_change * F64(basket.unspent)
   for _ in allowed {
-    all = requests_for(F64.infinity(), tracks, basket)
+    all = counts_at_share(F64.infinity(), courses, allowed, basket)
     if basket.can_pay_for(i => all[i]) {
       _ = basket.fill(up_to(all, allowed))
       break
     }
 
     (low, too_high) = search.bracket(share => {
-      counts = requests_for(share, tracks, basket)
+      counts = counts_at_share(share, courses, allowed, basket)
       not basket.can_pay_for(i => counts[i])
     }, tolerance)
 
-    for counts in [low, too_high].map(share => requests_for(share, tracks, basket)) {
+    for counts in [low, too_high].map(share => counts_at_share(share, courses, allowed, basket)) {
       _ = basket.fill(up_to(counts, allowed))
     }
 
@@ -98,46 +96,46 @@ fn up_to(counts: [Count], demands: [Demand]) -> List<Demand> {
 }
 
 // Each group's requests, with those in the cart, once every goal has this share or all that it can.
-fn requests_for(share: F64, tracks: [Track], basket: Cart) -> List<Count> {
+fn counts_at_share(share: F64, courses: [Course], allowed: [Demand], basket: Cart) -> List<Count> {
   var counts = basket.lines.map(line => line.count)
-  var floors = List.filled(tracks.size, List<Count>())
-  var wanted = tracks.map(track => List.filled(track.groups.size, Count(0)))
+  var floors = List.filled(courses.size, List<Count>())
+  var wanted = courses.map(course => List.filled(course.groups.size, Count(0)))
   for _ in 0..sweeps_for_a_share {
     nothing = List.filled(counts.size, Count(0))
     later = sweeps.from_later_goals(
-      tracks,
+      courses,
       nothing,
-      track => track.groups,
-      (edit totals, at) => { tracks[at].raise(edit totals, wanted[at]) },
+      course => course.groups,
+      (edit totals, at) => { courses[at].raise(edit totals, wanted[at]) },
     )
 
     counts = basket.lines.map(line => line.count)
-    for at, track in tracks {
+    for at, course in courses {
       others: List<Count> =
-        List.filled_by(track.groups.size, i => max(counts[track.groups[i]], later[at][i]))
+        List.filled_by(course.groups.size, i => max(counts[course.groups[i]], later[at][i]))
       if others != floors[at] {
-        wanted[at] = track.wants(share, others, basket)
+        wanted[at] = course.wants(share, others, allowed, basket)
         floors[at] = others
       }
 
-      track.raise(edit counts, wanted[at])
+      course.raise(edit counts, wanted[at])
     }
   }
 
   counts
 }
 
-fn Track.raise(self, edit counts: [Count], wanted: [Count]) {
+fn Course.raise(self, edit counts: [Count], wanted: [Count]) {
   for i, group in @groups { counts[group] = max(counts[group], wanted[i]) }
 }
 
 // What this goal wants from each group to reach its share, if it's sure of these floors.
-fn Track.wants(self, share: F64, floors: [Count], basket: Cart) -> List<Count> {
+fn Course.wants(self, share: F64, floors: [Count], allowed: [Demand], basket: Cart) -> List<Count> {
   open = List.filled_by(@groups.size, i => {
-    Demand { ..@demands[i], most: min(@demands[i].most, basket.most_for(@groups[i])) }
+    Demand { ..@demands[i], most: min(allowed[@groups[i]].most, basket.most_for(@groups[i])) }
   })
 
-  target = share * @final_answers
+  target = share * @demands.sum(each => each.answers_after(each.most))
   if answers_at(0.0, open, floors) >= target { return List.filled(open.size, Count(0)) }
   if answers_at(F64.infinity(), open, floors) <= target { return open.map(each => each.most) }
 
