@@ -94,6 +94,13 @@ fn Survey.estimate_at(self, measure: Size) -> Estimate {
     (result.standard_error == 0.0) == is_census(@strata)
   }
 
+  // It's the estimate that waves and the outlook go by, for the scope of the whole population.
+  claim @whole().goals[measure] is some(goal)
+    and identical(
+      result,
+      @figure(@strata_at(@whole().groups), measure, @typical_variance(measure)).against(goal),
+    )
+
   @figure(@strata, measure, @typical_variance(measure)).against(@measures[measure].goal)
 }
 

@@ -41,21 +41,6 @@ pub fn Survey.goals(self) -> List<GoalSummary> {
   summaries
 }
 
-// The whole population, and then each segment that has a goal, in the order that they were added.
-fn Survey.scopes(self) -> List<Scope> { [@whole()] + @segments_with_goals.values() }
-
-fn Survey.whole(self) -> Scope {
-  claim is_everyone(result.groups, @strata.size)
-  claim result.goals.size == @measures.size
-  claim every at, measure in @measures { identical(result.goals[at], some(measure.goal)) }
-
-  Scope {
-    segment: none,
-    groups: List.filled_by(@strata.size, at => at),
-    goals: @measures.map(measure => some(measure.goal)),
-  }
-}
-
 // There's no aim without an estimate, or without a spread to steer by.
 type Standing { state: GoalState, estimate: Estimate? = none, aim: Aim? = none }
 

@@ -31,16 +31,6 @@ SegmentError is Shown {
   }
 }
 
-// Some of a survey's groups, and the goals that cover just those.
-type Scope {
-  // This is none for the whole population.
-  segment: Text?,
-  // Their positions in the survey, in rising order.
-  groups: List<Size>,
-  // One for each measure.
-  goals: List<Goal?>,
-}
-
 // Adds a segment, at any time. It uses every report so far, so a survey that was done may stop
 // being done.
 pub fn Survey.add_segment(edit self, segment: Segment) fails SegmentError {
@@ -155,20 +145,6 @@ spec fn are_goals_of(kept: [Goal?], goals: [SegmentGoal], measures: [Measure]) -
         if each.measure == measure.name { identical(kept[at], some(each.goal)) }
       }
   }
-}
-
-// Copies of the groups at these positions.
-fn Survey.strata_at(self, groups: [Size]) -> List<Stratum> {
-  claim result.size == groups.size
-    and every i, at in groups { at < @strata.size and identical(result[i], @strata[at]) }
-
-  claim if is_everyone(groups, @strata.size) { identical(result, @strata) }
-
-  groups.map(at => @strata[at])
-}
-
-spec fn is_everyone(groups: [Size], count: Int) -> Bool {
-  groups.size == count and every i, at in groups { at == i }
 }
 
 pub data SegmentEstimate {

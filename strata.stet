@@ -3,7 +3,7 @@
 
 pub module
 
-part estimates, goals, overlaps, reach, segments, steering, ties, waves
+part estimates, goals, outlook, overlaps, reach, scopes, segments, steering, ties, waves
 
 import ./allocation/balance { Need, Room }
 import ./allocation/cart { Cart, Demand }
@@ -86,7 +86,11 @@ pub type Survey {
   claim every at, each in @strata { @positions.get(each.group.name) == at }
   claim are_valid_measures(@measures)
   claim every each in @strata { each.moments.size == @measures.size }
-  claim every _, scope in @segments_with_goals { scope.goals.size == @measures.size }
+  claim every _, scope in @segments_with_goals {
+    scope.segment is not none
+      and scope.goals.size == @measures.size
+      and every at in scope.groups { at < @strata.size }
+  }
   claim every _, scope in @segments_without_goals { scope.goals.all(goal => goal is none) }
 
 // Starts a survey. Its goals and error bars are all at the given confidence.
