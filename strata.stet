@@ -3,7 +3,7 @@
 
 pub module
 
-part estimates, goals, outlook, overlaps, reach, scopes, segments, steering, ties, waves
+part estimates, goals, outlook, overlaps, reach, scopes, segments, stand_ins, steering, ties, waves
 
 import ./allocation/balance { Need, Room }
 import ./allocation/cart { Cart, Demand }

@@ -102,30 +102,13 @@ pub fn Survey.next_wave(self, budget: Int) -> Wave fails NegativeBudget {
 
   // A spread that nobody has seen brings at most three times as many as have been asked, whether
   // the unmet goal is an overall one or a segment's.
-  claim if succeeds and @strata.all(each => each.answers > 0) {
-    every i, each in @strata {
-      every measure in 0..@measures.size {
-        if @has_stand_in(each, measure)
-            and @estimate_at(measure) returns estimate
-            and not estimate.meets_goal() {
-          result.requests[i].count <= max(3 * each.asked(), each.padded_shortfall())
-        }
-      }
-    }
-  }
-
   claim if succeeds {
-    every _, scope in @segments_with_goals {
-      if @strata_at(scope.groups) returns strata and strata.all(each => each.answers > 0) {
-        every measure, wanted in scope.goals {
-          every i, each in strata {
-            if wanted is some(goal)
-                and @has_stand_in(each, measure)
-                and @figure(strata, measure, @typical_variance(measure)) returns figure
-                and not figure.against(goal).meets_goal() {
-              result.requests[scope.groups[i]].count
-                <= max(3 * each.asked(), each.padded_shortfall())
-            }
+    every scope in @scopes() {
+      every measure in 0..@measures.size {
+        every i, at in scope.groups {
+          if @rests_on_stand_in(scope, measure, i) {
+            result.requests[at].count
+              <= max(3 * @strata[at].asked(), @strata[at].padded_shortfall())
           }
         }
       }
@@ -157,7 +140,7 @@ pub fn Survey.next_wave(self, budget: Int) -> Wave fails NegativeBudget {
   if budget < 0 { fail NegativeBudget {} }
   var cart =
     Cart.new(@strata.map(each => each.price()), @strata.map(each => each.wave_limit()), budget)
-  funding = @fill_in_turn(edit cart)
+  funding = @fill_by_priority(edit cart)
   requests = List.filled_by(@strata.size, i => {
     Request { group: @strata[i].group.name, count: cart.lines[i].count, price: cart.lines[i].price }
   })
@@ -167,7 +150,7 @@ pub fn Survey.next_wave(self, budget: Int) -> Wave fails NegativeBudget {
 
 // Each need is only funded once those before it are met in full. So a wave limit that keeps a group
 // from its minimum holds up everyone's extra, just as a lack of money does.
-fn Survey.fill_in_turn(self, edit cart: Cart) -> Funding {
+fn Survey.fill_by_priority(self, edit cart: Cart) -> Funding {
   if not cart.fill(@strata.map(each => demand(each, each.shortfall()))) {
     return :short_of_minimums
   }
@@ -181,91 +164,6 @@ fn Survey.fill_in_turn(self, edit cart: Cart) -> Funding {
   }
 
   :complete
-}
-
-// Limits each group that has a stand-in for an unmet goal that covers it, so that a wave doesn't
-// stake much on a spread that nobody has seen. Its padded minimum is in the cart by now, and stays
-// there.
-fn Survey.held_back(self, needed: [Demand]) -> List<Demand> {
-  require needed.size == @strata.size
-
-  claim result.size == needed.size and every i, each in result { each.most <= needed[i].most }
-  claim if @strata.all(each => each.answers > 0) {
-    every measure in 0..@measures.size {
-      every i, each in @strata {
-        if @has_stand_in(each, measure)
-            and @estimate_at(measure) returns estimate
-            and not estimate.meets_goal() {
-          result[i].most <= 3 * each.asked()
-        }
-      }
-    }
-  }
-
-  claim every _, scope in @segments_with_goals {
-    if @strata_at(scope.groups) returns strata and strata.all(each => each.answers > 0) {
-      every measure, wanted in scope.goals {
-        every i, each in strata {
-          if wanted is some(goal)
-              and @has_stand_in(each, measure)
-              and @figure(strata, measure, @typical_variance(measure)) returns figure
-              and not figure.against(goal).meets_goal() {
-            result[scope.groups[i]].most <= 3 * each.asked()
-          }
-        }
-      }
-    }
-  }
-
-  var allowed = copy needed
-  typicals = @typical_variances()
-  @hold_back(edit allowed, @whole(), @strata, typicals)
-  for _, scope in @segments_with_goals {
-    @hold_back(edit allowed, scope, @strata_at(scope.groups), typicals)
-  }
-
-  allowed
-}
-
-// The same for one scope's goals. The strata are its groups.
-fn Survey.hold_back(
-  self,
-  edit allowed: [Demand],
-  scope: Scope,
-  strata: [Stratum],
-  typicals: [F64?],
-) {
-  require scope.groups.size == strata.size and scope.goals.size == typicals.size
-  proved require typicals.size == @measures.size
-    and every measure, typical in typicals { identical(typical, @typical_variance(measure)) }
-
-  claim every i, each in allowed { each.most <= (old allowed)[i].most }
-  claim if strata.all(each => each.answers > 0) {
-    every measure, wanted in scope.goals {
-      every i, each in strata {
-        if wanted is some(goal)
-            and @has_stand_in(each, measure)
-            and not @figure(strata, measure, typicals[measure]).against(goal).meets_goal() {
-          (allowed.get(scope.groups[i])?.most else 0) <= 3 * each.asked()
-        }
-      }
-    }
-  }
-
-  if strata.any(each => each.answers == 0) { return }
-  for measure, wanted in scope.goals {
-    goal = wanted else continue
-    typical = typicals[measure] else continue
-    if @figure(strata, measure, typicals[measure]).against(goal).meets_goal() { continue }
-    for i, sample in @samples(strata, measure, typical) {
-      if not sample.has_stand_in() { continue }
-
-      // A limit that's too large for an Int is more than any group has left.
-      limit = strata[i].asked().checked_mul(3) else continue
-      at = scope.groups[i]
-      allowed[at].most = min(allowed[at].most, limit)
-    }
-  }
 }
 
 // At equal paces, the groups with the fewest answers go first.
@@ -285,15 +183,6 @@ spec fn Survey.has_goal_with_estimate(self, group: Int) -> Bool {
     (any at in scope.groups { at == group })
       and every at in scope.groups { (@strata.get(at)?.answers else 0) > 0 }
   }
-}
-
-// The group's bar goes by a borrowed or guessed variance, and not by its own.
-spec fn Survey.has_stand_in(self, member: Stratum, measure: Size) -> Bool {
-  moments = member.moments.get(measure) else return false
-  guess = @measures.get(measure)?.spread_guess else return false
-  own = moments.variance() else 0.0
-  @typical_variance(measure) is not none
-    and (moments.do_agree() or own < guess * guess * min(10.0 / F64(member.answers), 1.0))
 }
 
 // Each group has its request, at the lowest price that covers it. A higher one would let a wave
