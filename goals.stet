@@ -54,7 +54,7 @@ fn Survey.standing(self, frame: Frame, measure: Size, goal: Goal, typical: F64?)
 
   estimate = @figure(frame.strata, measure, typical).against(goal)
   aim = typical.map(
-    variance => frame.aim(goal, estimate, @samples(frame.strata, measure, variance))
+    variance => aim_for(frame, goal, estimate, @samples(frame.strata, measure, variance))
   )
   state: GoalState = match aim?.kind {
     _ if estimate.meets_goal() => :met

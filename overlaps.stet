@@ -21,10 +21,10 @@ fn Survey.raised_for(
     invariant every cover in covers { aims.has(cover.groups) }
 
     frame = @frame(groups)
-    own_floors = groups.map(at => floors[at])
-    unmet = frame.unmet(own_aims, own_floors)
+    own_floors = frame.pick(floors)
+    unmet = unmet_aims(frame, own_aims, own_floors)
     if unmet.is_empty() { continue }
-    own_plan = frame.raised_to_meet(unmet, own_floors)
+    own_plan = raised_to_meet(frame, unmet, own_floors)
     courses.push(Course { groups, demands: own_plan })
     for i, alone in own_plan {
       at = groups[i]
@@ -81,7 +81,7 @@ spec fn Survey.raises_only_for(
 }
 
 fn Cover.is_met_by(self, demands: [Demand]) -> Bool {
-  @frame.unmet(@aims, @groups.map(at => demands[at])).is_empty()
+  unmet_aims(@frame, @aims, @frame.pick(demands)).is_empty()
 }
 
 // Plans the covers' groups again, with each answer counting for every aim that covers its group.
@@ -105,8 +105,8 @@ fn Survey.raised_together(
 
   var needs = List<joint.LocalNeed>(), places = List<(Size, Size)>()
   for at, cover in covers {
-    own_rooms = cover.groups.map(group => rooms[group])
-    own_plan = cover.groups.map(group => apart[group])
+    own_rooms = cover.frame.pick(rooms)
+    own_plan = cover.frame.pick(apart)
     used_up = cover.groups.map(group => apart[group].most >= @strata[group].left())
     for index, aim in cover.aims {
       loads = cautious_loads(cover.frame.faded(aim.samples, own_plan), own_rooms, used_up)

@@ -99,18 +99,11 @@ spec fn Survey.leaves_the_rest_alone(
     }
 }
 
-// The groups that some goals cover, which are planned as if they were the whole population.
-type Frame { strata: List<Stratum>, confidence: F64 }
-
-fn Survey.frame(self, groups: [Size]) -> Frame {
-  Frame { strata: @strata_at(groups), confidence: @confidence }
-}
-
-fn Frame.aim(self, goal: Goal, estimate: Estimate, take samples: List<Sample>) -> Aim {
+fn aim_for(frame: Frame, goal: Goal, estimate: Estimate, take samples: List<Sample>) -> Aim {
   // Where asking everyone meets the goal with a tenth to spare, a better margin changes nothing.
-  everyone = @forecast(samples, @strata.map(each => each.left()))
+  everyone = narrowest.forecast(frame, samples, frame.strata.map(each => each.left()))
   is_ample = near_enough * everyone.bar.margin() <= estimate.goal_margin
-  best = if is_ample { everyone } else { @best(samples) }
+  best = if is_ample { everyone } else { narrowest.find(frame, samples) }
   (margin, kind) = target(goal, estimate, best.bar.margin())
   Aim { samples, margin, kind, turn: if everyone.bar.margin() > margin { best } else { none } }
 }
@@ -131,154 +124,154 @@ fn target(goal: Goal, estimate: Estimate, best: F64) -> (F64, AimKind) {
 }
 
 // The aims that the floors aren't expected to meet.
-fn Frame.unmet(self, aims: [Aim], floors: [Demand]) -> List<Aim> {
-  aims.filter(aim => @bar_after(aim.samples, i => floors[i].most).margin() > aim.margin)
+fn unmet_aims(frame: Frame, aims: [Aim], floors: [Demand]) -> List<Aim> {
+  aims.filter(aim => frame.bar_after(aim.samples, i => floors[i].most).margin() > aim.margin)
 }
 
 // Raises the floors along the cheapest mix of answers, until every aim is expected to be met.
-fn Frame.raised_to_meet(self, unmet: [Aim], floors: [Demand]) -> List<Demand> {
-  require floors.size == @strata.size
+fn raised_to_meet(frame: Frame, unmet: [Aim], floors: [Demand]) -> List<Demand> {
+  require floors.size == frame.strata.size
 
-  claim result.size == @strata.size
-  claim every i, each in @strata { result[i].most <= max(each.left(), floors[i].most) }
+  claim result.size == frame.strata.size
+  claim every i, each in frame.strata { result[i].most <= max(each.left(), floors[i].most) }
 
-  rooms = List.filled_by(@strata.size, i => room(@strata[i], floors[i].most))
-  used_up = unmet.map(aim => @used_up_by(aim, floors))
-  today = @raised_cheaply(rooms, unmet, unmet.map(aim => aim.samples), used_up, floors)
+  rooms = List.filled_by(frame.strata.size, i => room(frame.strata[i], floors[i].most))
+  used_up = unmet.map(aim => used_up_by(frame, aim, floors))
+  today = raised_cheaply(frame, rooms, unmet, unmet.map(aim => aim.samples), used_up, floors)
   if not unmet.any(aim => aim.samples.any(sample => sample.has_stand_in())) { return today }
 
   // Today's variances say who should go first. But by them, a stand-in calls for answers that will
   // be worth little once it has faded, so where each group should stop is worked out again.
-  faded = unmet.map(aim => @faded(aim.samples, today))
-  later = @raised_cheaply(rooms, unmet, faded, used_up, floors)
+  faded = unmet.map(aim => frame.faded(aim.samples, today))
+  later = raised_cheaply(frame, rooms, unmet, faded, used_up, floors)
   if cost_of(today, rooms) <= cost_of(later, rooms) { return today }
-  List.filled_by(@strata.size, i => Demand { ..today[i], most: later[i].most })
+  List.filled_by(frame.strata.size, i => Demand { ..today[i], most: later[i].most })
 }
 
 // Whether each group would have nobody left once this aim was met by Neyman's allocation. That's
 // without caution, which could itself use up a group that the aim has little need of.
-fn Frame.used_up_by(self, aim: Aim, floors: [Demand]) -> List<Bool> {
-  open = @plain_demands(aim)
-  level = @level_to_meet([aim], open, floors, tolerance: 1e-3)
-  List.filled_by(@strata.size, i => max(floors[i].most, open[i].requests_at(level)) >= open[i].most)
+fn used_up_by(frame: Frame, aim: Aim, floors: [Demand]) -> List<Bool> {
+  open = plain_demands(frame, aim)
+  level = level_to_meet(frame, [aim], open, floors, tolerance: 1e-3)
+  List.filled_by(
+    frame.strata.size,
+    i => max(floors[i].most, open[i].requests_at(level)) >= open[i].most,
+  )
 }
 
 // Open demands at the paces of Neyman's allocation, with no caution. A group with nobody left gets
 // no pace, or its spread and cost could decide who ties with it.
-fn Frame.plain_demands(self, aim: Aim) -> List<Demand> {
-  @open_demands(List.filled_by(@strata.size, i => {
-    if @strata[i].left() == 0 { return 0.0 }
+fn plain_demands(frame: Frame, aim: Aim) -> List<Demand> {
+  open_demands(frame, List.filled_by(frame.strata.size, i => {
+    if frame.strata[i].left() == 0 { return 0.0 }
     sample = aim.samples[i]
-    sample.weight * sample.variance.sqrt() / @strata[i].cost_per_answer().sqrt()
+    sample.weight * sample.variance.sqrt() / frame.strata[i].cost_per_answer().sqrt()
   }))
-}
-
-// The samples with the variances that they should end with, given what today's would call for. A
-// group's answers go as the root of its variance, and a stand-in as one over the answers. So where
-// today's calls for k times as many answers, the two agree at k^(2/3) times.
-fn Frame.faded(self, samples: [Sample], today: [Demand]) -> List<Sample> {
-  List.filled_by(samples.size, i => {
-    sample = samples[i]
-    growth = @strata[i].answers_after(today[i].most) / sample.answers
-    Sample { ..sample, variance: sample.grown_to(sample.answers * growth.pow(2.0 / 3.0)).variance }
-  })
 }
 
 // Raises the floors along the cheaper of two mixes. Each aim has the samples to steer it by, and
 // the groups that it would use up.
-fn Frame.raised_cheaply(
-  self,
+fn raised_cheaply(
+  frame: Frame,
   rooms: [Room],
   aims: [Aim],
   samples: [List<Sample>],
   used_up: [List<Bool>],
   floors: [Demand],
 ) -> List<Demand> {
-  require floors.size == @strata.size
+  require floors.size == frame.strata.size
 
-  claim result.size == @strata.size
-  claim every i, each in @strata { result[i].most <= max(each.left(), floors[i].most) }
+  claim result.size == frame.strata.size
+  claim every i, each in frame.strata { result[i].most <= max(each.left(), floors[i].most) }
 
-  used_up_by_any = List.filled_by(@strata.size, i => used_up.any(groups => groups[i]))
-  needs = List.filled_by(aims.size, at => @need(aims[at], samples[at], rooms, used_up_by_any))
-  balanced = @raised_along(@open_demands(balance.paces(rooms, needs)), aims, floors)
+  used_up_by_any = List.filled_by(frame.strata.size, i => used_up.any(groups => groups[i]))
+  needs =
+    List.filled_by(aims.size, at => need_of(frame, aims[at], samples[at], rooms, used_up_by_any))
+  balanced = raised_along(frame, open_demands(frame, balance.paces(rooms, needs)), aims, floors)
   if aims.size == 1 { return balanced }
 
   // The balance knows nothing of whole requests, or of how few answers widen a bar. So it can
   // slight a small group that one aim depends on, and then all the groups are raised to make up for
   // that.
-  alone = List.filled_by(aims.size, at => @need(aims[at], samples[at], rooms, used_up[at]))
-  overlaid = @raised_along(@overlaid(rooms, aims, alone, floors), aims, floors)
+  alone = List.filled_by(aims.size, at => need_of(frame, aims[at], samples[at], rooms, used_up[at]))
+  overlaid = raised_along(frame, overlaid_mix(frame, rooms, aims, alone, floors), aims, floors)
   if cost_of(overlaid, rooms) < cost_of(balanced, rooms) { overlaid } else { balanced }
 }
 
 // The mix in which each group has the most answers that any one aim would give it by itself. It
 // stops there, unless those leave an aim unmet.
-fn Frame.overlaid(
-  self,
+fn overlaid_mix(
+  frame: Frame,
   rooms: [Room],
   aims: [Aim],
   needs: [Need],
   floors: [Demand],
 ) -> List<Demand> {
-  claim @are_within_reach(result)
+  claim are_within_reach(frame, result)
 
-  var paces = List.filled(@strata.size, 0.0), requests = List.filled(@strata.size, Count(0))
+  var paces = List.filled(frame.strata.size, 0.0)
+  var requests = List.filled(frame.strata.size, Count(0))
   for at, aim in aims {
-    open = @open_demands(balance.paces(rooms, [needs[at]]))
-    level = @level_to_meet([aim], open, floors)
-    for i, alone in @raised_to(level, open, [aim], floors) {
+    open = open_demands(frame, balance.paces(rooms, [needs[at]]))
+    level = level_to_meet(frame, [aim], open, floors)
+    for i, alone in raised_to(frame, level, open, [aim], floors) {
       paces[i] = max(paces[i], level * alone.pace)
       requests[i] = max(requests[i], alone.most)
     }
   }
 
-  open = @open_demands(paces)
+  open = open_demands(frame, paces)
   stopped =
     List.filled_by(open.size, i => Demand { ..open[i], most: min(open[i].most, requests[i]) })
-  if @unmet(aims, stopped).is_empty() { stopped } else { open }
+  if unmet_aims(frame, aims, stopped).is_empty() { stopped } else { open }
 }
 
 // There's a demand for each group, for no more members than it has left.
-spec fn Frame.are_within_reach(self, demands: [Demand]) -> Bool {
-  demands.size == @strata.size and every i, each in @strata { demands[i].most <= each.left() }
+spec fn are_within_reach(frame: Frame, demands: [Demand]) -> Bool {
+  demands.size == frame.strata.size
+    and every i, each in frame.strata { demands[i].most <= each.left() }
 }
 
 // Raises the floors at the open demands' paces, until every aim is expected to be met.
-fn Frame.raised_along(self, open: [Demand], aims: [Aim], floors: [Demand]) -> List<Demand> {
-  @raised_to(@level_to_meet(aims, open, floors), open, aims, floors)
+fn raised_along(frame: Frame, open: [Demand], aims: [Aim], floors: [Demand]) -> List<Demand> {
+  raised_to(frame, level_to_meet(frame, aims, open, floors), open, aims, floors)
 }
 
 // Raises the floors to this level, but for what the aims can spare of groups that tie.
-fn Frame.raised_to(
-  self,
+fn raised_to(
+  frame: Frame,
   level: F64,
   open: [Demand],
   aims: [Aim],
   floors: [Demand],
 ) -> List<Demand> {
-  claim result.size == @strata.size
+  claim result.size == frame.strata.size
   claim every i, each in result { each.most <= max(open[i].most, floors[i].most) }
 
-  raised = List.filled_by(@strata.size, i => {
+  raised = List.filled_by(frame.strata.size, i => {
     Demand { ..open[i], most: max(floors[i].most, open[i].requests_at(level)) }
   })
 
   tied = cart.tied(raised, floors)
   if tied.is_empty() { return raised }
-  whole = Cover { groups: List.filled_by(raised.size, i => i), frame: self, aims: copy aims }
+  whole = Cover {
+    groups: List.filled_by(raised.size, i => i),
+    frame: frame.by_itself(),
+    aims: copy aims,
+  }
+
   without_spares([whole], tied, raised)
 }
 
 // Demands that go on at these paces until nobody is left.
-fn Frame.open_demands(self, paces: [F64]) -> List<Demand> {
-  List.filled_by(@strata.size, i => {
-    demand(@strata[i], @strata[i].left(), max(paces[i], F64.smallest_normal()))
+fn open_demands(frame: Frame, paces: [F64]) -> List<Demand> {
+  List.filled_by(frame.strata.size, i => {
+    demand(frame.strata[i], frame.strata[i].left(), max(paces[i], F64.smallest_normal()))
   })
 }
 
-fn Frame.level_to_meet(
-  self,
+fn level_to_meet(
+  frame: Frame,
   aims: [Aim],
   open: [Demand],
   floors: [Demand],
@@ -286,7 +279,9 @@ fn Frame.level_to_meet(
 ) -> F64 {
   search.first_where(
     level => aims.all(aim => {
-      aim.stops_at(@bar_after(aim.samples, i => max(floors[i].most, open[i].requests_at(level))))
+      aim.stops_at(
+        frame.bar_after(aim.samples, i => max(floors[i].most, open[i].requests_at(level)))
+      )
     }),
     tolerance,
   )
@@ -299,23 +294,6 @@ fn cost_of(demands: [Demand], rooms: [Room]) -> F64 {
   cost
 }
 
-// The error bar that's expected after each group has had this many more requests, by when any
-// stand-in will have faded.
-fn Frame.bar_after(self, samples: [Sample], requests: fn(Size) -> Count) -> ErrorBar {
-  @bar_with(samples, i => @strata[i].answers_after(requests(i)))
-}
-
-// What one group's sample is expected to be after this many more requests.
-fn Frame.expected(self, samples: [Sample], position: Size, requests: Count) -> Sample {
-  samples[position].grown_to(@strata[position].answers_after(requests))
-}
-
-// The error bar that's expected once each group has this many answers in all.
-fn Frame.bar_with(self, samples: [Sample], answers: fn(Size) -> F64) -> ErrorBar {
-  expected = List.filled_by(samples.size, i => samples[i].grown_to(answers(i)))
-  stratified.error_bar(expected, @confidence)
-}
-
 fn room(member: Stratum, floor: Count) -> Room {
   Room {
     cost: member.cost_per_answer(),
@@ -325,8 +303,8 @@ fn room(member: Stratum, floor: Count) -> Room {
 }
 
 // The samples are the ones to steer by: the aim's own, or those once faded.
-fn Frame.need(self, aim: Aim, samples: [Sample], rooms: [Room], used_up: [Bool]) -> Need {
-  everyone = @bar_after(aim.samples, i => @strata[i].left())
+fn need_of(frame: Frame, aim: Aim, samples: [Sample], rooms: [Room], used_up: [Bool]) -> Need {
+  everyone = frame.bar_after(aim.samples, i => frame.strata[i].left())
   multiplier = aim.turn?.bar.multiplier else everyone.multiplier
   slack = (aim.margin / multiplier).powi(2) - everyone.standard_error.powi(2)
   Need { loads: cautious_loads(samples, rooms, used_up), slack: max(slack, 0.0) }

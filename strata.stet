@@ -10,8 +10,9 @@ import ./allocation/cart { Cart, Demand }
 import ./allocation/joint
 import ./allocation/search
 import ./allocation/shares { Course }
+import ./planner/frame { Frame }
+import ./planner/narrowest { Forecast }
 import ./stats/stratified { ErrorBar, RunningBar, Sample }
-import ./stats/student
 import ./stratum { Count, Positive, Stratum }
 
 pub type Group = stratum.Group
