@@ -40,29 +40,3 @@ pub fn Survey.goals(self) -> List<GoalSummary> {
 
   summaries
 }
-
-// There's no aim without an estimate, or without a spread to steer by.
-type Standing { state: GoalState, estimate: Estimate? = none, aim: Aim? = none }
-
-// Where a goal would stand if it were the only one, and the frame's groups the only groups.
-fn Survey.standing(self, frame: Frame, measure: Size, goal: Goal, typical: F64?) -> Standing {
-  claim if frame.strata.any(each => each.answers == 0) {
-    result.state is :no_estimate and result.aim is none
-  }
-
-  if frame.strata.any(each => each.answers == 0) { return Standing { state: :no_estimate } }
-
-  estimate = @figure(frame.strata, measure, typical).against(goal)
-  aim = typical.map(
-    variance => aim_for(frame, goal, estimate, @samples(frame.strata, measure, variance))
-  )
-  state: GoalState = match aim?.kind {
-    _ if estimate.meets_goal() => :met
-    some(:goal) => :on_track
-    some(:step) => :too_early
-    some(:fallback) => :out_of_reach
-    none => if frame.strata.all(each => each.left() == 0) { :out_of_reach } else { :too_early }
-  }
-
-  Standing { state, estimate, aim }
-}

@@ -1,87 +1,48 @@
 // Plans for goals that cover different sets of groups, which may overlap.
 part of strata
 
-// A set of groups, and its aims that the floors aren't expected to meet.
-type Cover { groups: List<Size>, frame: Frame, aims: List<Aim> }
-
-// Raises the floors until every aim is expected to be met, or has been taken past its turn. The
-// aims are keyed by the groups that they cover, and there's a course for each set that needs more.
-fn Survey.raised_for(
-  self,
-  aims: Map<List<Size>, List<Aim>>,
-  floors: [Demand],
-) -> (List<Demand>, List<Course>) {
+// Raises the floors until every aim is expected to be met, or has been taken past its turn. There's
+// a course for each cover that needs more.
+fn Survey.raised_for(self, all: [Cover], floors: [Demand]) -> (List<Demand>, List<Course>) {
   require floors.size == @strata.size
 
-  claim @raises_only_for(aims, floors, result.0)
+  claim cover.raises_only_for(all, @strata, floors, result.0)
 
   var courses = List<Course>()
-  var apart = copy floors, covers = List<Cover>(), cover_counts = List.filled(floors.size, 0)
-  for groups, own_aims in aims {
-    invariant every cover in covers { aims.has(cover.groups) }
-
-    frame = @frame(groups)
-    own_floors = frame.pick(floors)
-    unmet = unmet_aims(frame, own_aims, own_floors)
-    if unmet.is_empty() { continue }
-    own_plan = raised_to_meet(frame, unmet, own_floors)
+  var apart = copy floors
+  var covers = cover.unmet(all, floors)
+  var cover_counts = List.filled(floors.size, 0)
+  for each in covers {
+    groups = each.frame.groups
+    own_plan = raised_to_meet(each.frame, each.aims, each.frame.pick(floors))
     courses.push(Course { groups, demands: own_plan })
     for i, alone in own_plan {
       at = groups[i]
       apart[at] = if cover_counts[at] == 0 { alone } else { apart[at].overlaid(alone) }
       cover_counts[at] += 1
     }
-
-    covers.push(Cover { groups, frame, aims: unmet })
   }
 
   // A cover keeps the plan that it has alone, unless it shares a group that could be asked for
   // more.
   covers.retain(cover => {
-    cover.groups.any(at => cover_counts[at] > 1 and floors[at].most < @strata[at].left())
+    cover.frame.groups.any(at => cover_counts[at] > 1 and floors[at].most < @strata[at].left())
   })
 
   if covers.is_empty() { return (apart, courses) }
 
   // Small covers go first, so that large ones can count on what those gain by rounding up.
-  covers.sort_by(cover => cover.groups.size)
-  prove every cover in covers { aims.has(cover.groups) }
+  covers.sort_by(cover => cover.frame.groups.size)
   rooms = List.filled_by(@strata.size, at => room(@strata[at], floors[at].most))
   together = @raised_together(covers, rooms, floors, apart)
 
-  prove every cover in covers {
-    every at in cover.groups {
-      any groups, _ in aims { groups.has(at) }
-    }
-  }
-
   // Whole requests can make the joint plan the dearer one, where a few of them cost a lot.
-  overlaid = without_spares(covers, cart.tied(apart, floors), apart)
+  overlaid = ties.without_spares(covers, floors, apart)
   is_cheaper = cost_of(overlaid, rooms) <= cost_of(together, rooms)
-  if not (is_cheaper and covers.all(cover => cover.is_met_by(overlaid))) {
-    return (together, courses)
-  }
+  if not (is_cheaper and cover.unmet(covers, overlaid).is_empty()) { return (together, courses) }
 
   // A large goal can count on what a small one adds, so its groups may each have another to spare.
-  (without_spares(covers, cart.tied(overlaid, floors), overlaid), courses)
-}
-
-// No group is raised beyond the members that it has left, or for an aim that doesn't cover it.
-spec fn Survey.raises_only_for(
-  self,
-  aims: Map<List<Size>, List<Aim>>,
-  floors: [Demand],
-  raised: [Demand],
-) -> Bool {
-  raised.size == floors.size == @strata.size
-    and (every i, each in @strata { raised[i].most <= max(each.left(), floors[i].most) })
-    and every i, floor in floors {
-      raised[i].most == floor.most or any groups, _ in aims { groups.has(i) }
-    }
-}
-
-fn Cover.is_met_by(self, demands: [Demand]) -> Bool {
-  unmet_aims(@frame, @aims, @frame.pick(demands)).is_empty()
+  (ties.without_spares(covers, floors, overlaid), courses)
 }
 
 // Plans the covers' groups again, with each answer counting for every aim that covers its group.
@@ -100,29 +61,29 @@ fn Survey.raised_together(
   claim every i, each in @strata {
     result[i].most == apart[i].most
       or (result[i].most <= max(each.left(), floors[i].most)
-        and any cover in covers { cover.groups.has(i) })
+        and any cover in covers { cover.frame.groups.has(i) })
   }
 
   var needs = List<joint.LocalNeed>(), places = List<(Size, Size)>()
   for at, cover in covers {
     own_rooms = cover.frame.pick(rooms)
     own_plan = cover.frame.pick(apart)
-    used_up = cover.groups.map(group => apart[group].most >= @strata[group].left())
+    used_up = cover.frame.groups.map(group => apart[group].most >= @strata[group].left())
     for index, aim in cover.aims {
       loads = cautious_loads(cover.frame.faded(aim.samples, own_plan), own_rooms, used_up)
-      needs.push(joint.LocalNeed(cover.groups, loads))
+      needs.push(joint.LocalNeed(cover.frame.groups, loads))
       places.push((at, index))
     }
   }
 
   var mix = joint.Mix.balanced(rooms.map(each => each.cost), needs, (need, answers) => {
     (at, index) = places[need]
-    covers[at].stops(index, (i, group) => answers[i].clamp(rooms[group].fewest, rooms[group].most))
+    stops(covers[at], index, (i, group) => answers[i].clamp(rooms[group].fewest, rooms[group].most))
   })
 
   mix.top_up(needs, (need, answers) => {
     (at, index) = places[need]
-    covers[at].stops(index, (i, group) => {
+    stops(covers[at], index, (i, group) => {
       @strata[group].answers_after(nearest_requests(@strata[group], answers[i], floors[group]))
     })
   })
@@ -131,10 +92,10 @@ fn Survey.raised_together(
     demand(@strata[at], nearest_requests(@strata[at], mix.answers(at), floors[at]), mix.answers(at))
   })
 
-  trimmed = without_spares(covers, cart.tied(mixed, floors), mixed)
+  trimmed = ties.without_spares(covers, floors, mixed)
   var together = copy apart
   for cover in covers {
-    for at in cover.groups { together[at].most = trimmed[at].most }
+    for at in cover.frame.groups { together[at].most = trimmed[at].most }
   }
 
   together
@@ -142,9 +103,9 @@ fn Survey.raised_together(
 
 // Whether one of the aims would stop, given each group's answers by its positions in the cover and
 // in the survey.
-fn Cover.stops(self, index: Size, answers: fn(Size, Size) -> F64) -> Bool {
-  aim = @aims[index]
-  aim.stops_at(@frame.bar_with(aim.samples, i => answers(i, @groups[i])))
+fn stops(cover: Cover, index: Size, answers: fn(Size, Size) -> F64) -> Bool {
+  aim = cover.aims[index]
+  aim.stops_at(cover.frame.bar_with(aim.samples, i => answers(i, cover.frame.groups[i])))
 }
 
 // The whole number of requests that comes nearest to this many answers in all.

@@ -5,55 +5,44 @@ part of strata
 // the way to its turn, and the rest are planned on top. If they still widen its bar, they prevail.
 fn Survey.raised_within_turns(
   self,
-  aims: Map<List<Size>, List<Aim>>,
+  covers: [Cover],
   floors: [Demand],
 ) -> (List<Demand>, List<Course>) {
   require floors.size == @strata.size
 
-  claim @raises_only_for(aims, floors, result.0)
+  claim cover.raises_only_for(covers, @strata, floors, result.0)
 
-  (cheapest, courses) = @raised_for(aims, floors)
-  missed = @missed(aims, cheapest)
+  (cheapest, courses) = @raised_for(covers, floors)
+  missed = missed_by(covers, cheapest)
   if missed.is_empty() { return (cheapest, courses) }
 
   var headed = copy floors
-  for cover in missed {
-    invariant @raises_only_for(aims, floors, headed)
+  for each in missed {
+    invariant cover.raises_only_for(covers, @strata, floors, headed)
 
-    for aim in cover.aims {
-      raised = raised_toward_turn(cover.frame, aim, cover.frame.pick(headed))
-      cover.frame.put(edit headed, raised)
+    for aim in each.aims {
+      raised = raised_toward_turn(each.frame, aim, each.frame.pick(headed))
+      each.frame.put(edit headed, raised)
     }
   }
 
-  (surer, _) = @raised_for(aims, headed)
-  if @missed(aims, surer).sum(cover => cover.aims.size) >= missed.sum(cover => cover.aims.size) {
+  (surer, _) = @raised_for(covers, headed)
+  if missed_by(covers, surer).sum(cover => cover.aims.size)
+      >= missed.sum(cover => cover.aims.size) {
     return (cheapest, courses)
   }
 
   (List.filled_by(@strata.size, i => Demand { ..cheapest[i], most: surer[i].most }), courses)
 }
 
-// The aims that have a turn, and that these demands aren't expected to meet.
-fn Survey.missed(self, aims: Map<List<Size>, List<Aim>>, demands: [Demand]) -> List<Cover> {
-  claim every cover in result {
-    aims.has(cover.groups)
-      and cover.frame.strata.size == cover.groups.size
-      and every i, at in cover.groups {
-        at < @strata.size and identical(cover.frame.strata[i], @strata[at])
-      }
-  }
+// The aims that have a narrowest bar, and that these demands aren't expected to meet.
+fn missed_by(covers: [Cover], demands: [Demand]) -> List<Cover> {
+  at_risk = covers.map(each => Cover {
+    frame: each.frame,
+    aims: each.aims.filter(aim => aim.narrowest is not none),
+  })
 
-  var missed = List<Cover>()
-  for groups, own_aims in aims {
-    turning = own_aims.filter(aim => aim.turn is not none)
-    if turning.is_empty() { continue }
-    frame = @frame(groups)
-    unmet = unmet_aims(frame, turning, frame.pick(demands))
-    if not unmet.is_empty() { missed.push(Cover { groups, frame, aims: unmet }) }
-  }
-
-  missed
+  cover.unmet(at_risk.filter(each => not each.aims.is_empty()), demands)
 }
 
 // Raises the floors by Neyman's allocation, but no group beyond what it has at the aim's turn.
@@ -63,7 +52,7 @@ fn raised_toward_turn(frame: Frame, aim: Aim, floors: [Demand]) -> List<Demand> 
   claim result.size == frame.strata.size
   claim every i, each in frame.strata { result[i].most <= max(each.left(), floors[i].most) }
 
-  turn = aim.turn else panic("only an aim with a turn is missed")
+  turn = aim.narrowest else panic("only an aim with a turn is missed")
   var open = plain_demands(frame, aim)
   for i, edit each in open { each.most = min(each.most, turn.requests[i]) }
   raised_along(frame, open, [aim], floors)

@@ -1,10 +1,6 @@
 // Works out all the requests that the goals are expected to need, whatever the budget.
 part of strata
 
-// If no requests are expected to meet a goal, the survey settles for this many times the best
-// margin that's possible. Chasing the last of it could use up the whole population.
-const near_enough = 1.1
-
 type Plan {
   // One for each group, which includes what it needs for its minimum.
   demands: List<Demand>,
@@ -14,24 +10,6 @@ type Plan {
   is_blind: Bool,
   is_out_of_reach: Bool,
 }
-
-// What a plan has to do for one goal.
-type Aim {
-  samples: List<Sample>,
-  margin: F64,
-  kind: AimKind,
-  // If asking everyone would miss the margin, this is where the bar is narrowest.
-  turn: Forecast?,
-}
-
-// Whether the aim has no use for more answers, as it's met or they've taken it past its turn.
-// Unlike being met, that stays true as more are added, so it can be searched for.
-fn Aim.stops_at(self, bar: ErrorBar) -> Bool {
-  bar.margin() <= @margin or (@turn is some(turn) and bar.standard_error < turn.bar.standard_error)
-}
-
-// The margin is the goal's own, a step toward a goal that isn't known yet, or what's settled for.
-type AimKind = goal | step | fallback
 
 fn Survey.plan(self) -> Plan {
   claim result.demands.size == @strata.size
@@ -44,88 +22,14 @@ fn Survey.plan(self) -> Plan {
     @has_goal_with_estimate(i) or result.demands[i].most == each.padded_shortfall()
   }
 
-  var floors = @strata.map(each => demand(each, each.padded_shortfall(), @weight(each)))
+  minimums = @strata.map(each => demand(each, each.padded_shortfall(), @weight(each)))
   if @strata.any(each => each.answers == 0 and each.left() > 0) {
-    return Plan { demands: floors, courses: [], is_blind: true, is_out_of_reach: false }
+    return Plan { demands: minimums, courses: [], is_blind: true, is_out_of_reach: false }
   }
 
-  typicals = @typical_variances()
-  have_minimums = @strata.all(each => each.shortfall() == 0)
-  var aims = Map<List<Size>, List<Aim>>(), is_blind = false, is_out_of_reach = false
-  for scope in @scopes() {
-    invariant @leaves_the_rest_alone(aims, floors)
-    invariant every i, each in @strata { floors[i].most <= each.left() }
-
-    frame = @frame(scope.groups)
-    prove if frame.strata.all(each => each.answers > 0) {
-      every at in scope.groups { @has_goal_with_estimate(at) }
-    }
-
-    for measure, wanted in scope.goals {
-      invariant @leaves_the_rest_alone(aims, floors)
-      invariant every i, each in @strata { floors[i].most <= each.left() }
-
-      goal = wanted else continue
-      standing = @standing(frame, measure, goal, typicals[measure])
-      if standing.state is :too_early { is_blind = true }
-      if standing.state is :out_of_reach { is_out_of_reach = true }
-      if standing.aim is some(aim) {
-        aims.get_or_insert(scope.groups, []).push(aim)
-      } else if standing.state is :too_early and have_minimums {
-        // With no spread to steer by, all that can be done is to look further, by doubling.
-        for at in scope.groups {
-          floors[at].most = min(@strata[at].asked(), @strata[at].left())
-        }
-      }
-    }
-  }
-
-  (demands, courses) = @raised_within_turns(aims, floors)
+  Aims { covers, floors, is_blind, is_out_of_reach } = @set_aims(minimums)
+  (demands, courses) = @raised_within_turns(covers, floors)
   Plan { demands, courses, is_blind, is_out_of_reach }
-}
-
-// A group that no goal with an estimate covers has no aim, and is still at its padded minimum.
-spec fn Survey.leaves_the_rest_alone(
-  self,
-  aims: Map<List<Size>, List<Aim>>,
-  floors: [Demand],
-) -> Bool {
-  floors.size == @strata.size
-    and every groups, _ in aims {
-      every at in groups { @has_goal_with_estimate(at) }
-    }
-    and every i, each in @strata {
-      @has_goal_with_estimate(i) or floors[i].most == each.padded_shortfall()
-    }
-}
-
-fn aim_for(frame: Frame, goal: Goal, estimate: Estimate, take samples: List<Sample>) -> Aim {
-  // Where asking everyone meets the goal with a tenth to spare, a better margin changes nothing.
-  everyone = narrowest.forecast(frame, samples, frame.strata.map(each => each.left()))
-  is_ample = near_enough * everyone.bar.margin() <= estimate.goal_margin
-  best = if is_ample { everyone } else { narrowest.find(frame, samples) }
-  (margin, kind) = target(goal, estimate, best.bar.margin())
-  Aim { samples, margin, kind, turn: if everyone.bar.margin() > margin { best } else { none } }
-}
-
-// The margin to aim for, given the best that's possible.
-fn target(goal: Goal, estimate: Estimate, best: F64) -> (F64, AimKind) {
-  settled = near_enough * best
-  margin = if best <= estimate.goal_margin { estimate.goal_margin } else { settled }
-  if estimate.meets_goal() { return (margin, :goal) }
-
-  // While an error bar spans zero, a fraction of the mean could be anything down to nothing. So the
-  // next step is to halve the squared margin, for as long as the bar can still shrink.
-  if goal is :relative(_) and estimate.margin >= estimate.mean.abs() and estimate.margin > settled {
-    return (max(estimate.margin / (2.0).sqrt(), margin), :step)
-  }
-
-  (margin, if best <= estimate.goal_margin { :goal } else { :fallback })
-}
-
-// The aims that the floors aren't expected to meet.
-fn unmet_aims(frame: Frame, aims: [Aim], floors: [Demand]) -> List<Aim> {
-  aims.filter(aim => frame.bar_after(aim.samples, i => floors[i].most).margin() > aim.margin)
 }
 
 // Raises the floors along the cheapest mix of answers, until every aim is expected to be met.
@@ -223,7 +127,11 @@ fn overlaid_mix(
   open = open_demands(frame, paces)
   stopped =
     List.filled_by(open.size, i => Demand { ..open[i], most: min(open[i].most, requests[i]) })
-  if unmet_aims(frame, aims, stopped).is_empty() { stopped } else { open }
+  if Cover { frame: Frozen.of(frame), aims: copy aims }.unmet_by(stopped).aims.is_empty() {
+    stopped
+  } else {
+    open
+  }
 }
 
 // There's a demand for each group, for no more members than it has left.
@@ -252,15 +160,7 @@ fn raised_to(
     Demand { ..open[i], most: max(floors[i].most, open[i].requests_at(level)) }
   })
 
-  tied = cart.tied(raised, floors)
-  if tied.is_empty() { return raised }
-  whole = Cover {
-    groups: List.filled_by(raised.size, i => i),
-    frame: frame.by_itself(),
-    aims: copy aims,
-  }
-
-  without_spares([whole], tied, raised)
+  ties.without_own_spares(Cover { frame: Frozen.of(frame), aims: copy aims }, floors, raised)
 }
 
 // Demands that go on at these paces until nobody is left.
@@ -305,7 +205,7 @@ fn room(member: Stratum, floor: Count) -> Room {
 // The samples are the ones to steer by: the aim's own, or those once faded.
 fn need_of(frame: Frame, aim: Aim, samples: [Sample], rooms: [Room], used_up: [Bool]) -> Need {
   everyone = frame.bar_after(aim.samples, i => frame.strata[i].left())
-  multiplier = aim.turn?.bar.multiplier else everyone.multiplier
+  multiplier = aim.narrowest?.bar.multiplier else everyone.multiplier
   slack = (aim.margin / multiplier).powi(2) - everyone.standard_error.powi(2)
   Need { loads: cautious_loads(samples, rooms, used_up), slack: max(slack, 0.0) }
 }

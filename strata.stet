@@ -3,16 +3,18 @@
 
 pub module
 
-part estimates, goals, outlook, overlaps, reach, scopes, segments, stand_ins, steering, ties, waves
+part aims, estimates, goals, outlook, overlaps, reach, scopes, segments, stand_ins, steering, waves
 
 import ./allocation/balance { Need, Room }
 import ./allocation/cart { Cart, Demand }
 import ./allocation/joint
 import ./allocation/search
 import ./allocation/shares { Course }
+import ./planner/cover { Aim, Cover }
 import ./planner/frame { Frame }
-import ./planner/narrowest { Forecast }
-import ./stats/stratified { ErrorBar, RunningBar, Sample }
+import ./planner/narrowest
+import ./planner/ties
+import ./stats/stratified { Sample }
 import ./stratum { Count, Positive, Stratum }
 
 pub type Group = stratum.Group
