@@ -8,16 +8,13 @@ fn Survey.raised_for(self, all: [Cover], floors: [Demand]) -> (List<Demand>, Lis
 
   claim cover.raises_only_for(all, @strata, floors, result.0)
 
-  var courses = List<Course>()
   var apart = copy floors
   var covers = cover.unmet(all, floors)
   var cover_counts = List.filled(floors.size, 0)
-  for each in covers {
-    groups = each.frame.groups
-    own_plan = raised_to_meet(each.frame, each.aims, each.frame.pick(floors))
-    courses.push(Course { groups, demands: own_plan })
-    for i, alone in own_plan {
-      at = groups[i]
+  courses = plan_apart(covers, floors)
+  for course in courses {
+    for i, alone in course.demands {
+      at = course.groups[i]
       apart[at] = if cover_counts[at] == 0 { alone } else { apart[at].overlaid(alone) }
       cover_counts[at] += 1
     }
@@ -33,7 +30,7 @@ fn Survey.raised_for(self, all: [Cover], floors: [Demand]) -> (List<Demand>, Lis
 
   // Small covers go first, so that large ones can count on what those gain by rounding up.
   covers.sort_by(cover => cover.frame.groups.size)
-  rooms = List.filled_by(@strata.size, at => room(@strata[at], floors[at].most))
+  rooms = rooms_above(@strata, floors)
   together = @raised_together(covers, rooms, floors, apart)
 
   // Whole requests can make the joint plan the dearer one, where a few of them cost a lot.
@@ -68,9 +65,9 @@ fn Survey.raised_together(
   for at, cover in covers {
     own_rooms = cover.frame.pick(rooms)
     own_plan = cover.frame.pick(apart)
-    used_up = cover.frame.groups.map(group => apart[group].most >= @strata[group].left())
+    would_run_out = cover.frame.would_run_out(own_plan)
     for index, aim in cover.aims {
-      loads = cautious_loads(cover.frame.faded(aim.samples, own_plan), own_rooms, used_up)
+      loads = caution.loads(cover.frame.faded(aim.samples, own_plan), own_rooms, would_run_out)
       needs.push(joint.LocalNeed(cover.frame.groups, loads))
       places.push((at, index))
     }

@@ -21,7 +21,7 @@ fn Survey.raised_within_turns(
     invariant cover.raises_only_for(covers, @strata, floors, headed)
 
     for aim in each.aims {
-      raised = raised_toward_turn(each.frame, aim, each.frame.pick(headed))
+      raised = toward_narrowest(each, aim, each.frame.pick(headed))
       each.frame.put(edit headed, raised)
     }
   }
@@ -32,7 +32,7 @@ fn Survey.raised_within_turns(
     return (cheapest, courses)
   }
 
-  (List.filled_by(@strata.size, i => Demand { ..cheapest[i], most: surer[i].most }), courses)
+  (ending_at(cheapest, surer), courses)
 }
 
 // The aims that have a narrowest bar, and that these demands aren't expected to meet.
@@ -45,15 +45,11 @@ fn missed_by(covers: [Cover], demands: [Demand]) -> List<Cover> {
   cover.unmet(at_risk.filter(each => not each.aims.is_empty()), demands)
 }
 
-// Raises the floors by Neyman's allocation, but no group beyond what it has at the aim's turn.
-fn raised_toward_turn(frame: Frame, aim: Aim, floors: [Demand]) -> List<Demand> {
-  require floors.size == frame.strata.size
+// Meets the aim by Neyman's allocation, with no group beyond what it has at the narrowest bar.
+fn toward_narrowest(cover: Cover, aim: Aim, floors: [Demand]) -> List<Demand> {
+  claim cover.frame.can_raise(floors, result)
 
-  claim result.size == frame.strata.size
-  claim every i, each in frame.strata { result[i].most <= max(each.left(), floors[i].most) }
-
-  turn = aim.narrowest else panic("only an aim with a turn is missed")
-  var open = plain_demands(frame, aim)
-  for i, edit each in open { each.most = min(each.most, turn.requests[i]) }
-  raised_along(frame, open, [aim], floors)
+  best = aim.narrowest else panic("only an aim with a narrowest bar is missed")
+  mix = cart.up_to(best.requests, levels.neyman_mix(cover.frame, aim))
+  levels.just_enough(cover.with_only(aim), mix, floors)
 }

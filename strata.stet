@@ -5,13 +5,16 @@ pub module
 
 part aims, estimates, goals, outlook, overlaps, reach, scopes, segments, stand_ins, steering, waves
 
-import ./allocation/balance { Need, Room }
+import ./allocation/balance { Room }
 import ./allocation/cart { Cart, Demand }
 import ./allocation/joint
-import ./allocation/search
 import ./allocation/shares { Course }
+import ./planner/apart { plan_apart }
+import ./planner/caution
 import ./planner/cover { Aim, Cover }
+import ./planner/demands { cost_of, demand, ending_at, rooms_above }
 import ./planner/frame { Frame }
+import ./planner/levels
 import ./planner/narrowest
 import ./planner/ties
 import ./stats/stratified { Sample }

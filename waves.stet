@@ -166,11 +166,6 @@ fn Survey.fill_by_priority(self, edit cart: Cart) -> Funding {
   :complete
 }
 
-// At equal paces, the groups with the fewest answers go first.
-fn demand(member: Stratum, most: Count, pace: F64 = 1.0) -> Demand {
-  Demand { answers: F64(member.answers), response_rate: member.response_rate(), pace, most }
-}
-
 // The answers that a group lacks for its minimum, or all that it has left if that's fewer.
 spec fn owed(member: Stratum) -> Int {
   left = member.group.size - member.answers - member.nonresponses

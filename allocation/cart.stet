@@ -56,6 +56,13 @@ pub fn Demand.overlaid(self, other: Demand) -> Demand {
   Demand { ..self, pace: max(@pace, other.pace), most: max(@most, other.most) }
 }
 
+// The demands, each cut to no more than its count.
+pub fn up_to(counts: [Count], demands: [Demand]) -> List<Demand> {
+  claim result.size == demands.size and every i, each in result { each.most <= demands[i].most }
+
+  List.filled_by(demands.size, i => Demand { ..demands[i], most: min(demands[i].most, counts[i]) })
+}
+
 // A group's requests, which stop at its limit however many it wants.
 pub data Line { price: Positive, limit: Positive, count: Count }
 

@@ -1,7 +1,7 @@
 // Shares a short budget among goals, so that each gets about the same share of the answers that it
 // should end with. Within a goal, the groups go by that goal's own paces.
 import ../stratum { Count }
-import ./cart { Cart, Demand }
+import ./cart { Cart, Demand, up_to }
 import ./search
 import ./sweeps
 
@@ -87,12 +87,6 @@ fn fill_in_rounds(edit basket: Cart, courses: [Course], allowed: [Demand]) {
 
     if F64(basket.unspent) <= enough { break }
   }
-}
-
-fn up_to(counts: [Count], demands: [Demand]) -> List<Demand> {
-  claim result.size == demands.size and every i, each in result { each.most <= demands[i].most }
-
-  List.filled_by(demands.size, i => Demand { ..demands[i], most: min(demands[i].most, counts[i]) })
 }
 
 // Each group's requests, with those in the cart, once every goal has this share or all that it can.

@@ -19,6 +19,17 @@ pub spec fn Frame.is_part_of(self, strata: [Stratum]) -> Bool {
     and every i, at in @groups { at < strata.size and identical(@strata[i], strata[at]) }
 }
 
+// There's a demand for each group, for no more members than it has left.
+pub spec fn Frame.can_give(self, demands: [Demand]) -> Bool {
+  demands.size == @strata.size and every i, each in @strata { demands[i].most <= each.left() }
+}
+
+// There's a demand for each group, and none is raised beyond the members that it has left.
+pub spec fn Frame.can_raise(self, floors: [Demand], raised: [Demand]) -> Bool {
+  raised.size == @strata.size <= floors.size
+    and every i, each in @strata { raised[i].most <= max(each.left(), floors[i].most) }
+}
+
 // The items for the frame's groups, out of a list for the whole survey.
 pub fn Frame.pick<T: Copy + Owned>(self, all: [T]) -> List<T> { @groups.map(at => all[at]) }
 
@@ -30,6 +41,11 @@ pub fn Frame.put<T: Copy + Owned>(self, edit all: [T], own: [T]) {
 // The same groups, in a survey that has no others. The two orders are then the same.
 pub fn Frame.by_itself(self) -> Frame {
   Frame { ..self, groups: List.filled_by(@groups.size, i => i) }
+}
+
+// Whether each group would have nobody left after this plan, as one that's used up already would.
+pub fn Frame.would_run_out(self, plan: [Demand]) -> List<Bool> {
+  List.filled_by(@strata.size, i => plan[i].most >= @strata[i].left())
 }
 
 // The error bar that's expected after each group has had this many more requests, by when any
