@@ -58,7 +58,7 @@ fn Survey.set_aims(self, minimums: [Demand]) -> Aims {
 // aim, and is still at its padded minimum.
 spec fn Survey.are_sound(self, covers: [Cover], floors: [Demand]) -> Bool {
   floors.size == @strata.size
-    and cover.are_parts_of(covers, @strata)
+    and are_parts_of(covers, @strata)
     and (every each in covers {
       every at in each.frame.groups { @has_goal_with_estimate(at) }
     })

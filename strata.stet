@@ -3,20 +3,17 @@
 
 pub module
 
-part aims, estimates, goals, outlook, overlaps, reach, scopes, segments, stand_ins, steering, waves
+part aims, estimates, goals, outlook, plan, scopes, segments, stand_ins, waves
 
-import ./allocation/balance { Room }
 import ./allocation/cart { Cart, Demand }
-import ./allocation/joint
 import ./allocation/shares { Course }
-import ./planner/apart { plan_apart }
-import ./planner/caution
-import ./planner/cover { Aim, Cover }
-import ./planner/demands { cost_of, demand, ending_at, rooms_above }
+import ./planner/apart
+import ./planner/cover { Aim, Cover, are_parts_of, raises_only_for, unmet_covers }
+import ./planner/demands { demand, ending_at }
 import ./planner/frame { Frame }
-import ./planner/levels
 import ./planner/narrowest
-import ./planner/ties
+import ./planner/rescue
+import ./planner/together
 import ./stats/stratified { Sample }
 import ./stratum { Count, Positive, Stratum }
 

@@ -12,7 +12,7 @@ import ./levels
 import ./ties
 
 // Returns each cover's course. The floors are for the whole survey.
-pub fn plan_apart(covers: [Cover], floors: [Demand]) -> List<Course> {
+pub fn plan(covers: [Cover], floors: [Demand]) -> List<Course> {
   claim result.size == covers.size
   claim every at, each in covers { is_course_for(result[at], each.frame, floors) }
 

@@ -34,9 +34,9 @@ pub data Cover { frame: Frozen<Frame>, aims: List<Aim> }
 
 pub fn Cover.with_only(self, aim: Aim) -> Cover { Cover { frame: @frame, aims: [aim] } }
 
-// Whether every aim stops once each group has had this many more requests.
-pub fn Cover.stops_after(self, requests: fn(Size) -> Count) -> Bool {
-  @aims.all(aim => aim.stops_at(@frame.bar_after(aim.samples, requests)))
+// Whether every aim stops once each group has this many answers in all.
+pub fn Cover.stops_with(self, answers: fn(Size) -> F64) -> Bool {
+  @aims.all(aim => aim.stops_at(@frame.bar_with(aim.samples, answers)))
 }
 
 // The aims that these demands aren't expected to meet. An aim that has stopped may be among them.
@@ -49,7 +49,7 @@ pub fn Cover.unmet_by(self, demands: [Demand]) -> Cover {
 }
 
 // The same for demands on the whole survey, leaving out the covers that have no such aim.
-pub fn unmet(covers: [Cover], demands: [Demand]) -> List<Cover> {
+pub fn unmet_covers(covers: [Cover], demands: [Demand]) -> List<Cover> {
   claim are_among(result, covers)
 
   var found = List<Cover>()

@@ -45,7 +45,9 @@ pub fn stopping_level(
   tolerance: F64 = cart.tie_width,
 ) -> F64 {
   search.first_where(
-    level => cover.stops_after(i => max(floors[i].most, mix[i].requests_at(level))),
+    level => cover.stops_with(i => {
+      mix[i].answers_after(max(floors[i].most, mix[i].requests_at(level)))
+    }),
     tolerance,
   )
 }

@@ -38,7 +38,7 @@ fn take_back(covers: [Cover], tied: [Size], demands: [Demand]) -> List<Demand> {
     fewer = one_fewer(demands, spares[..count])
     covers.all(cover => {
       own = cover.frame.pick(fewer)
-      cover.stops_after(i => own[i].most)
+      cover.stops_with(i => own[i].answers_after(own[i].most))
     })
   })
 
