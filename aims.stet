@@ -27,7 +27,7 @@ fn Survey.set_aims(self, minimums: [Demand]) -> Aims {
   for scope in @scopes() {
     invariant @are_sound(covers.values(), aims.floors)
 
-    frame = Frozen.of(@frame(scope.groups))
+    frame = Frozen.of(Frame(@strata, scope.groups, @confidence))
     prove if frame.strata.all(each => each.answers > 0) {
       every at in scope.groups { @has_goal_with_estimate(at) }
     }

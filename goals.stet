@@ -25,7 +25,7 @@ pub fn Survey.goals(self) -> List<GoalSummary> {
   var summaries = List<GoalSummary>()
   typicals = @typical_variances()
   for scope in @scopes() {
-    frame = @frame(scope.groups)
+    frame = Frame(@strata, scope.groups, @confidence)
     for measure, wanted in scope.goals {
       goal = wanted else continue
       standing = @standing(frame, measure, goal, typicals[measure])

@@ -50,10 +50,6 @@ spec fn is_everyone(groups: [Size], count: Int) -> Bool {
   groups.size == count and every i, at in groups { at == i }
 }
 
-fn Survey.frame(self, groups: [Size]) -> Frame {
-  Frame { groups: copy groups, strata: @strata_at(groups), confidence: @confidence }
-}
-
 // Copies of the groups at these positions.
 fn Survey.strata_at(self, groups: [Size]) -> List<Stratum> {
   proved require every at in groups { at < @strata.size }

@@ -24,7 +24,7 @@ pub fn plan(covers: [Cover], floors: [Demand]) -> List<Course> {
 // The course has the frame's groups, and raises none beyond the members that it has left.
 pub spec fn is_course_for(course: Course, frame: Frame, floors: [Demand]) -> Bool {
   course.groups == frame.groups
-    and course.demands.size == frame.strata.size == frame.groups.size
+    and course.demands.size == frame.groups.size
     and every i, at in frame.groups {
       at < floors.size and course.demands[i].most <= max(frame.strata[i].left(), floors[at].most)
     }

@@ -6,17 +6,24 @@ import ../stratum { Count, Stratum }
 
 // A frame's methods take lists and positions in its own order, and not in the survey's. `pick` and
 // `put` go from one order to the other.
-pub data Frame {
+pub type Frame {
   // The groups' positions in the survey.
-  groups: List<Size>,
-  strata: List<Stratum>,
-  confidence: F64,
+  pub readonly groups: List<Size>,
+  pub readonly strata: List<Stratum>,
+  pub readonly confidence: F64,
+}
+  claim @strata.size == @groups.size
+
+// The frame of these positions among a survey's groups.
+pub fn Frame.new(all: [Stratum], groups: [Size], confidence: F64) -> Frame {
+  claim result.groups == groups and result.is_part_of(all)
+
+  Frame { groups: copy groups, strata: groups.map(at => all[at]), confidence }
 }
 
 // The frame's groups are copies of these, which are the whole survey's.
 pub spec fn Frame.is_part_of(self, strata: [Stratum]) -> Bool {
-  @strata.size == @groups.size
-    and every i, at in @groups { at < strata.size and identical(@strata[i], strata[at]) }
+  every i, at in @groups { at < strata.size and identical(@strata[i], strata[at]) }
 }
 
 // There's a demand for each group, for no more members than it has left.

@@ -97,7 +97,7 @@ fn joint_plan(
       or (result[i].most <= max(each.left(), floors[i].most) and has_group(covers, i))
   }
 
-  mix = joint_mix(strata, covers, rooms, floors, overlaid)
+  mix = joint_mix(covers, rooms, floors, overlaid)
   mixed = List.filled_by(strata.size, at => {
     demand(strata[at], nearest_requests(strata[at], mix.answers(at), floors[at]), mix.answers(at))
   })
@@ -113,13 +113,7 @@ fn joint_plan(
 
 // Balances the aims as if answers came in fractions, and then makes up for rounding to requests.
 // The overlaid plan says how far a stand-in will fade, and which groups would run out.
-fn joint_mix(
-  strata: [Stratum],
-  covers: [Cover],
-  rooms: [Room],
-  floors: [Demand],
-  overlaid: [Demand],
-) -> Mix {
+fn joint_mix(covers: [Cover], rooms: [Room], floors: [Demand], overlaid: [Demand]) -> Mix {
   // There's a need for each aim, and its owner is the cover with just that aim.
   var needs = List<LocalNeed>(), owners = List<Cover>()
   for cover in covers {
