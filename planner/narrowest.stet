@@ -15,8 +15,10 @@ pub fn forecast(frame: Frame, samples: [Sample], take requests: List<Count>) -> 
   Forecast { requests, bar }
 }
 
-// A multiplier within this ratio of the normal one grows more slowly than the standard error
-// shrinks, so that no answers on the way there can have widened the bar.
+// If asking everyone leaves a multiplier within this ratio of the normal one, no fewer answers give
+// a narrower bar. At worst, more answers cost degrees of freedom as fast as they cut the variance
+// squared, so the margin goes as multiplier × degrees^(1/4). At any confidence, that only widens
+// once the multiplier is past about 1.25 times the normal one, and this leaves a little to spare.
 const steady_ratio = 1.2
 
 // The forecast with the narrowest bar. It includes the minimums, which are asked for in any case.
@@ -84,13 +86,20 @@ fn best_by_urgency(frame: Frame, samples: [Sample], bounds: Bounds) -> Forecast 
   }
 }
 
+// Like groups have the same urgency, so no cutoff could fall among them. Each group's cutoff is
+// raised by this share over the one before, which is well above a rounding error, so that the
+// earlier groups go first.
+//
+// `cart.tie_width` does the opposite, and takes levels that are within 1e-10 as tied. Neither
+// depends on the other, since this only chooses among forecasts, and a plan's own ties are settled
+// in ties.stet.
+const parting_step = 1e-12
+
 // The trial for a cutoff that's between those of two others, which made these requests.
 fn trial_at(frame: Frame, samples: [Sample], cutoff: F64, fewer: [Count], more: [Count]) -> Trial {
   requests = List.filled_by(frame.strata.size, i => {
     member = frame.strata[i]
-
-    // Groups that tie are parted, so that a cutoff can fall among them.
-    own_cutoff = cutoff * (1.0 + 1e-12 * F64(i))
+    own_cutoff = cutoff * (1.0 + parting_step * F64(i))
     search.last_count_where(fewer[i], more[i], count => {
       halfway = member.answers_after(count) - member.response_rate() / 2.0
       samples[i].grown_to(halfway).urgency() > own_cutoff

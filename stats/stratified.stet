@@ -41,6 +41,10 @@ pub fn Sample.contribution(self) -> F64 {
 
 // How fast more answers from this group shrink Satterthwaite's sum of squares, for each bit of
 // variance that they remove.
+//
+// With n answers from N members, the group's contribution c goes as 1 / n - 1 / N, and its term in
+// that sum is c² / d, where d = n - 1. So the term's derivative by c is 2c / d, less c² / d² times
+// the derivative of n by c, which is -n (1 - n / N) / c.
 pub fn Sample.urgency(self) -> F64 {
   degrees = max(@answers - 1.0, 1.0)
   @contribution() / degrees * (2.0 + (1.0 - @answers / @size) * @answers / degrees)
