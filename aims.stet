@@ -19,13 +19,13 @@ fn Survey.set_aims(self, minimums: [Demand]) -> Aims {
   proved require minimums.size == @strata.size
     and every i, each in @strata { minimums[i].most == each.padded_shortfall() }
 
-  claim @are_sound(result.covers, result.floors)
+  claim @leaves_the_rest_alone(result.covers, result.floors)
 
   typicals = @typical_variances()
   have_minimums = @strata.all(each => each.shortfall() == 0)
   var covers = Map<List<Size>, Cover>(), aims = Aims { covers: [], floors: copy minimums }
   for scope in @scopes() {
-    invariant @are_sound(covers.values(), aims.floors)
+    invariant @leaves_the_rest_alone(covers.values(), aims.floors)
 
     frame = Frozen.of(Frame(@strata, scope.groups, @confidence))
     prove if frame.strata.all(each => each.answers > 0) {
@@ -33,7 +33,7 @@ fn Survey.set_aims(self, minimums: [Demand]) -> Aims {
     }
 
     for measure, wanted in scope.goals {
-      invariant @are_sound(covers.values(), aims.floors)
+      invariant @leaves_the_rest_alone(covers.values(), aims.floors)
 
       goal = wanted else continue
       standing = @standing(frame, measure, goal, typicals[measure])
@@ -56,7 +56,7 @@ fn Survey.set_aims(self, minimums: [Demand]) -> Aims {
 
 // No floor is for more members than are left. A group that no goal with an estimate covers has no
 // aim, and is still at its padded minimum.
-spec fn Survey.are_sound(self, covers: [Cover], floors: [Demand]) -> Bool {
+spec fn Survey.leaves_the_rest_alone(self, covers: [Cover], floors: [Demand]) -> Bool {
   floors.size == @strata.size
     and are_parts_of(covers, @strata)
     and (every each in covers {
@@ -81,7 +81,7 @@ fn Survey.standing(self, frame: Frame, measure: Size, goal: Goal, typical: F64?)
 
   estimate = @figure(frame.strata, measure, typical).against(goal)
   if typical is some(variance) {
-    return aimed(frame, goal, estimate, @samples(frame.strata, measure, variance))
+    return standing_with_aim(frame, goal, estimate, @samples(frame.strata, measure, variance))
   }
 
   if estimate.meets_goal() { return Standing { state: :met, estimate } }
@@ -89,8 +89,13 @@ fn Survey.standing(self, frame: Frame, measure: Size, goal: Goal, typical: F64?)
   Standing { state: if is_anyone_left { :too_early } else { :out_of_reach }, estimate }
 }
 
-// The standing of a goal that has a spread to steer by.
-fn aimed(frame: Frame, goal: Goal, estimate: Estimate, take samples: List<Sample>) -> Standing {
+// This is for a goal that has a spread to steer by.
+fn standing_with_aim(
+  frame: Frame,
+  goal: Goal,
+  estimate: Estimate,
+  take samples: List<Sample>,
+) -> Standing {
   // Where asking everyone meets the goal with a tenth to spare, a better margin changes nothing.
   everyone = narrowest.forecast(frame, samples, frame.strata.map(each => each.left()))
   is_ample = near_enough * everyone.bar.margin() <= estimate.goal_margin

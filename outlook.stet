@@ -73,7 +73,7 @@ fn Survey.is_done(self) -> Bool {
 // This is for a scope in which every group has an answer.
 fn Survey.meets_goals(self, scope: Scope, typicals: [F64?]) -> Bool {
   require typicals.size == scope.goals.size
-  proved require @has_scope(scope)
+  proved require @fits(scope)
 
   claim result == every measure, wanted in scope.goals {
     if wanted is some(goal) {

@@ -1,7 +1,7 @@
 // Works out all the requests that the goals are expected to need, whatever the budget. This file
 // gives the stages in order, and each stage's own file does its work.
 //
-//   1. Ask for the minimums.    Until every group has answered, that's the whole plan.
+//   1. Ask for the minimums.    That's all while a group with members left has no answer.
 //   2. Set the aims.            aims.stet gives each goal a margin to aim for.
 //   3. Plan apart.              planner/apart.stet plans for each set of groups by itself.
 //   4. Plan together.           planner/together.stet makes one plan of those that share groups.

@@ -22,7 +22,7 @@ fn Survey.scopes(self) -> List<Scope> {
     identical(each, @whole()) or any _, scope in @segments_with_goals { identical(each, scope) }
   }
 
-  claim every scope in result { @has_scope(scope) }
+  claim every scope in result { @fits(scope) }
 
   [@whole()] + @segments_with_goals.values()
 }
@@ -40,7 +40,7 @@ fn Survey.whole(self) -> Scope {
 }
 
 // The scope fits the survey's measures and groups, and if it isn't a segment, it has every group.
-spec fn Survey.has_scope(self, scope: Scope) -> Bool {
+spec fn Survey.fits(self, scope: Scope) -> Bool {
   scope.goals.size == @measures.size
     and (every at in scope.groups { at < @strata.size })
     and (scope.segment is not none or is_everyone(scope.groups, @strata.size))

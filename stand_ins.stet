@@ -16,7 +16,7 @@ fn Survey.held_back(self, needed: [Demand]) -> List<Demand> {
 }
 
 fn Survey.hold_back(self, edit allowed: [Demand], scope: Scope, typicals: [F64?]) {
-  proved require @has_scope(scope) and allowed.size == @strata.size
+  proved require @fits(scope) and allowed.size == @strata.size
   proved require typicals.size == @measures.size
     and every measure, typical in typicals { identical(typical, @typical_variance(measure)) }
 
@@ -71,7 +71,7 @@ spec fn Survey.is_held_back(self, allowed: [Demand], scope: Scope) -> Bool {
 // The scope's goal for this measure has an estimate and isn't met, and the group at this position
 // in the scope has a stand-in for it.
 spec fn Survey.rests_on_stand_in(self, scope: Scope, measure: Int, position: Int) -> Bool {
-  if not (@has_scope(scope) and 0 <= measure < @measures.size) { return false }
+  if not (@fits(scope) and 0 <= measure < @measures.size) { return false }
   strata = @strata_at(scope.groups)
   goal = scope.goals[measure] else return false
   member = strata.get(position) else return false

@@ -3,8 +3,7 @@
 // A goal's groups are kept in four shapes, each with what one layer needs.
 // - A Scope, in scopes.stet, is what the user asked for. The survey stores it.
 // - A Frame is the groups as they stand today, with no goals. It forecasts their error bars.
-// - A Cover is a frame with the aims of every scope that has just those groups. Plans are for
-//   these.
+// - A Cover is a frame with the aims of every scope that has just those groups.
 // - A Course, in allocation/shares.stet, is a cover's own plan, by which it shares a short budget.
 import ../allocation/cart { Demand }
 import ../stats/stratified { ErrorBar, Sample }
@@ -28,8 +27,8 @@ pub fn Aim.stops_at(self, bar: ErrorBar) -> Bool {
     or (@narrowest is some(best) and bar.standard_error < best.bar.standard_error)
 }
 
-// Covers with some of the same aims share one frame. As with a frame, a cover's methods go by its
-// own order of groups.
+// What the stages make plans for. The frame is frozen so that a cover with fewer of the aims can
+// share it. As with a frame, a cover's methods go by its own order of groups.
 pub data Cover { frame: Frozen<Frame>, aims: List<Aim> }
 
 pub fn Cover.with_only(self, aim: Aim) -> Cover { Cover { frame: @frame, aims: [aim] } }
