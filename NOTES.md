@@ -36,7 +36,8 @@ These are the ones that neither SPEC.md nor README.md gives.
 
 ### Error bars
 - A group's answers *agree* if their spread is at most 1e-14 of the size of their mean, and otherwise
-  they *differ*. Answers that agree count just as equal ones do.
+  they *differ*. Answers that agree count just as equal ones do. A larger rounding error, or one around
+  zero, counts as a spread and can end a survey too soon, unless there's a `spread_guess`.
 - A group with one answer, or whose answers agree, borrows the typical variance of the groups whose
   answers differ, or the measure's guess if that's larger. It borrows less after ten answers. It has
   the same variance in every bar, so in a segment's it still borrows from the whole survey.
@@ -68,6 +69,8 @@ These are the ones that neither SPEC.md nor README.md gives.
   unmet goal that covers it, but a new goal can shift requests among the groups of goals that overlap,
   even to groups that it doesn't cover. An unmet goal that shares no group with another unmet one gets
   what it would alone, within 2% or one request.
+- If a group is used up with few answers, more from the others can widen a bar. So waves stop at the
+  goal, though a large minimum can still widen a bar past it for good.
 - When the answers that one goal needs would widen another's bar past its goal, the one that needs
   more gets them. That's so even if it's out of reach itself, or a dearer mix might have met both.
   Each is on track by itself, so the other's state only changes once the answers are in.
