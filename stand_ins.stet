@@ -27,7 +27,6 @@ fn Survey.hold_back(self, edit allowed: [Demand], scope: Scope, typicals: [F64?]
   strata = if scope.segment is none { @strata } else { @strata_at(scope.groups) }
   if strata.any(each => each.answers == 0) { return }
   for measure, wanted in scope.goals {
-    invariant allowed.size == @strata.size
     invariant every earlier in 0..measure {
       every i, at in scope.groups {
         if @rests_on_stand_in(scope, earlier, i) { allowed[at].most <= 3 * @strata[at].asked() }

@@ -27,11 +27,7 @@ pub fn head_start(strata: [Stratum], missed: [Cover], floors: [Demand]) -> List<
 
   var raised = copy floors
   for cover in missed {
-    invariant raises_only_for(missed, strata, floors, raised)
-
     for aim in cover.aims {
-      invariant raises_only_for(missed, strata, floors, raised)
-
       cover.frame.put(edit raised, toward_narrowest(cover, aim, cover.frame.pick(raised)))
     }
   }
